@@ -1,0 +1,16 @@
+# Notes
+
+## Open questions about the spec
+- **What does a provisional list hold?** The spec only says that it's marked. Here it's the exact list for all the counts of the sites that answered, plus whatever the silent sites had sent. So its totals may be too low and never too high, and a file that's popular at a silent site may be missing.
+- **Does a provisional list ever become final?** Here it does: a later call for that day runs the rounds again.
+- **Whose "yesterday"?** Here a day is a UTC day, and can't be reported until it has ended.
+- **How are ties broken?** Here the name that comes first in byte order wins, even at the last place. So a list never has more files than was asked for.
+
+## Rules that must always hold
+1. A final list is what adding up every site's full counts would give: the same files, totals and order.
+2. Ties always go the same way, whichever site spoke first.
+3. A file is dismissed only when its upper bound can't qualify.
+4. If a site stays silent, the list is marked provisional and names that site. Nobody waits for it forever.
+5. Only a site itself can report its counts, and no count is added twice.
+6. Once a list is final, it's never changed or lost.
+7. A list takes three rounds at most, and says truthfully how much data it needed.
