@@ -1,0 +1,33 @@
+// The published lists, one for each day. They're saved, and outlast a restart.
+import time { Date }
+import server/saved_state
+import server/store
+import ./ranking { Entry }
+
+// What one round cost. The bytes are those of the accepted answers and of their questions.
+pub data Traffic { sites_asked: Int = 0, counts: Int = 0, bytes: Int = 0 }
+
+pub data TopList {
+  entries: List<Entry>,
+  silent_sites: List<Text>,
+  threshold: Int,
+  rounds: List<Traffic>,
+  full_counts: Int,  // How many counts the sites that answered would have sent in full.
+}
+
+pub fn TopList.is_final(self) -> Bool { @silent_sites.is_empty() }
+
+pub type Archive { lists: store.Table<Date, TopList> = store.Table() }
+
+pub Archive is store.Tables
+
+pub const database = saved_state.Database<Archive>.new()
+
+pub Archive is saved_state.Stored {
+  fn rules(before: Archive, after: Archive, edit tx: saved_state.Tx) {
+    finals_are_kept = after.lists.all_old_rows(before.lists, list => not list.is_final())
+    tx.guard_rule("a final list is never changed or removed", finals_are_kept)
+  }
+}
+
+pub fn Archive.list_for(self, day: Date) -> TopList? { @lists.get(day) }

@@ -1,0 +1,3 @@
+// The order of a top list.
+
+pub data Entry { file: Text, count: Int }

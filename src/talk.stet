@@ -1,0 +1,59 @@
+// Handles one connection: it checks who is calling, and carries out their request.
+import net
+import time { Date }
+import server/auth_throttle
+import server/config { Tokens }
+import server/listener { Connection }
+import ./archive { database }
+import ./protocol { Refusal, max_line_size }
+
+pub const options: listener.Options = listener.Options {
+  files_per_connection: 0,
+  shutdown_timeout: 4s,
+}
+
+pub data Access { readers: Tokens }
+
+pub fn handle_connection(edit connection: Connection, access: Access) {
+  serve_request(edit connection, access) catch Refusal(refusal) {
+    connection.send(protocol.format_refusal(refusal))
+  }
+}
+
+fn serve_request(edit connection: Connection, access: Access) {
+  connection.mark_idle()
+  request = protocol.parse_request(connection.read_line(max_line_size)) else fail Refusal.syntax
+  match request {
+    :top(token, day) => {
+      _ = sign_in(connection, token, access.readers)
+      connection.send(look_up(day else yesterday()))
+    }
+  }
+}
+
+// Returns the name of the token's owner.
+fn sign_in(connection: Connection, token: Str, tokens: Tokens) -> Text {
+  match auth_throttle.verify_token_text(connection.socket, token, tokens) {
+    :valid(name) => name
+    :invalid => fail Refusal.denied
+    :try_later => fail Refusal.busy
+  }
+}
+
+fn yesterday() -> Date { time.date(Clock.now() - 24h) }
+
+fn look_up(day: Date) -> Text {
+  list = database.state().list_for(day) else return protocol.format_no_list(day)
+  protocol.format_list(day, list)
+}
+
+pub fn send_goodbye(socket: net.Conn, reason: listener.EndReason) {
+  refusal: Refusal = match reason {
+    :full => :busy
+    :draining => :down
+    :too_long => :syntax
+    :idle | :stopped(_) | :closed | :aborted => return
+  }
+
+  _ = Net.write(socket, protocol.format_refusal(refusal))
+}
