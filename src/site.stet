@@ -58,7 +58,7 @@ pub spec fn Site.agrees_with(self, full: Counts) -> Bool {
 
 // No bound is looser than it was.
 pub spec fn Site.narrows(self, earlier: Site) -> Bool {
-  every file: Text {
+  @ceiling <= earlier.ceiling and every file: Text {
     earlier.at_least(file) <= @at_least(file) and @at_most(file) <= earlier.at_most(file)
   }
 }

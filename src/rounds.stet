@@ -1,0 +1,119 @@
+// The three rounds that find a top list. Nothing here knows how a question reaches a site.
+part proofs/rounds
+
+import ./bounds { excludes_unseen, lower, unseen_upper, upper }
+import ./ranking { Entry, ListSize, is_ahead, is_shut_out, is_top_list }
+import ./site { Answer, Counts, Question, Site, Threshold, count_in }
+
+pub data Outcome { entries: List<Entry>, threshold: Threshold, sites: List<Site> }
+
+// `full` has a set of full counts for each site, and none contradicts what's known of that site.
+pub spec fn all_agree(sites: [Site], full: [Counts]) -> Bool {
+  full.size == sites.size and every at in 0..sites.size { sites[at].agrees_with(full[at]) }
+}
+
+pub spec fn total(full: [Counts], file: Str) -> Int { full.sum(counts => count_in(counts, file)) }
+
+// `ask` puts one round's questions to the sites, and returns each one's answer, or none if it had
+// no question or stayed silent. It must not return an answer that `Site.objection` refuses.
+pub fn find_top<E>(
+  site_count: Size,
+  size: ListSize,
+  ask: fn([Site], [Question?]) -> List<Answer?> fails E,
+) -> Outcome fails E {
+  // Whatever the sites didn't send, adding up their full counts would give this list.
+  claim if succeeds {
+    every full: List<Counts> {
+      if all_agree(result.sites, full) {
+        is_top_list(result.entries, size, file => total(full, file))
+      }
+    }
+  }
+
+  claim if succeeds { result.sites.size == site_count }
+  claim play_round.calls.size <= 3
+
+  var sites = List.filled(site_count, Site.new())
+  play_round(edit sites, sites.map(_ => Question.leaders(size)), ask)
+
+  spec first_sites = sites
+  first_leaders = leaders(sites, size)
+  threshold = bounds.threshold(sites, first_leaders, size)
+  play_round(edit sites, sites.map(site => second_question(site, threshold)), ask)
+
+  spec second_sites = sites
+  second_leaders = leaders(sites, size)
+  proof threshold_excludes_unseen(
+    first_sites, first_leaders, threshold, sites, second_leaders, size,
+  )
+  shortlist = Frozen.of(bounds.shortlist(sites, second_leaders, size))
+  play_round(edit sites, sites.map(site => third_question(site, shortlist)), ask)
+
+  entries = leaders(sites, size)
+  prove every full: List<Counts> {
+    if all_agree(sites, full) { is_top_list(entries, size, file => total(full, file)) }
+  } by {
+    list_is_exact(second_sites, second_leaders, shortlist, sites, entries, size, full)
+  }
+
+  Outcome { entries, threshold, sites }
+}
+
+fn leaders(sites: [Site], size: ListSize) -> List<Entry> {
+  claim is_top_list(result, size, file => lower(sites, file))
+
+  ranking.top_list(bounds.lower_bounds(sites), size)
+}
+
+fn second_question(site: Site, threshold: Threshold) -> Question? {
+  if site.ceiling <= threshold { none } else { :above(threshold) }
+}
+
+fn third_question(site: Site, shortlist: Frozen<Set<Text>>) -> Question? {
+  if site.ceiling == 0 or shortlist.all(file => site.counts.has(file)) { return none }
+
+  // When counts are nearly flat, the shortlist can be longer than all that a site has left.
+  missing = shortlist.size - site.counts.count((file, _) => shortlist.has(file))
+  if site.files_held is some(held) and held - site.counts.size < missing { return :above(0) }
+  :files(shortlist)
+}
+
+spec fn all_narrow(sites: [Site], earlier: [Site]) -> Bool {
+  sites.size == earlier.size and every at in 0..sites.size { sites[at].narrows(earlier[at]) }
+}
+
+fn play_round<E>(
+  edit sites: List<Site>,
+  questions: [Question?],
+  ask: fn([Site], [Question?]) -> List<Answer?> fails E,
+) fails E {
+  require questions.size == sites.size
+  claim sites.size == old sites.size
+  claim if succeeds {
+    every at in 0..sites.size { has_played(old sites[at], questions[at], sites[at]) }
+  }
+
+  answers = ask(sites, questions)
+  for at in 0..sites.size {
+    invariant sites.size == old sites.size
+    invariant every i in 0..at { has_played(old sites[i], questions[i], sites[i]) }
+    invariant every i in at..sites.size { identical(sites[i], old sites[i]) }
+
+    hear(edit sites[at], questions[at], answers[at])
+  }
+}
+
+spec fn has_played(earlier: Site, question: Question?, site: Site) -> Bool {
+  site.narrows(earlier)
+    and if question is some(asked) { site.has_settled(asked) } else { identical(site, earlier) }
+}
+
+fn hear(edit site: Site, question: Question?, answer: Answer?) {
+  claim has_played(old site, question, site)
+
+  // A site is marked silent exactly when it leaves a question unanswered, and the mark stays.
+  claim site.is_silent == (old site.is_silent or (question is not none and answer is none))
+
+  asked = question else return
+  if answer is some(given) { site.learn(asked, given) } else { site.fall_silent() }
+}

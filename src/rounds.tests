@@ -1,0 +1,101 @@
+import sim
+import ./model
+
+type Played { outcome: Outcome, questions: List<List<Question?>> }
+
+fn honest_answer(full: Counts, sent: Counts, question: Question) -> Answer {
+  unsent = model.in_order(full).filter(entry => not sent.has(entry.file))
+  chosen: List<Entry> = match question {
+    :leaders(size) => unsent.first_items(size)
+    :above(threshold) => unsent.filter(entry => entry.count > threshold)
+    :files(names) => unsent.filter(entry => names.has(entry.file))
+  }
+
+  var counts = Counts()
+  for entry in chosen { counts[entry.file] = entry.count }
+  Answer { files_held: full.size, counts }
+}
+
+// Site `at` answers only the first `patience[at]` rounds.
+fn play(full: [Counts], size: ListSize, patience: [Int]) -> Played {
+  var asked = List<List<Question?>>()
+  outcome = find_top(full.size, size, (sites, questions) => {
+    asked.push(questions)
+    List.filled_by(full.size, at => {
+      question = try questions[at]
+      if asked.size > patience[at] { return none }
+      honest_answer(full[at], sites[at].counts, question)
+    })
+  })
+
+  Played { outcome, questions: asked }
+}
+
+fn play_in_full(full: [Counts], size: ListSize) -> Played { play(full, size, full.map(_ => 3)) }
+
+// Few names and small counts, so that sites overlap and totals tie.
+fn draw_sites() -> List<Counts> {
+  highest = [2, 6, 40][Sim.below(3)]
+  List.filled_by(1 + Sim.below(4), _ => {
+    var counts = Counts()
+    for _ in 0..Sim.below(14) { counts["/{Sim.below(12)}"] = 1 + Sim.below(highest) }
+    counts
+  })
+}
+
+test "the list is what adding up every site's full counts gives" {
+  simulate(() => {
+    for _ in 0..20 {
+      (full, size) = (draw_sites(), 1 + Sim.below(5))
+      outcome = play_in_full(full, size).outcome
+      expect outcome.entries == model.add_up(full, size)
+      expect not outcome.sites.any(site => site.is_silent)
+    }
+  })
+}
+
+test "a silent site is marked, and counts as having just what it sent" {
+  simulate(() => {
+    for _ in 0..20 {
+      (full, size) = (draw_sites(), 1 + Sim.below(5))
+      patience = full.map(_ => Sim.below(4))
+      Played { outcome, questions } = play(full, size, patience)
+      for at, site in outcome.sites {
+        expect site.is_silent == questions[patience[at]..].any(round => round[at] is not none)
+      }
+
+      heard = List.filled_by(full.size, at => {
+        if outcome.sites[at].is_silent { outcome.sites[at].counts } else { full[at] }
+      })
+
+      expect outcome.entries == model.add_up(heard, size)
+    }
+  })
+}
+
+test "a file that leads nowhere can win" {
+  full: List<Counts> = ["/a", "/b", "/c"].map(name => Map.of_pairs([(name, 10), ("/all", 9)]))
+  expect play_in_full(full, 1).outcome.entries == [Entry { file: "/all", count: 27 }]
+}
+
+test "a file that leads nowhere can win a tie by its name" {
+  full: List<Counts> = ["/y", "/z"].map(name => Map.of_pairs([(name, 10), ("/a", 5)]))
+  expect play_in_full(full, 1).outcome.entries == [Entry { file: "/a", count: 10 }]
+}
+
+test "a site is asked for the rest of its counts if they're fewer than the shortlist" {
+  full: List<Counts> = List.filled_by(4, at => {
+    Map.of_pairs([("/{at}-a", 100), ("/{at}-b", 100), ("/{at}-c", 1)])
+  })
+
+  played = play_in_full(full, 1)
+  expect played.questions[2].all(question => question == :above(0))
+  expect played.outcome.entries == [Entry { file: "/0-a", count: 100 }]
+}
+
+test "the most sites can each have the highest count" {
+  full: List<Counts> =
+    List.filled(site.max_sites, Map.of_pairs([("/a", site.max_count), ("/b", site.max_count)]))
+  expect play_in_full(full, 1).outcome.entries
+    == [Entry { file: "/a", count: 5_000_000_000_000_000_000 }]
+}
