@@ -1,8 +1,13 @@
 // The text of each message. README.md describes the protocol.
 import time { Date }
 import ./archive { TopList }
+import ./site { Count, CountOrZero, Question, Site }
 
 pub const max_line_size = 4_096
+pub const max_name_size = 2_048
+
+// A longer question is sent in pieces, so that many sites needn't each have a copy of it all.
+const piece_size = 16 << 10
 
 // The first line of a connection. Each has only one.
 pub type Request = top(token: Text, day: Date?)
@@ -19,6 +24,47 @@ pub fn parse_request(line: [u8]) -> Request? {
     ["TOP", token] => :top(token, none)
     ["TOP", token, day] => :top(token, try Date.parse(day))
     else => none
+  }
+}
+
+// The first line of an answer, which is followed by `size` lines of counts.
+pub data AnswerHead { size: Int, files_held: CountOrZero }
+
+pub fn parse_answer_head(line: [u8]) -> AnswerHead? {
+  ["COUNTS", size, "OF", held] = (try line.utf8()).split(' ').list() else return none
+  AnswerHead {
+    size: try size.parse_digits(10),
+    files_held: try CountOrZero.of(try held.parse_digits(10)),
+  }
+}
+
+// The name is the rest of the line, so it may have spaces.
+pub fn parse_count(line: [u8]) -> (Text, Count)? {
+  (digits, rest) = (try line.utf8()).cut(' ')
+  file = try rest
+  if not is_file_name(file) { return none }
+  (file, try Count.of(try digits.parse_digits(10)))
+}
+
+// A name is passed on to other sites and to readers, where a control character could break a line.
+fn is_file_name(name: Str) -> Bool {
+  1 <= name.size <= max_name_size and not name.bytes.any(byte => byte < ' ' or byte == 0x7f)
+}
+
+pub fn write_question<E>(site: Site, question: Question, write: fn(Str) fails E) fails E {
+  match question {
+    :leaders(size) => write("LEADERS {size}\n")
+    :above(threshold) => write("ABOVE {threshold} SKIP {site.counts.size}\n")
+    :files(names) => {
+      var piece = "FILES {site.count_missing(names)}\n"
+      for file in names {
+        if site.counts.has(file) { continue }
+        if piece.size >= piece_size { write(replace(edit piece, "")) }
+        piece.add("{file}\n")
+      }
+
+      write(piece)
+    }
   }
 }
 

@@ -1,5 +1,6 @@
 import ./archive { Traffic }
 import ./ranking { Entry }
+import ./site { Answer }
 
 const day = Date { year: 2027, month: 1, day: 6 }
 
@@ -33,4 +34,44 @@ test "a list shows its status, its ranking and its cost" {
   ]
   expect format_list(day, TopList { ..list, silent_sites: [] })
     .starts_with("FINAL 2027-01-06\nRANK")
+}
+
+expect parse_answer_head("COUNTS 2 OF 90") == AnswerHead { size: 2, files_held: 90 }
+
+test "a malformed head isn't read" {
+  line = each("COUNTS 2", "COUNTS -1 OF 9", "COUNTS 1 OF 1000000000000001", "COUNTS 1 OF 9 ")
+  expect parse_answer_head(line) is none
+}
+
+expect parse_count("7 /a b/é ") == ("/a b/é ", 7)
+expect parse_count("1000000000000000 /a") == ("/a", 1_000_000_000_000_000)
+expect parse_count("1 {"x".repeat(2_048)}") is not none
+expect parse_count("1 {"x".repeat(2_049)}") is none
+expect parse_count(['1', ' ', 0xff]) is none
+
+test "a malformed count isn't read" {
+  line = each("7", "7 ", "0 /a", "-1 /a", "+1 /a", "1000000000000001 /a", "7 /a\rb", " 7 /a")
+  expect parse_count(line) is none
+  expect parse_count("99999999999999999999 /a") is none
+}
+
+test "no line makes a parser panic" (line: List<u8>) {
+  _ = (parse_request(line), parse_answer_head(line), parse_count(line))
+}
+
+fn question_text(question: Question) -> Text {
+  var site = Site.new(), text = ""
+  site.learn(:leaders(1), Answer { files_held: 9, counts: Map.of_pairs([("/sent", 8)]) })
+  write_question(site, question, piece => text.add(piece))
+  text
+}
+
+test "a question leaves out what the site has sent" {
+  expect question_text(:above(3)) == "ABOVE 3 SKIP 1\n"
+  expect question_text(:files(Frozen.of(Set.of(["/a", "/sent", "/b"])))) == "FILES 2\n/a\n/b\n"
+}
+
+test "a long question loses nothing between its pieces" {
+  names: List<Text> = List.filled_by(9_000, at => "/{at}")
+  expect question_text(:files(Frozen.of(Set.of(names)))) == "FILES 9000\n{names.join("\n")}\n"
 }

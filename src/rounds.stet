@@ -73,7 +73,7 @@ fn third_question(site: Site, shortlist: Frozen<Set<Text>>) -> Question? {
   if site.ceiling == 0 or shortlist.all(file => site.counts.has(file)) { return none }
 
   // When counts are nearly flat, the shortlist can be longer than all that a site has left.
-  missing = shortlist.size - site.counts.count((file, _) => shortlist.has(file))
+  missing = site.count_missing(shortlist)
   if site.files_held is some(held) and held - site.counts.size < missing { return :above(0) }
   :files(shortlist)
 }

@@ -80,6 +80,11 @@ pub spec fn Site.is_honest(self, full: Counts, question: Question, answer: Answe
 
 pub proof fn a_new_site_agrees_with_anything(full: Counts) { claim Site.new().agrees_with(full) }
 
+// How many of these files the site hasn't sent a count for.
+pub fn Site.count_missing(self, files: Set<Text>) -> Int {
+  files.size - @counts.count((file, _) => files.has(file))
+}
+
 pub fn Site.objection(self, question: Question, answer: Answer) -> Objection? {
   claim if result is none {
     every file, count in answer.counts { not @counts.has(file) and count <= @ceiling }
