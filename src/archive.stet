@@ -31,3 +31,11 @@ pub Archive is saved_state.Stored {
 }
 
 pub fn Archive.list_for(self, day: Date) -> TopList? { @lists.get(day) }
+
+pub fn Archive.is_final(self, day: Date) -> Bool {
+  @lists.get(day) is some(list) and list.is_final()
+}
+
+pub fn Archive.publish(edit self, day: Date, list: TopList) {
+  if not @is_final(day) { @lists.put(day, list) }
+}

@@ -7,16 +7,37 @@ import server/config
 import server/listener
 import server/saved_state
 import ./archive { database }
+import ./coordinator { Plan }
+import ./ranking { ListSize }
+import ./site { max_sites }
+import ./switchboard { Switchboard }
 import ./talk { Access }
 
 // Finds each day's most requested files across many edge sites.
-// READER_TOKENS lists who may read the lists, as name:token,name:token.
+// SITE_TOKENS lists the sites, and READER_TOKENS who may read the lists, as name:token,name:token.
 data Options is cli.Cli {
-  listen: net.Address,  // where sites and readers connect
-  data: cli.File?,      // the folder for the published lists (data by default)
+  listen: net.Address,           // where sites and readers connect
+  data: cli.File?,               // the folder for the published lists (data by default)
+  top: ListSize = 10,            // how many files a list has
+  call_window: Duration = 10m,   // how long after a day's first call the other sites have to answer
+  round_timeout: Duration = 1m,  // how long a site has to answer in rounds 2 and 3
+} where call_window > 0s and round_timeout > 0s, "a time limit has to be more than zero"
+
+fn read_access() -> Access {
+  sites = config.tokens_from_env("SITE_TOKENS")
+  readers = config.tokens_from_env("READER_TOKENS")
+  if not (1 <= sites.names().size <= max_sites) {
+    fail config.exit_error(2, "SITE_TOKENS has to list from 1 to {max_sites} sites")
+  }
+
+  if sites.overlaps(readers) {
+    fail config.exit_error(2, "a token is in both SITE_TOKENS and READER_TOKENS")
+  }
+
+  Access { sites, readers }
 }
 
-fn run_listener(address: net.Address, access: Access) {
+fn run_listener(address: net.Address, access: Access, plan: Plan) {
   has_listened = listener.serve(
     address.host,
     address.port,
@@ -24,6 +45,7 @@ fn run_listener(address: net.Address, access: Access) {
     port => Console.line("listening on {address.line_with_port(port)}"),
     connection => talk.handle_connection(edit connection, access),
     talk.send_goodbye,
+    background: () => coordinator.serve(plan),
   )
   if not has_listened { tasks.quit(1) }
 }
@@ -33,9 +55,17 @@ fn run_listener(address: net.Address, access: Access) {
 fn main() {
   system.private_file_modes()
   options = cli.read<Options>("toplist")
-  access = Access { readers: config.tokens_from_env("READER_TOKENS") }
+  access = read_access()
+  plan = Plan {
+    site_names: access.sites.names(),
+    size: options.top,
+    call_window: options.call_window,
+    round_timeout: options.round_timeout,
+  }
+
   data: Path = options.data?.path() else "data"
-  with saved_state.Store = database.open_in(data, saved_state.Options {}) {
-    database.upkeep().run(() => run_listener(options.listen, access))
+  with saved_state.Store = database.open_in(data, saved_state.Options {}),
+      Switchboard = switchboard.new() {
+    database.upkeep().run(() => run_listener(options.listen, access, plan))
   }
 }

@@ -1,7 +1,7 @@
 // The text of each message. README.md describes the protocol.
 import time { Date }
 import ./archive { TopList }
-import ./site { Count, CountOrZero, Question, Site }
+import ./site { Count, CountOrZero, Objection, Question, Site }
 
 pub const max_line_size = 4_096
 pub const max_name_size = 2_048
@@ -10,17 +10,22 @@ pub const max_name_size = 2_048
 const piece_size = 16 << 10
 
 // The first line of a connection. Each has only one.
-pub type Request = top(token: Text, day: Date?)
+pub type Request = site(token: Text, day: Date) | top(token: Text, day: Date?)
 
 // Why a connection is being closed. The client gets "ERR" and the case's name.
 pub type Refusal =
-  | syntax  // The line isn't what the protocol allows there.
-  | denied  // The token is wrong.
-  | busy    // There's no room for this now, so try again later.
-  | down    // The coordinator failed or is stopping, so try again later.
+  | syntax             // The line isn't what the protocol allows there.
+  | denied             // The token is wrong.
+  | early              // The day hasn't ended, so its counts can still change.
+  | late               // The question was withdrawn before its answer was complete.
+  | too_large          // The answer is over a limit.
+  | untrue(Objection)  // The answer can't be true.
+  | busy               // There's no room for this now, so try again later.
+  | down               // The coordinator failed or is stopping, so try again later.
 
 pub fn parse_request(line: [u8]) -> Request? {
   match (try line.utf8()).split(' ').list() {
+    ["SITE", token, day] => :site(token, try Date.parse(day))
     ["TOP", token] => :top(token, none)
     ["TOP", token, day] => :top(token, try Date.parse(day))
     else => none
@@ -68,7 +73,13 @@ pub fn write_question<E>(site: Site, question: Question, write: fn(Str) fails E)
   }
 }
 
-pub fn format_refusal(refusal: Refusal) -> Text { "ERR {refusal.name}\n" }
+pub fn format_refusal(refusal: Refusal) -> Text {
+  if refusal is :untrue(objection) {
+    "ERR untrue {objection.name}\n"
+  } else {
+    "ERR {refusal.name}\n"
+  }
+}
 
 pub fn format_status(day: Date, list: TopList) -> Text {
   if list.is_final() { "FINAL {day}\n" } else { "PROVISIONAL {day}\n" }

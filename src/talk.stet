@@ -5,14 +5,16 @@ import server/auth_throttle
 import server/config { Tokens }
 import server/listener { Connection }
 import ./archive { database }
+import ./interview { Call }
 import ./protocol { Refusal, max_line_size }
 
 pub const options: listener.Options = listener.Options {
   files_per_connection: 0,
+  memory_per_connection: 64 << 10,
   shutdown_timeout: 4s,
 }
 
-pub data Access { readers: Tokens }
+pub data Access { sites: Tokens, readers: Tokens }
 
 pub fn handle_connection(edit connection: Connection, access: Access) {
   serve_request(edit connection, access) catch Refusal(refusal) {
@@ -24,6 +26,11 @@ fn serve_request(edit connection: Connection, access: Access) {
   connection.mark_idle()
   request = protocol.parse_request(connection.read_line(max_line_size)) else fail Refusal.syntax
   match request {
+    :site(token, day) => {
+      name = sign_in(connection, token, access.sites)
+      if day > yesterday() { fail Refusal.early }
+      interview.run(edit connection, Call { name, day })
+    }
     :top(token, day) => {
       _ = sign_in(connection, token, access.readers)
       connection.send(look_up(day else yesterday()))
