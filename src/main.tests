@@ -1,6 +1,9 @@
 // These tests run the real main on a simulated network, disk and clock.
+import tasks
 import time
-import server/scenarios { checkpoint, send_sigterm, write_bytes }
+import server/scenarios {
+  checkpoint, close, power_loss, send_sigterm, set_disk_fault, start, wait, write_bytes,
+}
 
 with scenarios
 
@@ -35,7 +38,7 @@ fn send(connection: Str, text: Str) -> Text {
 fn send_last(connection: Str, text: Str) -> Text {
   reply = write_bytes(connection, text, 1s)
   expect reply.is_closed()
-  scenarios.close(connection)
+  close(connection)
   reply.bytes().utf8_lossy()
 }
 
@@ -139,5 +142,183 @@ test "a shutdown doesn't wait for an idle client" {
     send_sigterm()
     expect since.exit_codes() == [0]
     expect checkpoint().at - since.at < 1_000
+  })
+}
+
+// ## Silence
+
+test "a site that never calls makes the list provisional" {
+  with_server(() => {
+    expect call("lima") == "LEADERS 2\n"
+    expect send("lima", lima_leaders) == ""
+    wait(25s)
+    expect receive("lima") == ""
+    wait(4s)
+    expect receive("lima") == "ABOVE 59 SKIP 2\n"
+    expect send("lima", "COUNTS 0 OF 1000\n") == "PROVISIONAL {day}\n"
+    expect read_list() == [
+      "PROVISIONAL {day}",
+      "SILENT oslo",
+      "RANK 1 90 /intro.mp4",
+      "RANK 2 60 /logo.png",
+      "THRESHOLD 59",
+      "ROUND 1 SITES 2 COUNTS 2 BYTES 54",
+      "ROUND 2 SITES 1 COUNTS 0 BYTES 33",
+      "ROUND 3 SITES 0 COUNTS 0 BYTES 0",
+      "NEEDED 2 OF 1000",
+      "END",
+    ]
+  })
+}
+
+test "a site that goes silent in the last round keeps its earlier counts, but not half an answer" {
+  with_server(() => {
+    play_round_1()
+    play_round_2()
+    expect send("lima", each("", "COUNTS 1 OF 1000\n", "COUNTS 1 OF 1000\n38 /map.js")) == ""
+    wait(10s)
+    expect send_last("lima", "") == "ERR late\n"
+    expect receive("oslo") == "PROVISIONAL {day}\n"
+    expect read_list()[..4]
+      == ["PROVISIONAL {day}", "SILENT lima", "RANK 1 160 /intro.mp4", "RANK 2 120 /app.css"]
+  })
+}
+
+test "if every site is silent, the list is empty and provisional" {
+  with_server(() => {
+    expect call("lima") == "LEADERS 2\n"
+    wait(30s)
+    expect read_list()[..4] == ["PROVISIONAL {day}", "SILENT lima", "SILENT oslo", "THRESHOLD 0"]
+  })
+}
+
+test "a site that has nothing left to be asked may hang up" {
+  with_server(() => {
+    expect call("lima") == "LEADERS 2\n"
+    expect send("lima", "COUNTS 0 OF 0\n") == ""
+    close("lima")
+    expect send("oslo", "SITE {token_of("oslo")} {day}\r\nCOUNTS 1 OF 1\r\n3 /a b\r\n")
+      == "LEADERS 2\nFINAL {day}\n"
+    expect read_list()[..3] == ["FINAL {day}", "RANK 1 3 /a b", "THRESHOLD 0"]
+  })
+}
+
+// ## Calling again
+
+test "a site that loses its connection partway through an answer carries on where it was" {
+  with_server(() => {
+    play_round_1()
+    expect send("lima", "COUNTS 2 OF 1000\n59 /wrong\n") == ""
+    close("lima")
+    expect call("lima") == "ABOVE 41 SKIP 2\n"
+    play_round_2()
+    play_round_3()
+    expect read_list() == final_list
+  })
+}
+
+test "a refused answer adds nothing, and the site can put it right" {
+  (answer, refusal) = each(
+    ("COUNTS 1 OF 1000\n60 /logo.png\n", "untrue repeated"),
+    ("COUNTS 2 OF 1000\n50 /x\n50 /x\n", "untrue repeated"),
+    ("COUNTS 1 OF 1000\n61 /x\n", "untrue too_high"),
+    ("COUNTS 1 OF 1000\n41 /x\n", "untrue unasked"),
+    ("COUNTS 0 OF 1001\n", "untrue changed"),
+    ("COUNTS 2000001 OF 1000\n", "too_large"),
+    ("COUNTS 1 OF 1000\nmany /x\n", "syntax"),
+    ("DONE\n", "syntax"),
+  )
+  with_server(() => {
+    play_round_1()
+    expect send_last("lima", answer) == "ERR {refusal}\n"
+    expect call("lima") == "ABOVE 41 SKIP 2\n"
+    play_round_2()
+    play_round_3()
+    expect read_list() == final_list
+  })
+}
+
+test "a site that answers on two connections at once is counted once" {
+  with_server(() => {
+    simulate(only: [], () => {
+      connections: List<(Text, Text)> = [("lima", "lima"), ("twin", "lima"), ("oslo", "oslo")]
+      _ = tasks.map(connections, ((name, site)) => send(name, "SITE {token_of(site)} {day}\n"))
+      replies = tasks.map(connections, ((name, _)) => send(name, "COUNTS 1 OF 1\n5 /a\n"))
+      expect replies.sorted() == ["ERR late\n", "FINAL {day}\n", "FINAL {day}\n"]
+      expect read_list()[..2] == ["FINAL {day}", "RANK 1 10 /a"]
+    })
+  })
+}
+
+test "days that are reported at once don't mix" {
+  with_server(() => {
+    simulate(only: [], () => {
+      replies = tasks.map_index(4, at => {
+        (site, number) = (sites[at % 2], 1 + at / 2)
+        send("{at}", "SITE {token_of(site)} 2020-01-0{number}\nCOUNTS 1 OF 1\n{number} /a\n")
+      })
+
+      expect replies.all(reply => reply.contains("FINAL"))
+      for number in 1..=2 {
+        list = send_last("reader", "TOP {reader_token} 2020-01-0{number}\n")
+        expect list.lines()[1] == "RANK 1 {2 * number} /a"
+      }
+    })
+  })
+}
+
+test "one site can't start the rounds for more than four days at once" {
+  with_server(() => {
+    for number in 1..=4 {
+      expect send("{number}", "SITE {token_of("oslo")} 2020-01-0{number}\n") == "LEADERS 2\n"
+    }
+
+    expect call("oslo") == "ERR busy\n"
+    expect call("lima") == "LEADERS 2\n"
+  })
+}
+
+// ## Failures of the coordinator
+
+test "whatever fails, a list that was called final is kept" {
+  with_server(() => {
+    play_round_1()
+    play_round_2()
+    reply = simulate(() => send("lima", lima_files))
+    power_loss()
+    start([])
+    list = read_list()
+    expect list == final_list or (list == ["NONE {day}", "END"] and not reply.contains("FINAL"))
+  })
+}
+
+test "a list that can't be saved isn't announced, and the sites can try again" {
+  with_server(() => {
+    play_round_1()
+    play_round_2()
+    set_disk_fault(:full)
+    expect send_last("lima", lima_files) == "ERR down\n"
+    expect send_last("oslo", "") == "ERR down\n"
+    expect read_list() == ["NONE {day}", "END"]
+
+    set_disk_fault(:ok)
+    play_round_1()
+    play_round_2()
+    play_round_3()
+    expect read_list() == final_list
+  })
+}
+
+test "a shutdown in the middle of a round doesn't blame the sites" {
+  with_server(() => {
+    play_round_1()
+    expect send("lima", lima_above) == ""
+    since = checkpoint()
+    send_sigterm()
+    expect since.exit_codes() == [0]
+    for site in sites { expect send_last(site, "") == "ERR down\n" }
+
+    start([])
+    expect read_list() == ["NONE {day}", "END"]
   })
 }
