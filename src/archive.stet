@@ -36,6 +36,15 @@ pub fn Archive.is_final(self, day: Date) -> Bool {
   @lists.get(day) is some(list) and list.is_final()
 }
 
+fn TopList.improves_on(self, published: TopList) -> Bool {
+  // Nothing replaces a final list, and a final list replaces any provisional one.
+  claim if published.is_final() { not result } else if @is_final() { result }
+
+  @silent_sites.size < published.silent_sites.size
+}
+
+// Keeps the day's earlier list, unless more sites answered for this one.
 pub fn Archive.publish(edit self, day: Date, list: TopList) {
-  if not @is_final(day) { @lists.put(day, list) }
+  if @lists.get(day) is some(published) and not list.improves_on(published) { return }
+  @lists.put(day, list)
 }

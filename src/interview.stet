@@ -4,7 +4,7 @@ import shared_state
 import time { Date }
 import server/config
 import server/listener { Connection }
-import ./archive { database }
+import ./archive { TopList, database }
 import ./protocol { Refusal, max_line_size }
 import ./site { Answer, Counts }
 import ./switchboard { News, Reply, Request, Switchboard, Ticket }
@@ -19,8 +19,11 @@ const shutdown_poll = 1s
 pub data Call { name: Text, day: Date }
 
 pub fn run(edit connection: Connection, call: Call) {
-  if database.state().is_final(call.day) { return send_status(edit connection, call.day) }
-  endings_heard = shared_state.change(
+  if database.state().is_final(call.day) {
+    return connection.send(protocol.format_status(call.day, published_list(call.day)))
+  }
+
+  var endings_heard = shared_state.change(
     Switchboard,
     (board, tx) => board.call(edit tx, call.day, call.name),
   ) else fail Refusal.busy
@@ -31,15 +34,19 @@ pub fn run(edit connection: Connection, call: Call) {
       :asked(request) => put_question(edit connection, call, request)
       :ended(ending) => {
         if not ending.is_published { fail Refusal.down }
-        return send_status(edit connection, call.day)
+        list = published_list(call.day)
+        connection.send(protocol.format_status(call.day, list))
+        if list.is_final() { return }
+
+        // The site stays on the line, to be asked again if a silent site turns up.
+        endings_heard = ending.number
       }
     }
   }
 }
 
-fn send_status(edit connection: Connection, day: Date) {
-  list = database.state().list_for(day) else panic("the day's list has been published")
-  connection.send(protocol.format_status(day, list))
+fn published_list(day: Date) -> TopList {
+  database.state().list_for(day) else panic("the day's list has been published")
 }
 
 fn news_for(call: Call, endings_heard: Int) -> News? {
@@ -47,6 +54,7 @@ fn news_for(call: Call, endings_heard: Int) -> News? {
 }
 
 fn wait_for_news(edit connection: Connection, call: Call, endings_heard: Int) -> News {
+  connection.flush()
   connection.mark_idle()
   loop {
     if news_for(call, endings_heard) is some(news) { return news }

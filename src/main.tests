@@ -278,6 +278,61 @@ test "one site can't start the rounds for more than four days at once" {
   })
 }
 
+// ## From provisional to final
+
+// Leaves oslo silent, and lima asked for round 2.
+fn play_round_1_without_oslo() {
+  expect call("lima") == "LEADERS 2\n"
+  expect send("lima", lima_leaders) == ""
+  wait(30s)
+  expect receive("lima") == "ABOVE 59 SKIP 2\n"
+}
+
+fn finish_with_both() {
+  expect send("lima", lima_leaders) == ""
+  expect send("oslo", oslo_leaders) == "ABOVE 41 SKIP 2\n"
+  expect receive("lima") == "ABOVE 41 SKIP 2\n"
+  play_round_2()
+  play_round_3()
+  expect read_list() == final_list
+}
+
+test "when a silent site calls, the sites that stayed on the line are asked again" {
+  with_server(() => {
+    play_round_1_without_oslo()
+    expect send("lima", "COUNTS 0 OF 1000\n") == "PROVISIONAL {day}\n"
+    wait(5m)
+    expect call("oslo") == "LEADERS 2\n"
+    expect receive("lima") == "LEADERS 2\n"
+    expect read_list()[0] == "PROVISIONAL {day}"
+    finish_with_both()
+  })
+}
+
+test "a site that calls too late for one run gets another straight after it" {
+  with_server(() => {
+    play_round_1_without_oslo()
+    expect call("oslo") == ""
+    expect send("lima", "COUNTS 0 OF 1000\n") == "PROVISIONAL {day}\nLEADERS 2\n"
+    expect receive("oslo") == "PROVISIONAL {day}\nLEADERS 2\n"
+    finish_with_both()
+  })
+}
+
+test "a run that hears from no more sites leaves the provisional list as it was" {
+  with_server(() => {
+    play_round_1_without_oslo()
+    expect send("lima", "COUNTS 0 OF 1000\n") == "PROVISIONAL {day}\n"
+    provisional = read_list()
+    close("lima")
+
+    expect call("oslo") == "LEADERS 2\n"
+    _ = send("oslo", each("", "COUNTS 1 OF 1\n500 /other\n"))
+    wait(1m)
+    expect read_list() == provisional
+  })
+}
+
 // ## Failures of the coordinator
 
 test "whatever fails, a list that was called final is kept" {

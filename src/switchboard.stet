@@ -1,7 +1,7 @@
 // Carries questions from the task that runs a day's rounds to the sites' connections, and their
 // answers back. A question is addressed to a site and not a connection, so a site that calls again
 // carries on where it was. None of this is saved: after a restart, the sites call again.
-import shared_state { Queue, SharedState, Table, Tx, Visitor }
+import shared_state { KeyQueue, Queue, SharedState, Table, Tx, Visitor }
 import tasks { Notify }
 import time { Date }
 import ./site { Answer, Question, Site }
@@ -32,6 +32,8 @@ type Run {
   starter: Text,
   requests: Table<Text, Request> = Table(),
   replies: Table<Text, Reply> = Table(),
+  silent: KeyQueue<Text> = KeyQueue(),
+  latecomer: Text? = none,  // A site that has called since this run gave up on it.
 }
 
 pub type Board {
@@ -46,6 +48,7 @@ pub shared port Switchboard = SharedState<Board>
 fn Run.visit_tables(edit self, edit visitor: Visitor) {
   @requests.visit(edit visitor)
   @replies.visit(edit visitor)
+  @silent.visit(edit visitor)
 }
 
 fn Board.visit_tables(edit self, edit visitor: Visitor) {
@@ -66,6 +69,9 @@ pub fn Board.call(edit self, edit tx: Tx, day: Date, name: Str) -> Int? {
     @start_run(edit tx, day, name)
   }
 
+  // Starting over at once would let one unreliable site hold up the list forever.
+  edit run = @runs.at_to_edit(day)
+  if run.silent.has(name) { run.latecomer = name }
   @runs_ended(day)
 }
 
@@ -129,13 +135,17 @@ pub fn Board.close_round(edit self, edit tx: Tx, day: Date) -> Map<Text, Reply> 
   var replies = Map<Text, Reply>()
   run.replies.each((name, reply) => replies.put(name, reply))
   run.replies.retain((_, _) => false)
+  for name in run.requests.keys() { run.silent.push_back(name) }
   run.requests.retain((_, _) => false)
   tx.wake_all(news_of(day))
   replies
 }
 
+// If a site came too late for this run, another follows.
 pub fn Board.end_run(edit self, edit tx: Tx, day: Date, is_published: Bool) {
+  latecomer = @runs.at(day).latecomer
   @runs.remove(day)
   @endings.put(day, Ending { number: @runs_ended(day) + 1, is_published })
   tx.wake_all(news_of(day))
+  if is_published and latecomer is some(name) { @start_run(edit tx, day, name) }
 }
