@@ -28,7 +28,7 @@ pub fn serve(plan: Plan) {
     ),
     day => {
       is_published = tasks.isolated(() => try_to_publish(plan, day)) catch stop {
-        Log.line("{day}: the rounds were stopped: {stop}")
+        Log.line("the rounds for {day} were stopped: {stop}")
         false
       }
 
@@ -40,13 +40,11 @@ pub fn serve(plan: Plan) {
 fn try_to_publish(plan: Plan, day: Date) -> Bool {
   list = find_list(plan, day) catch Stopping(_) { return false }
   database.change(rules.no_caller(), (archive, _) => archive.publish(day, list)) catch e {
-    Log.line("{day}: can't save the list: {e}")
+    Log.line("can't save the list for {day}: {e}")
     return false
   }
 
-  Log.line(
-    "{day}: the rounds ended with {list.silent_sites.size.with_noun("silent site", "silent sites")}"
-  )
+  Log.line("the rounds for {day} ended, with {list.silent_sites.size} of the sites silent")
   true
 }
 

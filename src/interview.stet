@@ -78,7 +78,7 @@ fn put_question(edit connection: Connection, call: Call, request: Request) {
   connection.mark_idle()
   (answer, answer_bytes) = read_answer(edit connection, call, request.ticket)
   if request.site.objection(request.question, answer) is some(objection) {
-    Log.line("{call.day}: refused an answer from {call.name}: {objection.name}")
+    Log.line("refused an answer from {call.name} for {call.day}: {objection.name}")
     fail Refusal.untrue(objection)
   }
 

@@ -1,0 +1,149 @@
+// Plays edge sites against the built server, at sizes that a simulation can't reach, and compares
+// each list with the sum of the sites' full counts.
+import exec
+import net
+import random
+import settings
+import tasks
+import server/listener { Connection }
+
+const day = "2020-01-06"
+const reader_token = "token-of-the-reader"
+const patience = 5m
+
+data Entry { file: Text, count: Int }
+
+// A site's full counts, in the protocol's order.
+type Log = List<Entry>
+
+fn in_order(take entries: List<Entry>) -> Log {
+  entries.sort_by(entry => (-entry.count, entry.file[..]))
+  entries
+}
+
+fn token_of(site: Int) -> Text { "site-token-{site.zero_pad(5)}" }
+
+fn read_line(edit connection: Connection) -> Text { connection.read_line(4_096).utf8_lossy() }
+
+fn number(word: Str) -> Int { word.to_int() else panic("not a number: {word}") }
+
+fn send_counts(edit connection: Connection, entries: [Entry], files_held: Int) {
+  connection.send("COUNTS {entries.size} OF {files_held}\n")
+  for chunk in entries.chunks(1_000) {
+    connection.send(chunk.map(entry => "{entry.count} {entry.file}\n").join(""))
+  }
+}
+
+fn play_site(port: net.Port, site: Int, log: Log) {
+  socket = net.connect("127.0.0.1", port)
+  var connection = listener.wrap_outgoing(socket.id(), patience)
+  connection.send("SITE {token_of(site)} {day}\n")
+  loop {
+    line = read_line(edit connection)
+    match line.words().list() {
+      ["LEADERS", size] => send_counts(edit connection, log.first_items(number(size)), log.size)
+      ["ABOVE", word, "SKIP", skip] => {
+        threshold = number(word)
+        end = log.partition_point(entry => entry.count > threshold)
+        send_counts(edit connection, log[number(skip)..end], log.size)
+      }
+      ["FILES", size] => {
+        var names = Set<Text>()
+        for _ in 0..number(size) { names.add(read_line(edit connection)) }
+        send_counts(edit connection, log.filter(entry => names.has(entry.file)), log.size)
+      }
+      ["FINAL", _] => return
+      else => panic("site {site} was told: {line}")
+    }
+  }
+}
+
+fn read_list(port: net.Port) -> List<Text> {
+  socket = net.connect("127.0.0.1", port)
+  var connection = listener.wrap_outgoing(socket.id(), patience), lines = List<Text>()
+  connection.send("TOP {reader_token} {day}\n")
+  loop {
+    line = read_line(edit connection)
+    if line == "END" { return lines }
+    lines.push(line)
+  }
+}
+
+fn expected_ranks(logs: [Log], size: Int) -> List<Text> {
+  var totals = Map<Text, Int>(), ranks = List<Text>()
+  for log in logs {
+    for entry in log { totals.get_or_insert(entry.file, 0) += entry.count }
+  }
+
+  ranking = in_order(totals.map((file, count) => Entry { file, count }))
+  for at, entry in ranking.first_items(size) {
+    ranks.push("RANK {at + 1} {entry.count} {entry.file}")
+  }
+
+  ranks
+}
+
+// Returns how many counts the server needed.
+fn check_day(name: Literal, logs: [Log], size: Int) -> Int {
+  program = Env.get("PROGRAM") else panic("PROGRAM isn't set")
+  port = settings.port("PORT") else panic("PORT isn't set")
+  site_tokens = List.filled_by(logs.size, site => "{site}:{token_of(site)}").join(",")
+  command = exec.any_program(program, [
+    "--listen=127.0.0.1:{port}",
+    "--top={size}",
+    "--data={name}",
+    "--round-timeout=5m",
+  ])
+  :started(server) = exec.start(command, exec.Start {
+    output: :pipe,
+    error: :inherit,
+    env: [
+      exec.Variable { name: "SITE_TOKENS", value: site_tokens },
+      exec.Variable { name: "READER_TOKENS", value: "team:{reader_token}" },
+    ],
+  }) else panic("the server didn't start")
+
+  if Exec.stream(server, :output)?.next() is none { panic("the server didn't start") }
+
+  started_at = Clock.monotonic()
+  _ = tasks.map_index(logs.size, site => play_site(port, site, logs[site]))
+  elapsed = Clock.monotonic() - started_at
+
+  lines = read_list(port)
+  if exec.stop(server, :term, 10s) is not :exited(0) { panic("the server didn't stop cleanly") }
+  if lines.filter(line => line.starts_with("RANK ")) != expected_ranks(logs, size) {
+    panic("{name}: the list isn't the sum of the full counts")
+  }
+
+  summary = lines[lines.size - 1]
+  ["NEEDED", needed, "OF", full] = summary.words().list() else panic("{name}: no summary")
+  if number(full) != logs.sum(log => log.size) { panic("{name}: wrong number of full counts") }
+  Console.print("{name}: {summary} in {elapsed}")
+  number(needed)
+}
+
+// The nth file gets about 1/n of the first one's requests, and each site has its own tastes.
+fn long_tailed_log(edit rng: random.Rng, files: Int) -> Log {
+  in_order(List.filled_by(files, at => {
+    Entry { file: "/assets/{at}.js", count: 1 + (100_000 + rng.below(900_000)) / (at + 1) }
+  }))
+}
+
+fn main() {
+  var rng = random.new(1)
+  typical = List.filled_by(100, _ => long_tailed_log(edit rng, 20_000))
+  if check_day("typical", typical, 100) > 40_000 { panic("it needed over 2% of the counts") }
+
+  _ = check_day("most-sites", List.filled_by(5_000, _ => long_tailed_log(edit rng, 100)), 10)
+
+  longest_names = List.filled_by(3, _ => {
+    in_order(long_tailed_log(edit rng, 3_000)
+      .map(entry => { Entry { ..entry, file: entry.file.pad_start(2_048, '/') } }))
+  })
+
+  _ = check_day("longest-list", longest_names, 1_000)
+
+  // Equal counts leave no room for a threshold, so round 2 takes 2,000,000 counts in 255 MiB.
+  flat = List.filled_by(2_001_000, at => Entry { file: "/{at.zero_pad(130)}", count: 1 })
+  _ = check_day("largest-answer", [flat], 1_000)
+}
