@@ -85,11 +85,11 @@ pub spec fn excludes_unseen(sites: [Site], leaders: [Entry], size: Int) -> Bool 
 
 // The files that may still qualify. `leaders` is the top list by lower bounds.
 pub fn shortlist(sites: [Site], leaders: [Entry], size: ListSize) -> Set<Text> {
-  proved require excludes_unseen(sites, leaders, size)
-
   // A file is dismissed exactly when its upper bound can't qualify.
-  claim every file: Text {
-    result.has(file) == not is_shut_out(leaders, size, file, upper(sites, file))
+  claim if excludes_unseen(sites, leaders, size) {
+    every file: Text {
+      result.has(file) == not is_shut_out(leaders, size, file, upper(sites, file))
+    }
   }
 
   var files = Set<Text>()

@@ -6,8 +6,8 @@ import server/listener
 import server/rules
 import ./archive { TopList, Traffic, database }
 import ./ranking { ListSize }
-import ./rounds { Outcome }
-import ./site { Answer, Question, Site }
+import ./rounds { Outcome, Stopping }
+import ./site { Question, Site }
 import ./switchboard { Addressed, Switchboard }
 
 pub data Plan {
@@ -16,9 +16,6 @@ pub data Plan {
   call_window: Duration,    // For round 1, from the first call.
   round_timeout: Duration,  // For each later round.
 }
-
-// The server is shutting down, so a site's silence says nothing about that site.
-type Stopping {}
 
 pub fn serve(plan: Plan) {
   tasks.workers(
@@ -60,7 +57,7 @@ fn find_list(plan: Plan, day: Date) -> TopList {
       bytes: replies.values().sum(reply => reply.bytes),
     })
 
-    plan.site_names.map(name => replies.get(name).map(reply => Answer { ..reply.answer }))
+    plan.site_names.map(name => replies.get(name)?.answer)
   })
 
   summarize(plan.site_names, outcome, traffic)
@@ -81,6 +78,8 @@ fn ask(day: Date, questions: [Addressed], timeout: Duration) -> Map<Text, switch
   shared_state.change(Switchboard, (board, tx) => board.open_round(edit tx, day, questions))
   is_answered = switchboard.answers_for(day)
     .wait_until(timeout, () => shared_state.read(Switchboard, board => board.is_answered(day)))
+
+  // During a shutdown, a site's silence says nothing about that site.
   if not is_answered and (tasks.is_canceled() or listener.is_stopping()) { fail Stopping {} }
   shared_state.change(Switchboard, (board, tx) => board.close_round(edit tx, day))
 }

@@ -1,9 +1,14 @@
 // The three rounds that find a top list. Nothing here knows how a question reaches a site.
 part proofs/rounds
 
+import cores
+import tasks
 import ./bounds { excludes_unseen, lower, unseen_upper, upper }
 import ./ranking { Entry, ListSize, is_ahead, is_shut_out, is_top_list }
 import ./site { Answer, Counts, Question, Site, Threshold, count_in }
+
+// The work was canceled, as it is at a shutdown.
+pub data Stopping {}
 
 pub data Outcome { entries: List<Entry>, threshold: Threshold, sites: List<Site> }
 
@@ -19,8 +24,8 @@ pub spec fn total(full: [Counts], file: Str) -> Int { full.sum(counts => count_i
 pub fn find_top<E>(
   site_count: Size,
   size: ListSize,
-  ask: fn([Site], [Question?]) -> List<Answer?> fails E,
-) -> Outcome fails E {
+  ask: fn([Site], [Question?]) -> List<Frozen<Answer>?> fails E,
+) -> Outcome fails E | Stopping {
   // Whatever the sites didn't send, adding up their full counts would give this list.
   claim if succeeds {
     every full: List<Counts> {
@@ -46,7 +51,7 @@ pub fn find_top<E>(
   proof threshold_excludes_unseen(
     first_sites, first_leaders, threshold, sites, second_leaders, size,
   )
-  shortlist = Frozen.of(bounds.shortlist(sites, second_leaders, size))
+  shortlist = find_shortlist(sites, second_leaders, size)
   play_round(edit sites, sites.map(site => third_question(site, shortlist)), ask)
 
   entries = leaders(sites, size)
@@ -59,10 +64,22 @@ pub fn find_top<E>(
   Outcome { entries, threshold, sites }
 }
 
+// With millions of counts this takes seconds, in which other days' answers must still be read.
 fn leaders(sites: [Site], size: ListSize) -> List<Entry> {
-  claim is_top_list(result, size, file => lower(sites, file))
+  claim if succeeds { is_top_list(result, size, file => lower(sites, file)) }
 
-  ranking.top_list(bounds.lower_bounds(sites), size)
+  cores.compute(() => ranking.top_list(bounds.lower_bounds(sites), size)) else fail Stopping {}
+}
+
+fn find_shortlist(sites: [Site], best: [Entry], size: ListSize) -> Frozen<Set<Text>> {
+  proved require excludes_unseen(sites, best, size)
+  claim if succeeds {
+    every file: Text {
+      result.has(file) == not is_shut_out(best, size, file, upper(sites, file))
+    }
+  }
+
+  cores.compute(() => Frozen.of(bounds.shortlist(sites, best, size))) else fail Stopping {}
 }
 
 fn second_question(site: Site, threshold: Threshold) -> Question? {
@@ -85,8 +102,8 @@ spec fn all_narrow(sites: [Site], earlier: [Site]) -> Bool {
 fn play_round<E>(
   edit sites: List<Site>,
   questions: [Question?],
-  ask: fn([Site], [Question?]) -> List<Answer?> fails E,
-) fails E {
+  ask: fn([Site], [Question?]) -> List<Frozen<Answer>?> fails E,
+) fails E | Stopping {
   require questions.size == sites.size
   claim sites.size == old sites.size
   claim if succeeds {
@@ -99,6 +116,7 @@ fn play_round<E>(
     invariant every i in 0..at { has_played(old sites[i], questions[i], sites[i]) }
     invariant every i in at..sites.size { identical(sites[i], old sites[i]) }
 
+    if not tasks.yield_now() { fail Stopping {} }
     hear(edit sites[at], questions[at], answers[at])
   }
 }
@@ -108,7 +126,7 @@ spec fn has_played(earlier: Site, question: Question?, site: Site) -> Bool {
     and if question is some(asked) { site.has_settled(asked) } else { identical(site, earlier) }
 }
 
-fn hear(edit site: Site, question: Question?, answer: Answer?) {
+fn hear(edit site: Site, question: Question?, answer: Frozen<Answer>?) {
   claim has_played(old site, question, site)
 
   // A site is marked silent exactly when it leaves a question unanswered, and the mark stays.

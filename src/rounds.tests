@@ -24,7 +24,7 @@ fn play(full: [Counts], size: ListSize, patience: [Int]) -> Played {
     List.filled_by(full.size, at => {
       question = try questions[at]
       if asked.size > patience[at] { return none }
-      honest_answer(full[at], sites[at].counts, question)
+      Frozen.of(honest_answer(full[at], sites[at].counts, question))
     })
   })
 
