@@ -377,3 +377,20 @@ test "a shutdown in the middle of a round doesn't blame the sites" {
     expect read_list() == ["NONE {day}", "END"]
   })
 }
+
+test "a bad setting stops the server at the start" {
+  with_server(() => {
+    send_sigterm()
+    since = checkpoint()
+    start([
+      each(
+        "--top=0",
+        "--top=1001",
+        "--round-timeout=0s",
+        "SITE_TOKENS=",
+        "READER_TOKENS=team:{token_of("oslo")}",
+      ),
+    ])
+    expect since.exit_codes() == [2]
+  })
+}
