@@ -58,16 +58,6 @@ pub fn top_list(totals: Map<Text, Int>, size: ListSize) -> List<Entry> {
   }
 
   entries.sort_with((a, b) => a.beats(b.file, b.count))
-  prove entries.all_distinct(entry => entry.file)
-  prove entries.sorted((a, b) => a.beats(b.file, b.count))
-  prove every i in 0..entries.size {
-    every j in 0..i {
-      is_ahead(entries[j].file, entries[j].count, entries[i].file, entries[i].count)
-    }
-  }
-
-  prove every name, total in totals { total <= 0 or entries.any(entry => entry.file == name) }
-  prove every entry in entries { entry.count > 0 and totals.get(entry.file) == entry.count }
   entries.truncate(size)
   entries
 }

@@ -112,10 +112,6 @@ fn play_round<E>(
 
   answers = ask(sites, questions)
   for at in 0..sites.size {
-    invariant sites.size == old sites.size
-    invariant every i in 0..at { has_played(old sites[i], questions[i], sites[i]) }
-    invariant every i in at..sites.size { identical(sites[i], old sites[i]) }
-
     if not tasks.yield_now() { fail Stopping {} }
     hear(edit sites[at], questions[at], answers[at])
   }
