@@ -14,3 +14,16 @@
 5. Only a site itself can report its counts, and no count is added twice.
 6. Once a list is final, it's never changed or lost.
 7. A list takes three rounds at most, and says truthfully how much data it needed.
+
+## Other rules
+- A round ends as soon as every site that was asked has answered. Hanging up doesn't make a site silent until the deadline.
+- A site that misses a deadline is asked nothing more in that run. If it calls again meanwhile, another run follows straight after.
+- Each run starts from nothing, so a list only becomes final in a run that every site answers. Its figures on data are for that run alone.
+- A provisional list is replaced only by one with fewer silent sites.
+- A list is announced only once it's saved. A restart forgets the runs in progress, and the sites have to call again.
+- A published list keeps its size and its sites, even if the settings change later. Lists are kept forever.
+- A site can have started runs for at most four days at once. It can still join a run that another site started.
+- In round 3, a site that has fewer counts left than there are files to look up is asked for them all, with `ABOVE 0`.
+- A list is shorter than `--top` if fewer files were requested.
+- Names are compared as bytes, with no folding of case or URL escapes.
+- A site whose answer would be over the limits, or wouldn't fit in memory, can't give it, so that day stays provisional.
