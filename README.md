@@ -65,7 +65,7 @@ END
 | `--round-timeout` | 1m | How long rounds 2 and 3 each stay open |
 | `--data` | data | The folder for published lists |
 
-Make each token from 16 random bytes. There's no TLS, so use a private network or a tunnel.
+Make each token from 16 random bytes. There's no TLS, so use a private network or a tunnel. Each site holds a connection, so the limit on open files has to allow for them all.
 
 ## The protocol
 
@@ -115,7 +115,7 @@ The connection closes after an error, and a refused answer adds nothing.
 
 ## What's proved
 
-These are about the rounds themselves, in src/rounds.stet and the modules that it imports.
+These are about the rounds themselves, from the answers that they're given to the list that they produce.
 
 - **The list is exact.** For any full counts that fit what the coordinator has learned, the list has the files, totals and order that adding them up gives, ties included. Learning from an honest answer never rules out the site's real counts. A silent site is taken to have just what it sent.
 - **A file is dismissed exactly when its upper bound can't qualify.** That includes files that no site has mentioned.
