@@ -6,9 +6,9 @@ import server/listener
 import server/rules
 import ./archive { TopList, Traffic, database }
 import ./ranking { ListSize }
-import ./rounds { Outcome, Stopping }
-import ./site { Question, Site }
-import ./switchboard { Addressed, Switchboard }
+import ./rounds { Outcome, Stopping, has_missed_a_question, is_missed }
+import ./site { Answer, Question, Site }
+import ./switchboard { Addressed, Reply, Switchboard }
 
 pub data Plan {
   site_names: List<Text>,
@@ -46,24 +46,104 @@ fn try_to_publish(plan: Plan, day: Date) -> Bool {
 }
 
 fn find_list(plan: Plan, day: Date) -> TopList {
+  // A list is final only if every question that went to the switchboard had a reply from its site.
+  claim if succeeds and result.is_final() { all_have_replied() }
+
+  // It names exactly the sites that left a question unanswered, and is final if there are none.
+  claim if succeeds {
+    every name: Text {
+      result.silent_sites.has(name) == any at in 0..plan.site_names.size {
+        plan.site_names[at] == name and has_missed_a_question(at)
+      }
+    }
+  }
+
+  claim if succeeds {
+    result.is_final() == every at in 0..plan.site_names.size { not has_missed_a_question(at) }
+  }
+
   var traffic = List<Traffic>()
   outcome = rounds.find_top(plan.site_names.size, plan.size, (sites, questions) => {
-    timeout = if traffic.is_empty() { plan.call_window } else { plan.round_timeout }
-    addressed = address(plan.site_names, sites, questions)
-    replies = ask(day, addressed, timeout)
-    traffic.push(Traffic {
-      sites_asked: addressed.size,
-      counts: replies.values().sum(reply => reply.answer.counts.size),
-      bytes: replies.values().sum(reply => reply.bytes),
-    })
-
-    plan.site_names.map(name => replies.get(name)?.answer)
+    relay(plan, day, sites, questions, edit traffic)
   })
 
+  prove all_have_replied() or any relay(_, _, _, questions, _) returned answers {
+    any at in 0..plan.site_names.size { is_missed(questions, answers, at) }
+  }
+
+  prove all_have_replied() or any at in 0..plan.site_names.size { has_missed_a_question(at) }
+  prove all_have_replied() or outcome.sites.any(site => site.is_silent)
   summarize(plan.site_names, outcome, traffic)
 }
 
+// Puts one round's questions to the sites by name, and adds what it cost to `traffic`.
+fn relay(
+  plan: Plan,
+  day: Date,
+  sites: [Site],
+  questions: [Question?],
+  edit traffic: List<Traffic>,
+) -> List<Frozen<Answer>?> {
+  claim ask.calls.size <= 1
+
+  // Each site's question goes out under its name, and its answer is the reply with that name.
+  claim if succeeds {
+    last ask(day, addressed, _) returned replies
+      and is_addressed(addressed, plan.site_names, sites, questions)
+      and result.size == plan.site_names.size
+      and every at, name in plan.site_names { identical(result[at], replies.get(name)?.answer) }
+  }
+
+  claim if succeeds {
+    all_have_replied() or any at in 0..plan.site_names.size { is_missed(questions, result, at) }
+  }
+
+  timeout = if traffic.is_empty() { plan.call_window } else { plan.round_timeout }
+  addressed = address(plan.site_names, sites, questions)
+  replies = ask(day, addressed, timeout)
+  traffic.push(Traffic {
+    sites_asked: addressed.size,
+    counts: replies.values().sum(reply => reply.answer.counts.size),
+    bytes: replies.values().sum(reply => reply.bytes),
+  })
+
+  plan.site_names.map(name => replies.get(name)?.answer)
+}
+
+// So far, every question that went to the switchboard has had a reply from its site.
+spec fn all_have_replied() -> Bool {
+  every ask(_, addressed, _) returned replies {
+    every item in addressed { replies.has(item.name) }
+  }
+}
+
+spec fn is_for(item: Addressed, name: Str, site: Site, question: Question?) -> Bool {
+  item.name == name
+    and identical(item.site.value, site)
+    and identical(some(item.question), question)
+}
+
+// It has each site's question, and no others.
+spec fn is_addressed(
+  addressed: [Addressed],
+  names: [Text],
+  sites: [Site],
+  questions: [Question?],
+) -> Bool {
+  names.size <= min(sites.size, questions.size)
+    and every item in addressed {
+      any at in 0..names.size { is_for(item, names[at], sites[at], questions[at]) }
+    }
+    and every at in 0..names.size {
+      questions[at] is none
+        or addressed.any(item => is_for(item, names[at], sites[at], questions[at]))
+    }
+}
+
 fn address(names: [Text], sites: [Site], questions: [Question?]) -> List<Addressed> {
+  require names.size == sites.size == questions.size
+  claim is_addressed(result, names, sites, questions)
+
   var addressed = List<Addressed>()
   for at, name in names {
     question = questions[at] else continue
@@ -74,7 +154,7 @@ fn address(names: [Text], sites: [Site], questions: [Question?]) -> List<Address
 }
 
 // Returns the replies that came in time, by site name.
-fn ask(day: Date, questions: [Addressed], timeout: Duration) -> Map<Text, switchboard.Reply> {
+fn ask(day: Date, questions: [Addressed], timeout: Duration) -> Map<Text, Reply> {
   shared_state.change(Switchboard, (board, tx) => board.open_round(edit tx, day, questions))
   is_answered = switchboard.answers_for(day)
     .wait_until(timeout, () => shared_state.read(Switchboard, board => board.is_answered(day)))
@@ -88,6 +168,10 @@ fn summarize(names: [Text], outcome: Outcome, traffic: [Traffic]) -> TopList {
   require names.size == outcome.sites.size
   claim result.entries == outcome.entries
   claim result.is_final() == not outcome.sites.any(site => site.is_silent)
+  claim every name: Text {
+    result.silent_sites.has(name)
+      == any at in 0..names.size { names[at] == name and outcome.sites[at].is_silent }
+  }
 
   var silent_sites = List<Text>()
   for at, site in outcome.sites {

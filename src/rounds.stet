@@ -19,6 +19,15 @@ pub spec fn all_agree(sites: [Site], full: [Counts]) -> Bool {
 
 pub spec fn total(full: [Counts], file: Str) -> Int { full.sum(counts => count_in(counts, file)) }
 
+// So far, some round has had a question for this site, and no answer from it.
+pub spec fn has_missed_a_question(at: Int) -> Bool {
+  any put_questions(_, questions, _) returned answers { is_missed(questions, answers, at) }
+}
+
+pub spec fn is_missed(questions: [Question?], answers: [Frozen<Answer>?], at: Int) -> Bool {
+  0 <= at < min(questions.size, answers.size) and questions[at] is not none and answers[at] is none
+}
+
 // `ask` puts one round's questions to the sites, and returns each one's answer, or none if it had
 // no question or stayed silent. It must not return an answer that `Site.objection` refuses.
 pub fn find_top<E>(
@@ -36,7 +45,20 @@ pub fn find_top<E>(
   }
 
   claim if succeeds { result.sites.size == site_count }
+
+  // A site is marked silent exactly when it left a question unanswered, in any round.
+  claim if succeeds {
+    every at in 0..site_count { result.sites[at].is_silent == has_missed_a_question(at) }
+  }
+
+  // After that, it's asked nothing more.
+  claim before put_questions(sites, questions, _) {
+    questions.size == sites.size
+      and every at, site in sites { not site.is_silent or questions[at] is none }
+  }
+
   claim play_round.calls.size <= 3
+  claim put_questions.calls.size <= 3
 
   var sites = List.filled(site_count, Site.new())
   play_round(edit sites, sites.map(_ => Question.leaders(size)), ask)
@@ -105,16 +127,31 @@ fn play_round<E>(
   ask: fn([Site], [Question?]) -> List<Frozen<Answer>?> fails E,
 ) fails E | Stopping {
   require questions.size == sites.size
-  claim sites.size == old sites.size
+  claim sites.size == old sites.size and put_questions.calls.size <= 1
   claim if succeeds {
     every at in 0..sites.size { has_played(old sites[at], questions[at], sites[at]) }
   }
 
-  answers = ask(sites, questions)
+  claim if succeeds {
+    every at in 0..sites.size {
+      sites[at].is_silent == (old sites[at].is_silent or has_missed_a_question(at))
+    }
+  }
+
+  answers = put_questions(sites, questions, ask)
   for at in 0..sites.size {
     if not tasks.yield_now() { fail Stopping {} }
     hear(edit sites[at], questions[at], answers[at])
   }
+}
+
+// Every call of `ask` goes through here, so that claims can name its questions and answers.
+fn put_questions<E>(
+  sites: [Site],
+  questions: [Question?],
+  ask: fn([Site], [Question?]) -> List<Frozen<Answer>?> fails E,
+) -> List<Frozen<Answer>?> fails E {
+  ask(sites, questions)
 }
 
 spec fn has_played(earlier: Site, question: Question?, site: Site) -> Bool {

@@ -34,6 +34,8 @@ pub type Site {
   pub readonly is_silent: Bool = false,
   pub readonly looked_up: ProofOnly<Set<Text>> = proof_only(Set()),
 }
+  // Nothing more is expected of a silent site.
+  claim not @is_silent or @ceiling == 0
 
 pub fn Site.new() -> Site { Site {} }
 
