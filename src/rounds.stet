@@ -12,22 +12,6 @@ pub data Stopping {}
 
 pub data Outcome { entries: List<Entry>, threshold: Threshold, sites: List<Site> }
 
-// `full` has a set of full counts for each site, and none contradicts what's known of that site.
-pub spec fn all_agree(sites: [Site], full: [Counts]) -> Bool {
-  full.size == sites.size and every at in 0..sites.size { sites[at].agrees_with(full[at]) }
-}
-
-pub spec fn total(full: [Counts], file: Str) -> Int { full.sum(counts => count_in(counts, file)) }
-
-// So far, some round has had a question for this site, and no answer from it.
-pub spec fn has_missed_a_question(at: Int) -> Bool {
-  any put_questions(_, questions, _) returned answers { is_missed(questions, answers, at) }
-}
-
-pub spec fn is_missed(questions: [Question?], answers: [Frozen<Answer>?], at: Int) -> Bool {
-  0 <= at < min(questions.size, answers.size) and questions[at] is not none and answers[at] is none
-}
-
 // `ask` puts one round's questions to the sites, and returns each one's answer, or none if it had
 // no question or stayed silent. It must not return an answer that `Site.objection` refuses.
 pub fn find_top<E>(
@@ -40,6 +24,15 @@ pub fn find_top<E>(
     every full: List<Counts> {
       if all_agree(result.sites, full) {
         is_top_list(result.entries, size, file => total(full, file))
+      }
+    }
+  }
+
+  // If the answers were honest, the list is right for the sites' real counts.
+  claim if succeeds {
+    every full: List<Counts> {
+      if full.size == site_count and all_were_honest(full) {
+        is_right(result.entries, size, result.sites, full)
       }
     }
   }
@@ -81,6 +74,18 @@ pub fn find_top<E>(
     if all_agree(sites, full) { is_top_list(entries, size, file => total(full, file)) }
   } by {
     list_is_exact(second_sites, second_leaders, shortlist, sites, entries, size, full)
+  }
+
+  prove every full: List<Counts> {
+    if full.size == site_count and all_were_honest(full) { is_right(entries, size, sites, full) }
+  } by {
+    prove all_are_true(first_sites, full)
+    prove all_are_true(second_sites, full)
+    prove all_are_true(sites, full)
+    heard = counted(sites, full)
+    counted_agrees(sites, full)
+    list_is_exact(second_sites, second_leaders, shortlist, sites, entries, size, heard)
+    counted_list_is_right(entries, size, sites, full)
   }
 
   Outcome { entries, threshold, sites }
@@ -127,6 +132,7 @@ fn play_round<E>(
   ask: fn([Site], [Question?]) -> List<Frozen<Answer>?> fails E,
 ) fails E | Stopping {
   require questions.size == sites.size
+  proved require every at, site in sites { not site.is_silent or questions[at] is none }
   claim sites.size == old sites.size and put_questions.calls.size <= 1
   claim if succeeds {
     every at in 0..sites.size { has_played(old sites[at], questions[at], sites[at]) }
@@ -135,6 +141,12 @@ fn play_round<E>(
   claim if succeeds {
     every at in 0..sites.size {
       sites[at].is_silent == (old sites[at].is_silent or has_missed_a_question(at))
+    }
+  }
+
+  claim if succeeds {
+    every full: List<Counts> {
+      if all_are_true(old sites, full) and all_were_honest(full) { all_are_true(sites, full) }
     }
   }
 
@@ -160,11 +172,77 @@ spec fn has_played(earlier: Site, question: Question?, site: Site) -> Bool {
 }
 
 fn hear(edit site: Site, question: Question?, answer: Frozen<Answer>?) {
+  proved require not site.is_silent or question is none
   claim has_played(old site, question, site)
+
+  // Neither an honest answer nor silence rules out the site's real counts.
+  claim every full: Counts {
+    if (old site).is_true_to(full) and is_honest_reply(old site, question, answer, full) {
+      site.is_true_to(full)
+    }
+  }
 
   // A site is marked silent exactly when it leaves a question unanswered, and the mark stays.
   claim site.is_silent == (old site.is_silent or (question is not none and answer is none))
 
   asked = question else return
   if answer is some(given) { site.learn(asked, given) } else { site.fall_silent() }
+}
+
+// ## The terms that the claims use
+
+// `full` has a set of full counts for each site, and none contradicts what's known of that site.
+pub spec fn all_agree(sites: [Site], full: [Counts]) -> Bool {
+  full.size == sites.size and every at in 0..sites.size { sites[at].agrees_with(full[at]) }
+}
+
+pub spec fn total(full: [Counts], file: Str) -> Int { full.sum(counts => count_in(counts, file)) }
+
+// So far, some round has had a question for this site, and no answer from it.
+pub spec fn has_missed_a_question(at: Int) -> Bool {
+  any put_questions(_, questions, _) returned answers { is_missed(questions, answers, at) }
+}
+
+pub spec fn is_missed(questions: [Question?], answers: [Frozen<Answer>?], at: Int) -> Bool {
+  0 <= at < min(questions.size, answers.size) and questions[at] is not none and answers[at] is none
+}
+
+// So far, every answer has been honest, if `full` has each site's real counts.
+pub spec fn all_were_honest(full: [Counts]) -> Bool {
+  every put_questions(sites, questions, _) returned answers {
+    every at in 0..min(min(full.size, sites.size), min(questions.size, answers.size)) {
+      is_honest_reply(sites[at], questions[at], answers[at], full[at])
+    }
+  }
+}
+
+spec fn is_honest_reply(
+  site: Site,
+  question: Question?,
+  answer: Frozen<Answer>?,
+  full: Counts,
+) -> Bool {
+  if question is some(asked) and answer is some(given) {
+    site.is_honest(full, asked, given)
+  } else {
+    true
+  }
+}
+
+spec fn all_are_true(sites: [Site], full: [Counts]) -> Bool {
+  full.size == sites.size and every at in 0..sites.size { sites[at].is_true_to(full[at]) }
+}
+
+// What a list is made from: the real counts of each site that answered, and what the others sent.
+pub spec fn counted(sites: [Site], full: [Counts]) -> [Counts] {
+  range_list(0, min(sites.size, full.size))
+    .map(at => if sites[at].is_silent { sites[at].counts } else { full[at] })
+}
+
+// The list is exact for what was counted, and overstates nothing. If no site was silent, it's exact
+// for the real counts.
+pub spec fn is_right(entries: [Entry], size: Int, sites: [Site], full: [Counts]) -> Bool {
+  is_top_list(entries, size, file => total(counted(sites, full), file))
+    and every entry in entries { entry.count <= total(full, entry.file) }
+    and (sites.any(site => site.is_silent) or is_top_list(entries, size, file => total(full, file)))
 }

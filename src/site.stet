@@ -58,6 +58,15 @@ pub spec fn Site.agrees_with(self, full: Counts) -> Bool {
   }
 }
 
+// The same, except that a silent site may have more than it sent.
+pub spec fn Site.is_true_to(self, full: Counts) -> Bool {
+  if @is_silent {
+    every file: Text { @at_least(file) <= count_in(full, file) }
+  } else {
+    @agrees_with(full)
+  }
+}
+
 // No bound is looser than it was.
 pub spec fn Site.narrows(self, earlier: Site) -> Bool {
   @ceiling <= earlier.ceiling and every file: Text {

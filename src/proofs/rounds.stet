@@ -107,3 +107,28 @@ proof fn list_is_exact(
     total_is_within_bounds(sites, full, file)
   }
 }
+
+proof fn counted_agrees(sites: [Site], full: [Counts]) {
+  require all_are_true(sites, full)
+  claim all_agree(sites, counted(sites, full))
+}
+
+proof fn counted_is_no_more(sites: [Site], full: [Counts], file: Str) {
+  require all_are_true(sites, full)
+  claim total(counted(sites, full), file) <= total(full, file)
+  claim sites.any(site => site.is_silent) or total(counted(sites, full), file) == total(full, file)
+}
+
+proof fn counted_list_is_right(entries: [Entry], size: Int, sites: [Site], full: [Counts]) {
+  require all_are_true(sites, full)
+  require is_top_list(entries, size, file => total(counted(sites, full), file))
+  claim is_right(entries, size, sites, full)
+
+  prove every file: Text {
+    total(counted(sites, full), file) <= total(full, file)
+      and (sites.any(site => site.is_silent)
+        or total(counted(sites, full), file) == total(full, file))
+  } by {
+    counted_is_no_more(sites, full, file)
+  }
+}
