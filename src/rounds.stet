@@ -4,6 +4,7 @@ part proofs/rounds
 import cores
 import tasks
 import ./bounds { excludes_unseen, lower, unseen_upper, upper }
+import ./obedience { is_in_step, is_ready, obeys }
 import ./ranking { Entry, ListSize, is_ahead, is_shut_out, is_top_list }
 import ./site { Answer, Counts, Question, Site, Threshold, count_in }
 
@@ -37,6 +38,20 @@ pub fn find_top<E>(
     }
   }
 
+  // Sites that go by each question's text alone give honest answers.
+  claim if succeeds {
+    every full: List<Counts> {
+      not (full.size == site_count and all_have_obeyed(full)) or all_were_honest(full)
+    }
+  }
+
+  // Each question suits what such a site has sent, so `obedience_is_accepted` applies to it.
+  claim before put_questions(sites, questions, _) {
+    every full: List<Counts> {
+      if full.size == site_count and all_have_obeyed(full) { all_are_ready(sites, questions, full) }
+    }
+  }
+
   claim if succeeds { result.sites.size == site_count }
 
   // A site is marked silent exactly when it left a question unanswered, in any round.
@@ -55,11 +70,13 @@ pub fn find_top<E>(
 
   var sites = List.filled(site_count, Site.new())
   play_round(edit sites, sites.map(_ => Question.leaders(size)), ask)
+  prove honest_sites_are_known(sites) and obedient_sites_are_in_step(sites)
 
   spec first_sites = sites
   first_leaders = leaders(sites, size)
   threshold = bounds.threshold(sites, first_leaders, size)
   play_round(edit sites, sites.map(site => second_question(site, threshold)), ask)
+  prove honest_sites_are_known(sites) and obedient_sites_are_in_step(sites)
 
   spec second_sites = sites
   second_leaders = leaders(sites, size)
@@ -68,26 +85,10 @@ pub fn find_top<E>(
   )
   shortlist = find_shortlist(sites, second_leaders, size)
   play_round(edit sites, sites.map(site => third_question(site, shortlist)), ask)
+  prove honest_sites_are_known(sites)
 
   entries = leaders(sites, size)
-  prove every full: List<Counts> {
-    if all_agree(sites, full) { is_top_list(entries, size, file => total(full, file)) }
-  } by {
-    list_is_exact(second_sites, second_leaders, shortlist, sites, entries, size, full)
-  }
-
-  prove every full: List<Counts> {
-    if full.size == site_count and all_were_honest(full) { is_right(entries, size, sites, full) }
-  } by {
-    prove all_are_true(first_sites, full)
-    prove all_are_true(second_sites, full)
-    prove all_are_true(sites, full)
-    heard = counted(sites, full)
-    counted_agrees(sites, full)
-    list_is_exact(second_sites, second_leaders, shortlist, sites, entries, size, heard)
-    counted_list_is_right(entries, size, sites, full)
-  }
-
+  proof three_rounds_are_enough(second_sites, second_leaders, shortlist, sites, entries, size)
   Outcome { entries, threshold, sites }
 }
 
@@ -150,6 +151,16 @@ fn play_round<E>(
     }
   }
 
+  claim if succeeds {
+    every full: List<Counts> {
+      if all_are_ready(old sites, questions, full) and all_have_obeyed(full) {
+        all_were_honest(full) and every at in 0..sites.size {
+          questions[at] is some(:files(_)) or is_in_step(sites[at], full[at])
+        }
+      }
+    }
+  }
+
   answers = put_questions(sites, questions, ask)
   for at in 0..sites.size {
     if not tasks.yield_now() { fail Stopping {} }
@@ -185,8 +196,25 @@ fn hear(edit site: Site, question: Question?, answer: Frozen<Answer>?) {
   // A site is marked silent exactly when it leaves a question unanswered, and the mark stays.
   claim site.is_silent == (old site.is_silent or (question is not none and answer is none))
 
+  claim every full: Counts {
+    if is_ready(old site, question, full) and is_obedient_reply(old site, question, answer, full) {
+      is_honest_reply(old site, question, answer, full)
+        and (question is some(:files(_)) or is_in_step(site, full))
+    }
+  }
+
   asked = question else return
-  if answer is some(given) { site.learn(asked, given) } else { site.fall_silent() }
+  given = answer else return site.fall_silent()
+  spec earlier = site
+  site.learn(asked, given)
+  prove every full: Counts {
+    if is_ready(earlier, asked, full) and obeys(earlier, asked, given, full) {
+      earlier.is_honest(full, asked, given) and (asked is :files(_) or is_in_step(site, full))
+    }
+  } by {
+    obedience.obedience_is_honest(earlier, asked, given, full)
+    obedience.obedience_keeps_in_step(earlier, asked, given, site, full)
+  }
 }
 
 // ## The terms that the claims use
@@ -227,6 +255,33 @@ spec fn is_honest_reply(
   } else {
     true
   }
+}
+
+// So far, every answer has been just what the question's text called for.
+pub spec fn all_have_obeyed(full: [Counts]) -> Bool {
+  every put_questions(sites, questions, _) returned answers {
+    every at in 0..min(min(full.size, sites.size), min(questions.size, answers.size)) {
+      is_obedient_reply(sites[at], questions[at], answers[at], full[at])
+    }
+  }
+}
+
+spec fn is_obedient_reply(
+  site: Site,
+  question: Question?,
+  answer: Frozen<Answer>?,
+  full: Counts,
+) -> Bool {
+  if question is some(asked) and answer is some(given) {
+    obeys(site, asked, given, full)
+  } else {
+    true
+  }
+}
+
+spec fn all_are_ready(sites: [Site], questions: [Question?], full: [Counts]) -> Bool {
+  full.size == sites.size == questions.size
+    and every at in 0..sites.size { is_ready(sites[at], questions[at], full[at]) }
 }
 
 spec fn all_are_true(sites: [Site], full: [Counts]) -> Bool {

@@ -1,6 +1,19 @@
 // Why three rounds are enough.
 part of rounds
 
+spec fn honest_sites_are_known(sites: [Site]) -> Bool {
+  every full: List<Counts> {
+    not (full.size == sites.size and all_were_honest(full)) or all_are_true(sites, full)
+  }
+}
+
+spec fn obedient_sites_are_in_step(sites: [Site]) -> Bool {
+  every full: List<Counts> {
+    not (full.size == sites.size and all_have_obeyed(full))
+      or (all_were_honest(full) and every at in 0..sites.size { is_in_step(sites[at], full[at]) })
+  }
+}
+
 proof fn bounds_narrow(earlier: [Site], sites: [Site], file: Str) {
   require all_narrow(sites, earlier)
   claim lower(earlier, file) <= lower(sites, file) and upper(sites, file) <= upper(earlier, file)
@@ -130,5 +143,39 @@ proof fn counted_list_is_right(entries: [Entry], size: Int, sites: [Site], full:
         or total(counted(sites, full), file) == total(full, file))
   } by {
     counted_is_no_more(sites, full, file)
+  }
+}
+
+proof fn three_rounds_are_enough(
+  earlier: [Site],
+  before: [Entry],
+  shortlist: Set<Text>,
+  sites: [Site],
+  after: [Entry],
+  size: Int,
+) {
+  require all_narrow(sites, earlier) and size > 0
+  require is_top_list(before, size, file => lower(earlier, file))
+  require is_top_list(after, size, file => lower(sites, file))
+  require every file: Text {
+    shortlist.has(file) or is_shut_out(before, size, file, upper(earlier, file))
+  }
+
+  require every file in shortlist {
+    every site in sites { site.is_exact(file) }
+  }
+
+  claim every full: List<Counts> {
+    if all_agree(sites, full) { is_top_list(after, size, file => total(full, file)) }
+  } by {
+    list_is_exact(earlier, before, shortlist, sites, after, size, full)
+  }
+
+  claim every full: List<Counts> {
+    if all_are_true(sites, full) { is_right(after, size, sites, full) }
+  } by {
+    counted_agrees(sites, full)
+    list_is_exact(earlier, before, shortlist, sites, after, size, counted(sites, full))
+    counted_list_is_right(after, size, sites, full)
   }
 }
