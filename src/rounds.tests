@@ -1,19 +1,22 @@
 import sim
-import ./model
+import ./model { draw_sites }
+import ./protocol
 
 type Played { outcome: Outcome, questions: List<List<Question?>> }
 
-fn honest_answer(full: Counts, sent: Counts, question: Question) -> Answer {
-  unsent = model.in_order(full).filter(entry => not sent.has(entry.file))
-  chosen: List<Entry> = match question {
-    :leaders(size) => unsent.first_items(size)
-    :above(threshold) => unsent.filter(entry => entry.count > threshold)
-    :files(names) => unsent.filter(entry => names.has(entry.file))
-  }
+// The site only gets the question's text, and its answer comes back as text too.
+fn answer_by_text(full: Counts, site: Site, question: Question) -> Answer {
+  // This ties what the proofs assume of a site to the text that it's really sent.
+  tested claim obeys(site, question, result, full)
 
-  var counts = Counts()
-  for entry in chosen { counts[entry.file] = entry.count }
-  Answer { files_held: full.size, counts }
+  var text = ""
+  protocol.write_question(site, question, piece => text.add(piece))
+  reply = model.answer_text(full, model.files_to_send(full, text))
+  lines = reply.lines()
+  head = protocol.parse_answer_head(lines[0]) else panic("a bad head: {reply}")
+  counts = lines[1..].map(line => protocol.parse_count(line) else panic("a bad count: {line}"))
+  expect head.size == counts.size
+  Answer { files_held: head.files_held, counts: Map.of_pairs(counts) }
 }
 
 // Site `at` answers only the first `patience[at]` rounds.
@@ -24,7 +27,7 @@ fn play(full: [Counts], size: ListSize, patience: [Int]) -> Played {
     List.filled_by(full.size, at => {
       question = try questions[at]
       if asked.size > patience[at] { return none }
-      Frozen.of(honest_answer(full[at], sites[at].counts, question))
+      Frozen.of(answer_by_text(full[at], sites[at], question))
     })
   })
 
@@ -32,16 +35,6 @@ fn play(full: [Counts], size: ListSize, patience: [Int]) -> Played {
 }
 
 fn play_in_full(full: [Counts], size: ListSize) -> Played { play(full, size, full.map(_ => 3)) }
-
-// Few names and small counts, so that sites overlap and totals tie.
-fn draw_sites() -> List<Counts> {
-  highest = [2, 6, 40][Sim.below(3)]
-  List.filled_by(1 + Sim.below(4), _ => {
-    var counts = Counts()
-    for _ in 0..Sim.below(14) { counts["/{Sim.below(12)}"] = 1 + Sim.below(highest) }
-    counts
-  })
-}
 
 test "the list is what adding up every site's full counts gives" {
   simulate(() => {
