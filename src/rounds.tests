@@ -4,8 +4,13 @@ import ./protocol
 
 type Played { outcome: Outcome, questions: List<List<Question?>> }
 
+fn is_allowed_name(file: Str) -> Bool { protocol.parse_count("1 {file}") is not none }
+
 // The site only gets the question's text, and its answer comes back as text too.
 fn answer_by_text(full: Counts, site: Site, question: Question) -> Answer {
+  require full.all((file, _) => is_allowed_name(file))
+  require if question is :files(names) { names.all(file => is_allowed_name(file)) } else { true }
+
   // This ties what the proofs assume of a site to the text that it's really sent.
   tested claim obeys(site, question, result, full)
 
