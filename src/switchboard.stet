@@ -42,6 +42,11 @@ pub type Board {
   endings: Table<Date, Ending> = Table(),
   tickets_issued: Int = 0,
 }
+  // Once a question has been answered or withdrawn, its ticket is never good again.
+  claim every method except [visit_tables] { @revives_no_ticket(old self) }
+
+  // A reply only gets here by `deliver`.
+  claim every method except [visit_tables, deliver] { @adds_no_reply(old self) }
 
 pub shared port Switchboard = SharedState<Board>
 
@@ -64,6 +69,11 @@ pub fn new() -> SharedState<Board> { shared_state.new(Board {}, Board.visit_tabl
 // Joins the day's run, or starts one. Returns how many of the day's runs have already ended, or
 // none if this site has started too many.
 pub fn Board.call(edit self, edit tx: Tx, day: Date, name: Str) -> Int? {
+  // Calling again neither loses an answer nor reopens its question.
+  claim every other_day: Date {
+    every other: Text { @is_unchanged(old self, other_day, other) }
+  }
+
   if not @runs.has(day) {
     if @runs.count((_, run) => run.starter == name) >= max_runs_per_site { return none }
     @start_run(edit tx, day, name)
@@ -102,6 +112,21 @@ pub fn Board.deliver(
   ticket: Ticket,
   reply: Reply,
 ) -> Bool {
+  // A reply is taken exactly when its question is open, and that closes the question.
+  claim result == ((old self).request(day, name) is some(request) and request.ticket == ticket)
+  claim if result {
+    identical(@reply(day, name), some(reply)) and @request(day, name) is none
+  } else {
+    identical(self, old self)
+  }
+
+  // It counts for no other site or day.
+  claim every other_day: Date {
+    every other: Text {
+      (other_day == day and other == name) or @is_unchanged(old self, other_day, other)
+    }
+  }
+
   if not @awaits(day, name, ticket) { return false }
   edit run = @runs.at_to_edit(day)
   run.requests.remove(name)
@@ -117,35 +142,122 @@ pub fn Board.take_queued(edit self) -> Date? { @queued.pop_front() }
 pub data Addressed { name: Text, site: Frozen<Site>, question: Question }
 
 pub fn Board.open_round(edit self, edit tx: Tx, day: Date, questions: [Addressed]) {
-  @tickets_issued += 1
-  ticket = Ticket(@tickets_issued)
-  edit run = @runs.at_to_edit(day)
-  for Addressed { name, site, question } in questions {
-    run.requests.put(name, Request { ticket, site, question })
+  // Each site gets a question that was addressed to it, under a new ticket. No other site does.
+  claim every name: Text {
+    if questions.any(item => item.name == name) {
+      @request(day, name) is some(request)
+        and Int(request.ticket) > old @tickets_issued
+        and questions.any(item => item.name == name and item.became(request))
+    } else {
+      @is_unchanged(old self, day, name)
+    }
   }
 
+  claim @leaves_other_days(old self, day)
+
+  @tickets_issued += 1
+  @runs.at_to_edit(day).put_requests(Ticket(@tickets_issued), questions)
   tx.wake_all(news_of(day))
+}
+
+fn Run.put_requests(edit self, ticket: Ticket, questions: [Addressed]) {
+  claim identical(@replies, old @replies)
+  claim @has_requests(old self, ticket, questions)
+
+  for at, item in questions {
+    invariant @has_requests(old self, ticket, questions[..at])
+
+    @requests.put(item.name, Request { ticket, site: item.site, question: item.question })
+  }
 }
 
 pub fn Board.is_answered(self, day: Date) -> Bool { @runs.at(day).requests.is_empty() }
 
 // Withdraws the questions that are still open, and returns the replies by site name.
 pub fn Board.close_round(edit self, edit tx: Tx, day: Date) -> Map<Text, Reply> {
-  edit run = @runs.at_to_edit(day)
-  var replies = Map<Text, Reply>()
-  run.replies.each((name, reply) => replies.put(name, reply))
-  run.replies.retain((_, _) => false)
-  for name in run.requests.keys() { run.silent.push_back(name) }
-  run.requests.retain((_, _) => false)
+  // Each reply is handed over once, so no later round can count it again.
+  claim every name: Text { identical(result.get(name), (old self).reply(day, name)) }
+  claim every name: Text { @reply(day, name) is none and @request(day, name) is none }
+  claim @leaves_other_days(old self, day)
+
   tx.wake_all(news_of(day))
+  @runs.at_to_edit(day).take_replies()
+}
+
+fn Run.take_replies(edit self) -> Map<Text, Reply> {
+  claim every name: Text { identical(result.get(name), (old @replies).get(name)) }
+  claim every name: Text { @replies.get(name) is none and @requests.get(name) is none }
+
+  var replies = Map<Text, Reply>()
+  @replies.each((name, reply) => replies.put(name, reply))
+  for name in @requests.keys() { @silent.push_back(name) }
+  (@requests, @replies) = (Table(), Table())
   replies
 }
 
 // If a site came too late for this run, another follows.
 pub fn Board.end_run(edit self, edit tx: Tx, day: Date, is_published: Bool) {
+  // The next run starts from nothing.
+  claim every name: Text { @reply(day, name) is none and @request(day, name) is none }
+  claim @leaves_other_days(old self, day)
+
   latecomer = @runs.at(day).latecomer
   @runs.remove(day)
   @endings.put(day, Ending { number: @runs_ended(day) + 1, is_published })
   tx.wake_all(news_of(day))
   if is_published and latecomer is some(name) { @start_run(edit tx, day, name) }
+}
+
+// ## The terms that the claims use
+
+spec fn Board.request(self, day: Date, name: Str) -> Request? { @runs.get(day)?.requests.get(name) }
+
+spec fn Board.reply(self, day: Date, name: Str) -> Reply? { @runs.get(day)?.replies.get(name) }
+
+spec fn Addressed.became(self, request: Request) -> Bool {
+  identical(@site, request.site) and identical(@question, request.question)
+}
+
+spec fn Run.has_requests(self, earlier: Run, ticket: Ticket, questions: [Addressed]) -> Bool {
+  every name: Text {
+    if questions.any(item => item.name == name) {
+      @requests.get(name) is some(request)
+        and request.ticket == ticket
+        and questions.any(item => item.name == name and item.became(request))
+    } else {
+      identical(@requests.get(name), earlier.requests.get(name))
+    }
+  }
+}
+
+spec fn Board.is_unchanged(self, earlier: Board, day: Date, name: Str) -> Bool {
+  identical(@request(day, name), earlier.request(day, name))
+    and identical(@reply(day, name), earlier.reply(day, name))
+}
+
+spec fn Board.leaves_other_days(self, earlier: Board, day: Date) -> Bool {
+  every other_day: Date {
+    every name: Text { other_day == day or @is_unchanged(earlier, other_day, name) }
+  }
+}
+
+// Each open question either has a new ticket, or was open before.
+spec fn Board.revives_no_ticket(self, earlier: Board) -> Bool {
+  @tickets_issued >= earlier.tickets_issued and every day: Date {
+    every name: Text {
+      request = @request(day, name)
+      identical(request, earlier.request(day, name))
+        or request is none
+        or (request is some(fresh)
+          and earlier.tickets_issued < Int(fresh.ticket) <= @tickets_issued)
+    }
+  }
+}
+
+spec fn Board.adds_no_reply(self, earlier: Board) -> Bool {
+  every day: Date {
+    every name: Text {
+      @reply(day, name) is none or identical(@reply(day, name), earlier.reply(day, name))
+    }
+  }
 }
