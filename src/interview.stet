@@ -19,6 +19,8 @@ const shutdown_poll = 1s
 pub data Call { name: Text, day: Date }
 
 pub fn run(edit connection: Connection, call: Call) {
+  claim before put_question(_, asked, _) { asked == call }
+
   if database.state().is_final(call.day) {
     return connection.send(protocol.format_status(call.day, published_list(call.day)))
   }
@@ -69,6 +71,15 @@ fn wait_for_news(edit connection: Connection, call: Call, endings_heard: Int) ->
 }
 
 fn put_question(edit connection: Connection, call: Call, request: Request) {
+  // An answer only goes to the switchboard once it has passed the checks, and under the caller's
+  // name and the ticket of the question that it was sent.
+  claim before switchboard.Board.deliver(_, _, day, name, ticket, reply) {
+    day == call.day
+      and name == call.name
+      and ticket == request.ticket
+      and request.site.objection(request.question, reply.answer) is none
+  }
+
   var question_bytes = 0
   protocol.write_question(request.site, request.question, piece => {
     question_bytes += piece.size

@@ -8,10 +8,19 @@ import server/listener
 import server/saved_state
 import ./archive { database }
 import ./coordinator { Plan }
+import ./interview
+import ./protocol
 import ./ranking { ListSize }
 import ./site { max_sites }
 import ./switchboard { Switchboard }
 import ./talk { Access }
+
+// No other code reports a site's counts or shows a list, so the claims on these cover every way in.
+claim never uses switchboard.Board.deliver except [interview.put_question]
+claim never uses interview.put_question except [interview.run]
+claim never uses interview.run except [talk.serve_request]
+claim never uses protocol.format_list except [talk.look_up]
+claim never uses talk.look_up except [talk.serve_request]
 
 // Finds each day's most requested files across many edge sites.
 // SITE_TOKENS lists the sites, and READER_TOKENS who may read the lists, as name:token,name:token.

@@ -2,7 +2,8 @@
 import tasks
 import time
 import server/scenarios {
-  checkpoint, close, power_loss, send_sigterm, set_disk_fault, start, wait, write_bytes,
+  checkpoint, close, count_writes_containing, power_loss, send_sigterm, set_disk_fault, start, wait,
+  write_bytes,
 }
 
 with scenarios
@@ -104,6 +105,30 @@ test "a site's token and a reader's aren't interchangeable" {
   with_server(() => {
     expect send_last("stranger", "SITE {reader_token} {day}\n") == "ERR denied\n"
     expect send_last("stranger", "TOP {token_of("oslo")} {day}\n") == "ERR denied\n"
+  })
+}
+
+test "a stranger can't tell whether a day has a list, and no token is logged or saved" {
+  with_server(() => {
+    since = checkpoint()
+    requests = ["TOP wrong {day}", "TOP {token_of("oslo")} {day}", "SITE {reader_token} {day}"]
+    for request in requests {
+      expect send_last("stranger", "{request}\n") == "ERR denied\n"
+    }
+
+    play_round_1()
+    expect send_last("lima", "COUNTS 0 OF 1\n") == "ERR untrue changed\n"
+    _ = call("lima")
+    play_round_2()
+    play_round_3()
+    expect read_list() == final_list
+    for request in requests {
+      expect send_last("stranger", "{request}\n") == "ERR denied\n"
+    }
+
+    // These searches do find a text that's there.
+    expect since.places_reached("lima") == [:log] and count_writes_containing("/map.js") > 0
+    expect since.places_reached("token-of") == [] and count_writes_containing("token-of") == 0
   })
 }
 

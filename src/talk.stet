@@ -23,6 +23,18 @@ pub fn handle_connection(edit connection: Connection, access: Access) {
 }
 
 fn serve_request(edit connection: Connection, access: Access) {
+  // A caller only reports as the site whose token it gave.
+  claim before interview.run(_, call) {
+    any sign_in(_, _, tokens) returned name {
+      name == call.name and identical(tokens, access.sites)
+    }
+  }
+
+  // Only a reader's token gets a list.
+  claim before look_up(_) {
+    any sign_in(_, _, tokens) returned _ { identical(tokens, access.readers) }
+  }
+
   connection.mark_idle()
   request = protocol.parse_request(connection.read_line(max_line_size)) else fail Refusal.syntax
   match request {
@@ -40,6 +52,12 @@ fn serve_request(edit connection: Connection, access: Access) {
 
 // Returns the name of the token's owner.
 fn sign_in(connection: Connection, token: Str, tokens: Tokens) -> Text {
+  claim if succeeds {
+    any auth_throttle.verify_token_text(_, given, known) returned :valid(name) {
+      given == token and identical(known, tokens) and name == result
+    }
+  }
+
   match auth_throttle.verify_token_text(connection.socket, token, tokens) {
     :valid(name) => name
     :invalid => fail Refusal.denied
