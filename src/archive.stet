@@ -26,7 +26,8 @@ pub const database = saved_state.Database<Archive>.new()
 pub Archive is saved_state.Stored {
   fn rules(before: Archive, after: Archive, edit tx: saved_state.Tx) {
     finals_are_kept = after.lists.all_old_rows(before.lists, list => not list.is_final())
-    tx.guard_rule("a final list is never changed or removed", finals_are_kept)
+    kept = tx.keeps_rule("a final list is never changed or removed", finals_are_kept)
+    proved require kept
   }
 }
 
@@ -45,6 +46,17 @@ fn TopList.improves_on(self, published: TopList) -> Bool {
 
 // Keeps the day's earlier list, unless more sites answered for this one.
 pub fn Archive.publish(edit self, day: Date, list: TopList) {
+  claim if (old self).list_for(day) is some(published)
+      and published.silent_sites.size <= list.silent_sites.size {
+    @list_for(day) == published
+  } else {
+    @list_for(day) == list
+  }
+
+  claim every other: Date {
+    other == day or @list_for(other) == (old self).list_for(other)
+  }
+
   if @lists.get(day) is some(published) and not list.improves_on(published) { return }
   @lists.put(day, list)
 }

@@ -4,6 +4,7 @@ import tasks
 import time { Date }
 import server/listener
 import server/rules
+import server/saved_state
 import ./archive { TopList, Traffic, database }
 import ./ranking { ListSize }
 import ./rounds { Outcome, Stopping, has_missed_a_question, is_missed }
@@ -35,6 +36,13 @@ pub fn serve(plan: Plan) {
 }
 
 fn try_to_publish(plan: Plan, day: Date) -> Bool {
+  // What's saved for the day is the list that was found for it, and success means that it's saved.
+  claim before archive.Archive.publish(_, saved_day, saved) {
+    saved_day == day and any find_list(_, asked) returned found { asked == day and found == saved }
+  }
+
+  claim if result { saved_state.Database.change returned _ }
+
   list = find_list(plan, day) catch Stopping(_) { return false }
   database.change(rules.no_caller(), (archive, _) => archive.publish(day, list)) catch e {
     Log.line("can't save the list for {day}: {e}")

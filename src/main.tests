@@ -9,6 +9,7 @@ import server/scenarios {
 with scenarios
 
 const reader_token = "token-of-the-reader"
+const listen_flag = "--listen=127.0.0.1:8090"  // A restart with any flag has to repeat this one.
 const day = "2020-01-06"
 const sites: List<Text> = ["lima", "oslo"]
 
@@ -19,7 +20,7 @@ fn with_server(scenario: fn()) {
   scenarios.run(
     main,
     settings: [
-      "--listen=127.0.0.1:8090",
+      listen_flag,
       "--top=2",
       "--call-window=30s",
       "--round-timeout=10s",
@@ -369,6 +370,18 @@ test "whatever fails, a list that was called final is kept" {
     start([])
     list = read_list()
     expect list == final_list or (list == ["NONE {day}", "END"] and not reply.contains("FINAL"))
+  })
+}
+
+test "a final list outlasts a change of sites and size" {
+  with_server(() => {
+    play_round_1()
+    play_round_2()
+    play_round_3()
+    send_sigterm()
+    start([listen_flag, "--top=1", "SITE_TOKENS=perth:{token_of("perth")}"])
+    expect call("perth") == "FINAL {day}\n"
+    expect read_list() == final_list
   })
 }
 
