@@ -416,19 +416,21 @@ test "a shutdown in the middle of a round doesn't blame the sites" {
   })
 }
 
-test "a bad setting stops the server at the start" {
+test "a bad setting stops the server at the start, and the log says why" {
+  too_many_sites = List.filled_by(5_001, at => "{at}:{token_of("{at}")}").join(",")
+  (setting, reason) = each(
+    ("--top=0", "--top"),
+    ("--top=1001", "--top"),
+    ("--round-timeout=0s", "more than zero"),
+    ("--call-window=0s", "more than zero"),
+    ("SITE_TOKENS=", "SITE_TOKENS"),
+    ("SITE_TOKENS={too_many_sites}", "from 1 to 5000 sites"),
+    ("READER_TOKENS=team:{token_of("oslo")}", "is in both"),
+  )
   with_server(() => {
     send_sigterm()
     since = checkpoint()
-    start([
-      each(
-        "--top=0",
-        "--top=1001",
-        "--round-timeout=0s",
-        "SITE_TOKENS=",
-        "READER_TOKENS=team:{token_of("oslo")}",
-      ),
-    ])
-    expect since.exit_codes() == [2]
+    start([listen_flag, setting])
+    expect since.exit_codes() == [2] and since.was_logged(reason)
   })
 }
