@@ -345,6 +345,24 @@ test "a site that calls too late for one run gets another straight after it" {
   })
 }
 
+test "coming late doesn't let a site start the rounds for a fifth day" {
+  with_server(() => {
+    play_round_1_without_oslo()
+    for number in 1..=4 {
+      expect send("{number}", "SITE {token_of("oslo")} 2020-01-0{number}\n") == "LEADERS 2\n"
+    }
+
+    expect call("oslo") == ""
+    expect send("lima", "COUNTS 0 OF 1000\n") == "PROVISIONAL {day}\nLEADERS 2\n"
+
+    // Every day that lima may still start gets its question at once.
+    for number in 1..=4 {
+      reply = send("lima-{number}", "SITE {token_of("lima")} 2020-02-0{number}\n")
+      expect reply == if number < 4 { "LEADERS 2\n" } else { "ERR busy\n" }
+    }
+  })
+}
+
 test "a run that hears from no more sites leaves the provisional list as it was" {
   with_server(() => {
     play_round_1_without_oslo()

@@ -33,7 +33,7 @@ type Run {
   requests: Table<Text, Request> = Table(),
   replies: Table<Text, Reply> = Table(),
   silent: KeyQueue<Text> = KeyQueue(),
-  latecomer: Text? = none,  // A site that has called since this run gave up on it.
+  has_latecomer: Bool = false,  // A site has called since this run gave up on it.
 }
 
 pub type Board {
@@ -81,7 +81,7 @@ pub fn Board.call(edit self, edit tx: Tx, day: Date, name: Str) -> Int? {
 
   // Starting over at once would let one unreliable site hold up the list forever.
   edit run = @runs.at_to_edit(day)
-  if run.silent.has(name) { run.latecomer = name }
+  if run.silent.has(name) { run.has_latecomer = true }
   @runs_ended(day)
 }
 
@@ -195,17 +195,18 @@ fn Run.take_replies(edit self) -> Map<Text, Reply> {
   replies
 }
 
-// If a site came too late for this run, another follows.
+// If a site came too late for this run, another follows. It counts toward the same starter's limit,
+// since the latecomer may have no room left under its own.
 pub fn Board.end_run(edit self, edit tx: Tx, day: Date, is_published: Bool) {
   // The next run starts from nothing.
   claim every name: Text { @reply(day, name) is none and @request(day, name) is none }
   claim @leaves_other_days(old self, day)
 
-  latecomer = @runs.at(day).latecomer
+  (starter, has_latecomer) = (@runs.at(day).starter, @runs.at(day).has_latecomer)
   @runs.remove(day)
   @endings.put(day, Ending { number: @runs_ended(day) + 1, is_published })
   tx.wake_all(news_of(day))
-  if is_published and latecomer is some(name) { @start_run(edit tx, day, name) }
+  if is_published and has_latecomer { @start_run(edit tx, day, starter) }
 }
 
 // ## The terms that the claims use

@@ -4,13 +4,15 @@ fn reply(bytes: Int) -> Reply {
   Reply { answer: Frozen.of(Answer { files_held: 0, counts: Map() }), bytes }
 }
 
-// Asks oslo and lima, and returns the round's ticket.
-fn ask_both(edit board: Board, edit tx: Tx) -> Ticket {
-  questions = ["oslo", "lima"].map(name => {
+fn questions_for_both() -> List<Addressed> {
+  ["oslo", "lima"].map(name => {
     Addressed { name, site: Frozen.of(Site.new()), question: :leaders(1) }
   })
+}
 
-  board.open_round(edit tx, day, questions)
+// Asks oslo and lima, and returns the round's ticket.
+fn ask_both(edit board: Board, edit tx: Tx) -> Ticket {
+  board.open_round(edit tx, day, questions_for_both())
   :asked(request) = (board.news(day, "oslo", board.runs_ended(day)) else panic("no news"))
     else panic("oslo wasn't asked")
   request.ticket
@@ -57,4 +59,30 @@ test "a site that has started too many runs can still join another's" {
   expect board.call(edit tx, day, "oslo") is none
   expect board.call(edit tx, day, "lima") == 0
   expect board.call(edit tx, day, "oslo") == 0
+}
+
+type Caller = lima | oslo
+type DayOfMonth = Int where 1 <= it <= 10
+type Step = call(Caller, DayOfMonth) | time_out(DayOfMonth) | end(DayOfMonth)
+
+// The coordinator has just enough workers for that many, so a further run would wait for one.
+test "no site ever has more than four runs to its name" (steps: List<Step>) {
+  var board = Board {}, tx = Tx.for_test()
+  for number in 1..=3 { _ = board.call(edit tx, day.with_day(number), "oslo") }
+  for step in steps {
+    match step {
+      :call(caller, number) => { _ = board.call(edit tx, day.with_day(number), caller.name) }
+      :time_out(number) => if board.runs.has(day.with_day(number)) {
+        board.open_round(edit tx, day.with_day(number), questions_for_both())
+        _ = board.close_round(edit tx, day.with_day(number))
+      }
+      :end(number) => if board.runs.has(day.with_day(number)) {
+        board.end_run(edit tx, day.with_day(number), is_published: true)
+      }
+    }
+
+    for caller in Caller.all {
+      expect board.runs.count((_, run) => run.starter == caller.name) <= 4
+    }
+  }
 }
