@@ -83,13 +83,13 @@ fn expected_ranks(logs: [Log], size: Int) -> List<Text> {
   ranks
 }
 
-// Returns how many counts the server needed.
-fn check_day(name: Literal, logs: [Log], size: Int) -> Int {
+fn server_port() -> net.Port { settings.port("PORT") else panic("PORT isn't set") }
+
+fn start_server(name: Literal, site_count: Size, size: Int) -> exec.Child {
   program = Env.get("PROGRAM") else panic("PROGRAM isn't set")
-  port = settings.port("PORT") else panic("PORT isn't set")
-  site_tokens = List.filled_by(logs.size, site => "{site}:{token_of(site)}").join(",")
+  site_tokens = List.filled_by(site_count, site => "{site}:{token_of(site)}").join(",")
   command = exec.any_program(program, [
-    "--listen=127.0.0.1:{port}",
+    "--listen=127.0.0.1:{server_port()}",
     "--top={size}",
     "--data={name}",
     "--round-timeout=5m",
@@ -104,13 +104,22 @@ fn check_day(name: Literal, logs: [Log], size: Int) -> Int {
   }) else panic("the server didn't start")
 
   if Exec.stream(server, :output)?.next() is none { panic("the server didn't start") }
+  server
+}
 
+fn stop_server(server: exec.Child) {
+  if exec.stop(server, :term, 10s) is not :exited(0) { panic("the server didn't stop cleanly") }
+}
+
+// Returns how many counts the server needed.
+fn check_day(name: Literal, logs: [Log], size: Int) -> Int {
+  (server, port) = (start_server(name, logs.size, size), server_port())
   started_at = Clock.monotonic()
   _ = tasks.map_index(logs.size, site => play_site(port, site, logs[site]))
   elapsed = Clock.monotonic() - started_at
 
   lines = read_list(port)
-  if exec.stop(server, :term, 10s) is not :exited(0) { panic("the server didn't stop cleanly") }
+  stop_server(server)
   if lines.filter(line => line.starts_with("RANK ")) != expected_ranks(logs, size) {
     panic("{name}: the list isn't the sum of the full counts")
   }
@@ -120,6 +129,47 @@ fn check_day(name: Literal, logs: [Log], size: Int) -> Int {
   if number(full) != logs.sum(log => log.size) { panic("{name}: wrong number of full counts") }
   Console.print("{name}: {summary} in {elapsed}")
   number(needed)
+}
+
+// Calls as the only site, sends `head` and `lines` counts that come to `bytes` in all, and expects
+// this reply. Its question is round 2's, and it answers round 1 first if that's still open.
+fn send_long_answer(head: Str, lines: Int, bytes: Int, reply: Str) {
+  socket = net.connect("127.0.0.1", server_port())
+  var connection = listener.wrap_outgoing(socket.id(), 1m)
+  connection.send("SITE {token_of(0)} {day}\n")
+  var question = read_line(edit connection)
+  if question == "LEADERS 1" {
+    connection.send("COUNTS 1 OF {lines + 1}\n1 /\n")
+    question = read_line(edit connection)
+  }
+
+  if question != "ABOVE 0 SKIP 1" { panic("the site was told: {question}") }
+  connection.send(head)
+  var left = bytes - head.size
+  for at in 0..lines {
+    line_size = left / (lines - at)
+    connection.send("1 /{at.zero_pad(6).pad_end(line_size - 4, 'x')}\n")
+    left -= line_size
+  }
+
+  heard = read_line(edit connection)
+  if heard != reply { panic("an answer of {bytes} bytes got: {heard}") }
+}
+
+fn check_answer_limit() {
+  (limit, lines) = (256 << 20, 140_000)
+  server = start_server("answer-limit", 1, 1)
+  head = "COUNTS {lines} OF {lines + 1}\n"
+  send_long_answer(head, lines, limit + 1, "ERR too_large")
+
+  // The server doesn't wait for the rest of an answer that's already too long.
+  send_long_answer("COUNTS 2000000 OF 2000001\n", lines, limit + 1, "ERR too_large")
+
+  // Neither refusal added anything, and the site can still give an answer that just fits.
+  send_long_answer(head, lines, limit, "FINAL {day}")
+  round_2 = "ROUND 2 SITES 1 COUNTS {lines} BYTES {limit + "ABOVE 0 SKIP 1\n".size}"
+  if not read_list(server_port()).has(round_2) { panic("the list doesn't say: {round_2}") }
+  stop_server(server)
 }
 
 // The nth file gets about 1/n of the first one's requests, and each site has its own tastes.
@@ -146,4 +196,6 @@ fn main() {
   // Equal counts leave no room for a threshold, so round 2 takes 2,000,000 counts in 255 MiB.
   flat = List.filled_by(2_001_000, at => Entry { file: "/{at.zero_pad(130)}", count: 1 })
   _ = check_day("largest-answer", [flat], 1_000)
+
+  check_answer_limit()
 }
