@@ -80,6 +80,7 @@ fn find_list(plan: Plan, day: Date) -> TopList {
   }
 
   prove all_have_replied() or any at in 0..plan.site_names.size { has_missed_a_question(at) }
+  prove all_have_replied() or any at in 0..outcome.sites.size { outcome.sites[at].is_silent }
   prove all_have_replied() or outcome.sites.any(site => site.is_silent)
   summarize(plan.site_names, outcome, traffic)
 }

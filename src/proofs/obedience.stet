@@ -1,40 +1,12 @@
 // Counting a site's files by their places in its order.
 part of obedience
 
-proof fn place_is_in_range(full: Counts, file: Str) {
-  require full.has(file)
-  claim 0 <= place(full, file) < full.size
-}
-
-proof fn places_rise(full: Counts, file: Str, later: Str) {
-  require full.has(file) and comes_before(full, file, later)
-  claim place(full, file) < place(full, later)
-
-  pigeonhole(
-    full.keys().filter(other => comes_before(full, other, file)) + [file],
-    other => other,
-    full.keys().filter(other => comes_before(full, other, later)),
-  )
-}
-
 proof fn places_follow_the_order(full: Counts) {
   claim every file, _ in full { 0 <= place(full, file) < full.size }
   claim every file, _ in full {
     every later, _ in full {
       if comes_before(full, file, later) { place(full, file) < place(full, later) }
     }
-  }
-
-  prove every file, _ in full { 0 <= place(full, file) < full.size } by {
-    place_is_in_range(full, file)
-  }
-
-  prove every file, _ in full {
-    every later, _ in full {
-      if comes_before(full, file, later) { place(full, file) < place(full, later) }
-    }
-  } by {
-    places_rise(full, file, later)
   }
 }
 

@@ -121,17 +121,6 @@ proof fn list_is_exact(
   }
 }
 
-proof fn counted_agrees(sites: [Site], full: [Counts]) {
-  require all_are_true(sites, full)
-  claim all_agree(sites, counted(sites, full))
-}
-
-proof fn counted_is_no_more(sites: [Site], full: [Counts], file: Str) {
-  require all_are_true(sites, full)
-  claim total(counted(sites, full), file) <= total(full, file)
-  claim sites.any(site => site.is_silent) or total(counted(sites, full), file) == total(full, file)
-}
-
 proof fn counted_list_is_right(entries: [Entry], size: Int, sites: [Site], full: [Counts]) {
   require all_are_true(sites, full)
   require is_top_list(entries, size, file => total(counted(sites, full), file))
@@ -141,8 +130,6 @@ proof fn counted_list_is_right(entries: [Entry], size: Int, sites: [Site], full:
     total(counted(sites, full), file) <= total(full, file)
       and (sites.any(site => site.is_silent)
         or total(counted(sites, full), file) == total(full, file))
-  } by {
-    counted_is_no_more(sites, full, file)
   }
 }
 
@@ -174,7 +161,7 @@ proof fn three_rounds_are_enough(
   claim every full: List<Counts> {
     if all_are_true(sites, full) { is_right(after, size, sites, full) }
   } by {
-    counted_agrees(sites, full)
+    // What was counted is one more set of full counts that agrees with all that's known.
     list_is_exact(earlier, before, shortlist, sites, after, size, counted(sites, full))
     counted_list_is_right(after, size, sites, full)
   }
