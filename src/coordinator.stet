@@ -8,7 +8,7 @@ import server/saved_state
 import ./archive { TopList, Traffic, database }
 import ./ranking { ListSize }
 import ./rounds { Outcome, Stopping, has_missed_a_question, is_missed }
-import ./site { Answer, Question, Site }
+import ./site { Answer, Counts, Question, Site }
 import ./switchboard { Addressed, Reply, Switchboard }
 
 pub data Plan {
@@ -68,6 +68,15 @@ fn find_list(plan: Plan, day: Date) -> TopList {
 
   claim if succeeds {
     result.is_final() == every at in 0..plan.site_names.size { not has_missed_a_question(at) }
+  }
+
+  // If the sites did as they were asked, a final list is the sum of their full counts.
+  claim if succeeds and result.is_final() {
+    every full: List<Counts> {
+      if full.size == plan.site_names.size and rounds.all_have_obeyed(full) {
+        ranking.is_top_list(result.entries, plan.size, file => rounds.total(full, file))
+      }
+    }
   }
 
   var traffic = List<Traffic>()
