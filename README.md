@@ -115,16 +115,34 @@ The connection closes after an error, and a refused answer adds nothing.
 
 ## What's proved
 
-These are about the rounds themselves, from the answers that they're given to the list that they produce.
+**The rounds,** from the answers that they're given to the list that's saved:
 
-- **The list is exact.** For any full counts that fit what the coordinator has learned, the list has the files, totals and order that adding them up gives, ties included. Learning from an honest answer never rules out the site's real counts. A silent site is taken to have just what it sent.
+- **A final list is exact.** If each site answers as the protocol says, the list has the files, totals and order that adding up their full counts gives, ties included.
+- **A provisional list is exact for what was heard:** the full counts of the sites that answered, and what the silent ones had sent. If their answers followed the protocol, no total is too high.
+- **`SKIP n` leaves out just what the site has already sent,** if it follows the protocol. Its answers then never contradict what's known of it.
 - **A file is dismissed exactly when its upper bound can't qualify.** That includes files that no site has mentioned.
 - **There are at most three rounds.**
-- **A site is marked silent exactly when a question to it comes back unanswered,** and a list is final exactly when no site has that mark.
+- **A list is final exactly when every question was answered.** Otherwise it names exactly the sites that left one unanswered, in any round. Such a site is asked nothing more in that run.
+- **Each question is addressed to its site by name,** and only the reply under that name is taken as its answer.
 
-Two rules are checked at run time: an answer is learned from only if it passes the checks behind `ERR untrue`, and the store refuses any change to a final list.
+**Around the rounds,** one step at a time:
 
-The rest is only tested. That covers the protocol, tokens and deadlines, that each answer reaches the right site's record once, that honest answers are accepted, the figures on data, running the rounds again, and that a list survives a crash. The rounds are also compared with plain sums, on random sites and through the built server at the largest sizes.
+- **Only a site itself can report its counts.** An answer is passed on only under the name whose token the caller gave. Only a reader's token gets a list.
+- **The switchboard takes each answer once.** It takes one exactly when its question is open, and for no other site or day. A question that's been answered or withdrawn never reopens, calling again changes no question or answer, and the end of a round hands each answer over once.
+- **No code can change or remove a final list.** Publishing replaces a provisional list exactly when the new one has fewer silent sites. This assumes that Stet's store works as documented.
+
+Two rules are checked on every call: an answer is learned from only if it passes the checks behind `ERR untrue`, and the store refuses any change to a final list.
+
+## What's only tested
+
+- **The text of the protocol.** The proofs take a question to mean what src/obedience.stet says. Random sites that see only the text are compared with that, and with plain sums.
+- **How the steps above fit together** across tasks and connections, with deadlines, and with running the rounds again. src/drawn_sites.tests plays random sites against the whole server. They go silent, break their connections, answer twice and call late, and each list, its `SILENT` lines and its figures on data have to match what they saw and sent.
+- **That a run ends,** and in time. The proofs are about the runs that do.
+- **The figures on data,** the limit of four days at once, and the checking of a token itself.
+- **That a list survives a crash,** and is announced only once it's saved.
+- **The largest sizes,** through the built server in test/run.stet. That includes an answer of exactly 256 MiB, and one that's a byte over.
+
+No test covers the `ERR busy` that's sent when memory or connections run short, or after many wrong tokens.
 
 Sites are trusted. One that hides a file or invents a count, without contradicting itself, makes the list wrong.
 
@@ -132,6 +150,7 @@ Sites are trusted. One that hides a file or invents a count, without contradicti
 
 | In src/ | Job |
 |-|-|
-| ranking, site, bounds, rounds, proofs/ | The order of a list, what's known of one site, the bounds over all sites, and the three rounds |
+| ranking, site, bounds, rounds | The order of a list, what's known of one site, the bounds over all sites, and the three rounds |
+| obedience, proofs/ | Only for proofs: what it means for a site to do as it's asked, and the lemmas |
 | coordinator, switchboard, archive | Running a day's rounds against the clock, carrying questions and answers, and the saved lists |
 | main, talk, interview, protocol | Settings, sign-in, a site's call, and the text of each message |
