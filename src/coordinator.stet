@@ -88,9 +88,14 @@ fn find_list(plan: Plan, day: Date) -> TopList {
     any at in 0..plan.site_names.size { is_missed(questions, answers, at) }
   }
 
+  // Naming the site that missed a question keeps the search short.
   prove all_have_replied() or any at in 0..plan.site_names.size { has_missed_a_question(at) }
-  prove all_have_replied() or any at in 0..outcome.sites.size { outcome.sites[at].is_silent }
-  prove all_have_replied() or outcome.sites.any(site => site.is_silent)
+  prove every at in 0..plan.site_names.size {
+    if has_missed_a_question(at) { outcome.sites.any(site => site.is_silent) }
+  } by {
+    prove outcome.sites[at].is_silent
+  }
+
   summarize(plan.site_names, outcome, traffic)
 }
 
