@@ -179,6 +179,12 @@ fn long_tailed_log(edit rng: random.Rng, files: Int) -> Log {
   }))
 }
 
+// One leader and then a flat tail, all of files that no other site has.
+fn regional_log(region: Str, files: Size, count: Int, digits: Size) -> Log {
+  tail = List.filled_by(files, at => Entry { file: "{region}/{at.zero_pad(digits)}", count })
+  [Entry { file: region, count: 100 }] + tail
+}
+
 fn main() {
   var rng = random.new(1)
   typical = List.filled_by(100, _ => long_tailed_log(edit rng, 20_000))
@@ -196,6 +202,14 @@ fn main() {
   // Equal counts leave no room for a threshold, so round 2 takes 2,000,000 counts in 255 MiB.
   flat = List.filled_by(2_001_000, at => Entry { file: "/{at.zero_pad(130)}", count: 1 })
   _ = check_day("largest-answer", [flat], 1_000)
+
+  // The last site has fewer counts left than the shortlist has files, but they're over 256 MiB.
+  long_shortlist = [
+    regional_log("/a", 70_005, 90, 6),
+    regional_log("/b", 70_005, 90, 6),
+    regional_log("/c", 140_000, 1, 2_000),
+  ]
+  _ = check_day("long-shortlist", long_shortlist, 1)
 
   check_answer_limit()
 }
