@@ -115,6 +115,11 @@ fn second_question(site: Site, threshold: Threshold) -> Question? {
 }
 
 fn third_question(site: Site, shortlist: Frozen<Set<Text>>) -> Question? {
+  // A site is asked for more than the shortlist only if that can't make its answer too large.
+  claim result is none
+    or identical(result, some(Question.files(shortlist)))
+    or (site.files_held is some(held) and always_fit_in_an_answer(held - site.counts.size))
+
   if site.ceiling == 0 or shortlist.all(file => site.counts.has(file)) { return none }
 
   // When counts are nearly flat, the shortlist can be longer than all that a site has left.
@@ -218,6 +223,13 @@ fn hear(edit site: Site, question: Question?, answer: Frozen<Answer>?) {
 }
 
 // ## The terms that the claims use
+
+// By README.md's limits, with the longest numbers, names and line endings.
+spec fn always_fit_in_an_answer(counts: Int) -> Bool {
+  head = "COUNTS 2000000 OF 1000000000000000\r\n".size
+  line = "1000000000000000 \r\n".size + 2_048
+  counts <= 2_000_000 and head + counts * line <= (256 << 20)
+}
 
 // `full` has a set of full counts for each site, and none contradicts what's known of that site.
 pub spec fn all_agree(sites: [Site], full: [Counts]) -> Bool {
