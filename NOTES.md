@@ -23,7 +23,7 @@
 - A list is announced only once it's saved. A restart forgets the runs in progress, and the sites have to call again.
 - A published list keeps its size and its sites, even if the settings change later. Lists are kept forever.
 - A site can have started runs for at most four days at once. It can still join a run that another site started. A run that follows straight after another, for a site that called late, counts as started by whoever started the first.
-- In round 3, a site that has fewer counts left than there are files to look up is asked for them all, with `ABOVE 0`.
+- In round 3, a site that has fewer counts left than there are files to look up is asked for them all, with `ABOVE 0`, as long as they're sure to fit in one answer.
 - A list is shorter than `--top` if fewer files were requested.
 - Names are compared as bytes, with no folding of case or URL escapes.
 - A site whose answer would be over the limits, or wouldn't fit in memory, can't give it, so that day stays provisional.

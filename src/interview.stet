@@ -5,12 +5,9 @@ import time { Date }
 import server/config
 import server/listener { Connection }
 import ./archive { TopList, database }
-import ./protocol { Refusal, max_line_size }
+import ./protocol { Refusal, max_answer_bytes, max_answer_counts, max_line_size }
 import ./site { Answer, Counts }
 import ./switchboard { News, Reply, Request, Switchboard, Ticket }
-
-pub const max_answer_counts = 2_000_000
-pub const max_answer_bytes = 256 << 20
 
 // A shutdown doesn't end a connection's wait, so the wait looks for one this often.
 const shutdown_poll = 1s

@@ -5,6 +5,11 @@ import ./site { Count, CountOrZero, Objection, Question, Site }
 
 pub const max_line_size = 4_096
 pub const max_name_size = 2_048
+pub const max_answer_counts = 2_000_000
+pub const max_answer_bytes = 256 << 20
+
+// An answer has room for this many of the longest names, with 20 bytes for the rest of each line.
+pub const counts_sure_to_fit = max_answer_bytes / (max_name_size + 20)
 
 // A longer question is sent in pieces, so that many sites needn't each have a copy of it all.
 const piece_size = 16 << 10

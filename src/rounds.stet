@@ -5,6 +5,7 @@ import cores
 import tasks
 import ./bounds { excludes_unseen, lower, unseen_upper, upper }
 import ./obedience { is_in_step, is_ready, obeys }
+import ./protocol { counts_sure_to_fit }
 import ./ranking { Entry, ListSize, is_ahead, is_shut_out, is_top_list }
 import ./site { Answer, Counts, Question, Site, Threshold, count_in }
 
@@ -123,8 +124,11 @@ fn third_question(site: Site, shortlist: Frozen<Set<Text>>) -> Question? {
   if site.ceiling == 0 or shortlist.all(file => site.counts.has(file)) { return none }
 
   // When counts are nearly flat, the shortlist can be longer than all that a site has left.
-  missing = site.count_missing(shortlist)
-  if site.files_held is some(held) and held - site.counts.size < missing { return :above(0) }
+  if site.files_held is some(held) {
+    unsent = held - site.counts.size
+    if unsent <= counts_sure_to_fit and unsent < site.count_missing(shortlist) { return :above(0) }
+  }
+
   :files(shortlist)
 }
 
