@@ -377,6 +377,32 @@ test "a run that hears from no more sites leaves the provisional list as it was"
   })
 }
 
+// ## Changing the sites
+
+fn restart_with(names: [Text]) {
+  send_sigterm()
+  for name in names { close(name) }
+  site_tokens = names.map(name => "{name}:{token_of(name)}").join(",")
+  start([listen_flag, "--call-window=2s", "SITE_TOKENS={site_tokens}"])
+}
+
+// The site has just one file, so round 1 is all that it's asked.
+fn report(site: Str, count: Int) {
+  _ = send(site, "SITE {token_of(site)} {day}\nCOUNTS 1 OF 1\n{count} /a\n")
+}
+
+test "removing a site doesn't make a provisional list final without its counts" {
+  (kept, count) = each(("lima", 100), ("oslo", 1))
+  with_server(() => {
+    report("lima", 100)
+    wait(30s)
+    restart_with([kept])
+    report(kept, count)
+    wait(2s)
+    expect read_list()[..3] == ["PROVISIONAL {day}", "SILENT oslo", "RANK 1 100 /a"]
+  })
+}
+
 // ## Failures of the coordinator
 
 test "whatever fails, a list that was called final is kept" {
