@@ -1,10 +1,12 @@
 // These tests run the real main on a simulated network, disk and clock.
+import sim
 import tasks
 import time
 import server/scenarios {
   checkpoint, close, count_writes_containing, power_loss, send_sigterm, set_disk_fault, start, wait,
   write_bytes,
 }
+import ./model
 
 with scenarios
 
@@ -381,7 +383,6 @@ test "a run that hears from no more sites leaves the provisional list as it was"
 
 fn restart_with(names: [Text]) {
   send_sigterm()
-  for name in names { close(name) }
   site_tokens = names.map(name => "{name}:{token_of(name)}").join(",")
   start([listen_flag, "--call-window=2s", "SITE_TOKENS={site_tokens}"])
 }
@@ -389,6 +390,7 @@ fn restart_with(names: [Text]) {
 // The site has just one file, so round 1 is all that it's asked.
 fn report(site: Str, count: Int) {
   _ = send(site, "SITE {token_of(site)} {day}\nCOUNTS 1 OF 1\n{count} /a\n")
+  close(site)
 }
 
 test "removing a site doesn't make a provisional list final without its counts" {
@@ -400,6 +402,36 @@ test "removing a site doesn't make a provisional list final without its counts" 
     report(kept, count)
     wait(2s)
     expect read_list()[..3] == ["PROVISIONAL {day}", "SILENT oslo", "RANK 1 100 /a"]
+  })
+}
+
+fn some_of(names: [Text]) -> List<Text> {
+  chosen = sim.one_of(names)
+  names.filter(name => name == chosen or Sim.below(2) == 0)
+}
+
+type Restarts = Int where 2 <= it <= 4
+
+test "however the sites change, a list counts or names each one that it had" (restarts: Restarts) {
+  // Each site's count is a bit of its own, so a total shows whose counts are in it.
+  bits: Map<Text, Int> = Map.of_pairs([("lima", 1), ("oslo", 2), ("perth", 4)])
+  with_server(() => {
+    var had = List<Text>()
+    for _ in 0..restarts {
+      listed = some_of(bits.keys())
+      callers = some_of(listed)
+      restart_with(listed)
+      _ = tasks.map(callers, name => report(name, bits[name]))
+      wait(2s)
+
+      list = read_list()
+      rank = list.first_where(line => line.starts_with("RANK ")) else panic("an empty list")
+      total = model.number(rank.words().list()[2])
+      has = bits.keys().filter(name => (total & bits[name]) != 0 or list.has("SILENT {name}"))
+      expect had.all(name => has.has(name))
+      if (had + listed).all(name => callers.has(name)) { expect list[0] == "FINAL {day}" }
+      had = has
+    }
   })
 }
 
