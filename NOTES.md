@@ -3,6 +3,7 @@
 ## Open questions about the spec
 - **What does a provisional list hold?** The spec only says that it's marked. Here it's the exact list for all the counts of the sites that answered, plus whatever the silent sites had sent. So its totals may be too low and never too high, and a file that's popular at a silent site may be missing.
 - **Does a provisional list ever become final?** Here it does: a later call for that day runs the rounds again.
+- **What if a site is removed while a day is provisional?** Here that day stays provisional, since the site's counts are missing. To close it without them, keep the site's token and answer `COUNTS 0 OF 0` for it. The alternative is that removing a site lets such days become final.
 - **Whose "yesterday"?** Here a day is a UTC day, and can't be reported until it has ended.
 - **How are ties broken?** Here the name that comes first in byte order wins, even at the last place. So a list never has more files than was asked for.
 
@@ -21,7 +22,8 @@
 - Each run starts from nothing, so a list only becomes final in a run that every site answers. Its figures on data are for that run alone.
 - A provisional list is replaced only by one with fewer silent sites.
 - A list is announced only once it's saved. A restart forgets the runs in progress, and the sites have to call again.
-- A published list keeps its size and its sites, even if the settings change later. Lists are kept forever.
+- A later run for a provisional day asks all of that list's sites, even one that has since been removed, and any that have been added. It uses the current `--top`.
+- Lists are kept forever.
 - A site can have started runs for at most four days at once. It can still join a run that another site started. A run that follows straight after another, for a site that called late, counts as started by whoever started the first.
 - In round 3, a site that has fewer counts left than there are files to look up is asked for them all, with `ABOVE 0`, as long as they're sure to fit in one answer.
 - A list is shorter than `--top` if fewer files were requested.

@@ -12,7 +12,8 @@ pub data TopList {
   silent_sites: List<Text>,
   threshold: Int,
   rounds: List<Traffic>,
-  full_counts: Int,  // How many counts the sites that answered would have sent in full.
+  full_counts: Int,              // How many counts the sites that answered would have sent in full.
+  other_sites: List<Text> = [],  // Those that weren't silent. Only a provisional list needs them.
 }
 
 pub fn TopList.is_final(self) -> Bool { @silent_sites.is_empty() }
@@ -35,6 +36,27 @@ pub fn Archive.list_for(self, day: Date) -> TopList? { @lists.get(day) }
 
 pub fn Archive.is_final(self, day: Date) -> Bool {
   @lists.get(day) is some(list) and list.is_final()
+}
+
+// The sites that a run for this day has to ask. One that has been taken out of the settings since
+// the day's list was published still served files on that day.
+pub fn Archive.sites_for(self, day: Date, listed: [Text]) -> List<Text> {
+  claim result.all_distinct(name => name)
+  claim every name: Text {
+    result.has(name) == (listed.has(name) or (@list_for(day) is some(list) and list.needs(name)))
+  }
+
+  var names = Set.of(listed)
+  if @lists.get(day) is some(list) {
+    names.extend(list.silent_sites)
+    names.extend(list.other_sites)
+  }
+
+  names.keys()
+}
+
+pub spec fn TopList.needs(self, site: Str) -> Bool {
+  @silent_sites.has(site) or @other_sites.has(site)
 }
 
 fn TopList.improves_on(self, published: TopList) -> Bool {

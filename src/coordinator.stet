@@ -43,7 +43,15 @@ fn try_to_publish(plan: Plan, day: Date) -> Bool {
 
   claim if result { saved_state.Database.change returned _ }
 
-  list = find_list(plan, day) catch Stopping(_) { return false }
+  // The run asks every site that the day needs.
+  claim before find_list(used, _) {
+    any archive.Archive.sites_for(_, asked, listed) returned names {
+      asked == day and listed == plan.site_names and used.site_names == names
+    }
+  }
+
+  site_names = database.state().sites_for(day, plan.site_names)
+  list = find_list(Plan { ..plan, site_names }, day) catch Stopping(_) { return false }
   database.change(rules.no_caller(), (archive, _) => archive.publish(day, list)) catch e {
     Log.line("can't save the list for {day}: {e}")
     return false
@@ -196,9 +204,11 @@ fn summarize(names: [Text], outcome: Outcome, traffic: [Traffic]) -> TopList {
       == any at in 0..names.size { names[at] == name and outcome.sites[at].is_silent }
   }
 
-  var silent_sites = List<Text>()
+  claim result.is_final() or every name in names { result.needs(name) }
+
+  var silent_sites = List<Text>(), other_sites = List<Text>()
   for at, site in outcome.sites {
-    if site.is_silent { silent_sites.push(names[at]) }
+    if site.is_silent { silent_sites.push(names[at]) } else { other_sites.push(names[at]) }
   }
 
   TopList {
@@ -207,5 +217,6 @@ fn summarize(names: [Text], outcome: Outcome, traffic: [Traffic]) -> TopList {
     threshold: outcome.threshold,
     rounds: traffic,
     full_counts: outcome.sites.sum(site => site.files_held else 0),
+    other_sites: if silent_sites.is_empty() { [] } else { other_sites },
   }
 }
