@@ -1,0 +1,91 @@
+// Plays sites that stay on the line, against a built server with room for only 80 connections.
+import exec
+import net
+import settings
+import tasks
+import server/listener { Connection }
+
+const open_files = 128
+const reader_token = "token-of-the-reader"
+
+// It stays connected until it's dropped.
+type Call { socket: net.Conn, connection: Connection }
+
+fn token_of(site: Int) -> Text { "site-token-{site.zero_pad(5)}" }
+
+fn day_of(number: Int) -> Text { "2020-01-{number.zero_pad(2)}" }
+
+fn server_port() -> net.Port { settings.port("PORT") else panic("PORT isn't set") }
+
+fn start_server(name: Literal, site_count: Size) -> exec.Child {
+  program = Env.get("PROGRAM") else panic("PROGRAM isn't set")
+  site_tokens = List.filled_by(site_count, site => "{site}:{token_of(site)}").join(",")
+  command = exec.any_program(program, [
+    "--listen=127.0.0.1:{server_port()}",
+    "--data={name}",
+    "--call-window=4s",
+  ])
+  :started(server) = exec.start(command, exec.Start {
+    output: :pipe,
+    error: :inherit,
+    env: [
+      exec.Variable { name: "SITE_TOKENS", value: site_tokens },
+      exec.Variable { name: "READER_TOKENS", value: "team:{reader_token}" },
+    ],
+    limits: [exec.ResourceLimit { resource: :files, soft: open_files, hard: open_files }],
+  }) else panic("the server didn't start")
+
+  if Exec.stream(server, :output)?.next() is none { panic("the server didn't start") }
+  server
+}
+
+fn stop_server(server: exec.Child) {
+  if exec.stop(server, :term, 10s) is not :exited(0) { panic("the server didn't stop cleanly") }
+}
+
+fn dial(request: Str) -> Call {
+  socket = net.connect("127.0.0.1", server_port())
+  var connection = listener.wrap_outgoing(socket.id(), 30s)
+  connection.send(request)
+  Call { socket, connection }
+}
+
+fn Call.hear(edit self, expected: Str) {
+  line = @connection.read_line(4_096).utf8_lossy()
+  if line != expected { panic("expected {expected}, but heard {line}") }
+}
+
+// The site has just one file, so round 1 is all that it's asked.
+fn report(site: Int, day: Str) -> Call {
+  var call = dial("SITE {token_of(site)} {day}\nCOUNTS 1 OF 1\n1 /a\n")
+  call.hear("LEADERS 10")
+  call
+}
+
+// The first `callers` sites report, and they and a reader get this status.
+fn play_day(callers: Size, day: Str, status: Str) -> List<Call> {
+  var calls = tasks.map_index(callers, site => report(site, day))
+  for edit call in calls { call.hear("{status} {day}") }
+  var reader = dial("TOP {reader_token} {day}\n")
+  reader.hear("{status} {day}")
+  calls
+}
+
+// One site is down for days, and the other twenty stay on the line for each, as they should.
+fn check_long_silence() {
+  server = start_server("long-silence", 21)
+  var held = List<Call>()
+  for number in 1..=5 { held.append(play_day(20, day_of(number), "PROVISIONAL")) }
+
+  // When it's back, the calls about the latest day are still there to be asked again.
+  var latest = held.split_off(held.size - 20), returned = report(20, day_of(5))
+  for edit call in latest {
+    call.hear("LEADERS 10")
+    call.connection.send("COUNTS 1 OF 1\n1 /a\n")
+  }
+
+  returned.hear("FINAL {day_of(5)}")
+  stop_server(server)
+}
+
+fn main() { check_long_silence() }
