@@ -1,6 +1,7 @@
 // Plays sites that stay on the line, against a built server with room for only 80 connections.
 import exec
 import net
+import random
 import settings
 import tasks
 import server/listener { Connection }
@@ -88,4 +89,27 @@ fn check_long_silence() {
   stop_server(server)
 }
 
-fn main() { check_long_silence() }
+// Whatever calls the sites leave open, a reader gets in, and a new day gets its final list.
+fn check_drawn_calls(name: Literal, site_count: Size) {
+  server = start_server(name, site_count)
+  var rng = random.new(site_count), held = List<Call>()
+  answers: List<Text> = ["", "COUNTS 1 OF 1\n1 /", "COUNTS 1 OF 1\n1 /a\n"]
+  for _ in 0..300 {
+    // The last site stays silent, so that none of these days becomes final.
+    (site, day) = (rng.below(site_count - 1), day_of(1 + rng.below(3)))
+    held.push(dial("SITE {token_of(site)} {day}\n{answers[rng.below(answers.size)]}"))
+    if rng.below(4) == 0 { _ = held.swap_remove(rng.below(held.size)) }
+    var reader = dial("TOP {reader_token} {day_of(4)}\n")
+    reader.hear("NONE {day_of(4)}")
+  }
+
+  _ = play_day(site_count, day_of(4), "FINAL")
+  stop_server(server)
+}
+
+fn main() {
+  check_drawn_calls("two-sites", 2)
+  check_drawn_calls("few-sites", 7)
+  check_drawn_calls("many-sites", 39)
+  check_long_silence()
+}
