@@ -15,6 +15,7 @@
 5. Only a site itself can report its counts, and no count is added twice.
 6. Once a list is final, it's never changed or lost.
 7. A list takes three rounds at most, and says truthfully how much data it needed.
+8. The calls that sites leave open never keep out a reader or a new day.
 
 ## Other rules
 - A round ends as soon as every site that was asked has answered. Hanging up doesn't make a site silent until the deadline.
@@ -25,6 +26,7 @@
 - A later run for a provisional day asks all of that list's sites, even one that has since been removed, and any that have been added. It uses the current `--top`.
 - Lists are kept forever.
 - A site can have started runs for at most four days at once. It can still join a run that another site started. A run that follows straight after another, for a site that called late, counts as started by whoever started the first.
+- A quarter of the connections, or one for each site if that's more, is kept out of the sites' shares. A share is always at least one.
 - In round 3, a site that has fewer counts left than there are files to look up is asked for them all, with `ABOVE 0`, as long as they're sure to fit in one answer.
 - A list is shorter than `--top` if fewer files were requested.
 - Names are compared as bytes, with no folding of case or URL escapes.

@@ -65,7 +65,7 @@ END
 | `--round-timeout` | 1m | How long rounds 2 and 3 each stay open |
 | `--data` | data | The folder for published lists |
 
-Make each token from 16 random bytes. There's no TLS, so use a private network or a tunnel. Each site holds a connection, so the limit on open files has to allow for them all.
+Make each token from 16 random bytes. There's no TLS, so use a private network or a tunnel. A site holds a connection for each day that isn't final, so allow at least three open files for each site, and a hundred more.
 
 ## The protocol
 
@@ -86,6 +86,8 @@ A site calls with `SITE token day`, once that day has ended, and keeps both dire
 Each answer is `COUNTS n OF total`, and then n lines of `count name` in any order. `total` is how many files the site has for that day. A count is from 1 to 10^15. A name is the rest of its line: up to 2,048 bytes, with no ASCII control characters. One answer may have 2,000,000 counts and 256 MiB.
 
 A site whose connection breaks just calls again, and gets the question that's still open.
+
+Each site has an equal share of the server's connections. If it makes one call too many, the one that matters least gets `ERR busy`, and that may be the new one. A day with no list yet matters most, then a later day, and then a later call.
 
 ### Readers
 
@@ -153,4 +155,4 @@ Sites are trusted. One that hides a file or invents a count, without contradicti
 | ranking, site, bounds, rounds | The order of a list, what's known of one site, the bounds over all sites, and the three rounds |
 | obedience, proofs/ | Only for proofs: what it means for a site to do as it's asked, and the lemmas |
 | coordinator, switchboard, archive | Running a day's rounds against the clock, carrying questions and answers, and the saved lists |
-| main, talk, interview, protocol | Settings, sign-in, a site's call, and the text of each message |
+| main, talk, seats, interview, protocol | Settings, sign-in, each site's share of the connections, a site's call, and the text of each message |

@@ -34,6 +34,8 @@ pub Archive is saved_state.Stored {
 
 pub fn Archive.list_for(self, day: Date) -> TopList? { @lists.get(day) }
 
+pub fn Archive.has_list(self, day: Date) -> Bool { @lists.has(day) }
+
 pub fn Archive.is_final(self, day: Date) -> Bool {
   @lists.get(day) is some(list) and list.is_final()
 }

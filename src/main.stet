@@ -11,6 +11,7 @@ import ./coordinator { Plan }
 import ./interview
 import ./protocol
 import ./ranking { ListSize }
+import ./seats { Seats }
 import ./site { max_sites }
 import ./switchboard { Switchboard }
 import ./talk { Access }
@@ -74,6 +75,7 @@ fn main() {
 
   data: Path = options.data?.path() else "data"
   with saved_state.Store = database.open_in(data, saved_state.Options {}),
+      Seats = seats.new(talk.options.effective_max_connections(), plan.site_names.size),
       Switchboard = switchboard.new() {
     database.upkeep().run(() => run_listener(options.listen, access, plan))
   }

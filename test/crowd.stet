@@ -86,6 +86,11 @@ fn check_long_silence() {
   }
 
   returned.hear("FINAL {day_of(5)}")
+  for edit call in latest { call.hear("FINAL {day_of(5)}") }
+
+  // Those about the first day were told to call again later, and now there's room.
+  for at in 0..20 { held[at].hear("ERR busy") }
+  _ = play_day(21, day_of(1), "FINAL")
   stop_server(server)
 }
 

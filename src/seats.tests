@@ -1,0 +1,34 @@
+fn day_of(number: Int) -> Date { Date { year: 2027, month: 1, day: 1 }.with_day(number) }
+
+// The days from the 10th on have a list.
+fn Seating.call(edit self, site: Str, day: Int) -> Seat {
+  var tx = Tx.for_test()
+  @sit(edit tx, site, day_of(day), date => date >= day_of(10))
+}
+
+expect fair_share(15_000, 5_000) == 2
+expect fair_share(15_000, 100) == 112
+expect fair_share(80, 100) == 1
+
+test "a site with one call too many loses the one that matters least" {
+  (days, lost) = each(
+    ([11, 12, 13], 0),
+    ([12, 13, 11], 2),
+    ([12, 11, 1], 1),
+    ([1, 2, 11], 2),
+    ([2, 1, 3], 1),
+    ([1, 1, 1], 0),
+  )
+  var seating = Seating { per_site: 2 }, seats = List<Seat>()
+  other = seating.call("lima", 10)
+  for day in days { seats.push(seating.call("oslo", day)) }
+  for at, seat in seats { expect seating.has(seat) == (at != lost) }
+  expect seating.has(other)
+}
+
+test "hanging up makes room" {
+  var seating = Seating { per_site: 1 }
+  seating.leave(seating.call("oslo", 12))
+  older = seating.call("oslo", 11)
+  expect seating.has(older)
+}
