@@ -87,6 +87,19 @@ fn find_list(plan: Plan, day: Date) -> TopList {
     }
   }
 
+  // A provisional list too has just the entries that the rounds found, and keeps all its sites.
+  claim if succeeds {
+    any rounds.find_top(count, size, _) returned outcome {
+      count == plan.site_names.size and size == plan.size and outcome.entries == result.entries
+    }
+  }
+
+  claim if succeeds {
+    result.is_final() or every name in plan.site_names { result.needs(name) }
+  }
+
+  claim relay.calls.size <= 3
+
   var traffic = List<Traffic>()
   outcome = rounds.find_top(plan.site_names.size, plan.size, (sites, questions) => {
     relay(plan, day, sites, questions, edit traffic)
@@ -186,6 +199,13 @@ fn address(names: [Text], sites: [Site], questions: [Question?]) -> List<Address
 
 // Returns the replies that came in time, by site name.
 fn ask(day: Date, questions: [Addressed], timeout: Duration) -> Map<Text, Reply> {
+  // The switchboard gets these very questions, for this day.
+  claim before switchboard.Board.open_round(_, _, opened, posted) {
+    opened == day and identical(posted, questions)
+  }
+
+  claim before switchboard.Board.close_round(_, _, closed) { closed == day }
+
   shared_state.change(Switchboard, (board, tx) => board.open_round(edit tx, day, questions))
   is_answered = switchboard.answers_for(day)
     .wait_until(timeout, () => shared_state.read(Switchboard, board => board.is_answered(day)))

@@ -23,6 +23,12 @@ claim never uses interview.run except [talk.serve_request]
 claim never uses protocol.format_list except [talk.look_up]
 claim never uses talk.look_up except [talk.serve_request]
 
+// Nor does any other code publish a list or open a round.
+claim never uses archive.Archive.publish except [coordinator.try_to_publish]
+claim never uses switchboard.Board.open_round except [coordinator.ask]
+claim never uses coordinator.ask except [coordinator.relay]
+claim never uses coordinator.relay except [coordinator.find_list]
+
 // Finds each day's most requested files across many edge sites.
 // SITE_TOKENS lists the sites, and READER_TOKENS who may read the lists, as name:token,name:token.
 data Options is cli.Cli {
