@@ -6,6 +6,8 @@
 - **What if a site is removed while a day is provisional?** Here that day stays provisional, since the site's counts are missing. To close it without them, keep the site's token and answer `COUNTS 0 OF 0` for it. The alternative is that removing a site lets such days become final.
 - **Whose "yesterday"?** Here a day is a UTC day, and can't be reported until it has ended.
 - **How are ties broken?** Here the name that comes first in byte order wins, even at the last place. So a list never has more files than was asked for.
+- **What if a site can't give an answer within the limits?** Here its day stays provisional for good. That happens if it has over 2,000,000 counts or 256 MiB above the threshold, or if a file that it has to send has a name that the protocol doesn't allow. The alternatives are limits that can be set, and an agreed way to escape or shorten names.
+- **How far back may a site report?** Here it's any day that has ended, and each list stays in memory. So a faulty site can slowly fill the memory with lists for old days. The alternative is a limit on a day's age.
 
 ## Rules that must always hold
 1. A final list is what adding up every site's full counts would give: the same files, totals and order.
@@ -30,4 +32,4 @@
 - In round 3, a site that has fewer counts left than there are files to look up is asked for them all, with `ABOVE 0`, as long as they're sure to fit in one answer.
 - A list is shorter than `--top` if fewer files were requested.
 - Names are compared as bytes, with no folding of case or URL escapes.
-- A site whose answer would be over the limits, or wouldn't fit in memory, can't give it, so that day stays provisional.
+- If an answer doesn't fit in memory, its connection is reset or gets `ERR busy`, and the site counts as silent unless it answers in time. If the sums don't fit, the run publishes nothing, and the sites get `ERR down`.

@@ -8,7 +8,7 @@ A TCP server that finds a day's most requested files across many edge sites, wit
 
 The list is then saved and published, with how much data it took. Ties go to the name that's first in byte order. If a site stays silent, the list is provisional.
 
-In test/run.stet, the top 100 of 100 sites with 20,000 long-tailed counts each takes under 1% of the counts. Counts that are nearly flat save little or nothing, but the list is still exact.
+In test/run.stet, the top 100 of 100 sites with 20,000 long-tailed counts each takes under 1% of the counts. Counts that are nearly flat save little or nothing, but the list is still exact. If sites share few of their leaders, round 3 asks each about all the others', so its questions can be far larger than any answer. Those show in `BYTES`, and not in `NEEDED`.
 
 ## Run it
 
@@ -57,7 +57,7 @@ END
 
 | Setting | Default | Meaning |
 |-|-|-|
-| `SITE_TOKENS` | required | Every site that a final list needs, as `name:token,…`. Up to 5,000 |
+| `SITE_TOKENS` | required | Every site that a final list needs, as `name:token,…`. Up to 5,000, but Linux limits a variable to 128 KiB, or about 3,000 sites with tokens in hex |
 | `READER_TOKENS` | required | Who may read the lists, in the same form |
 | `--listen` | required | `HOST:PORT` |
 | `--top` | 10 | How many files a list has, up to 1,000 |
@@ -65,11 +65,11 @@ END
 | `--round-timeout` | 1m | How long rounds 2 and 3 each stay open |
 | `--data` | data | The folder for published lists |
 
-Make each token from 16 random bytes. There's no TLS, so use a private network or a tunnel. A site holds a connection for each day that isn't final, so allow at least three open files for each site, and a hundred more.
+Make each token from 16 random bytes, written without spaces. Two tokens with the same name are one site. There's no TLS, so use a private network or a tunnel. A site holds a connection for each day that isn't final, so allow at least three open files for each site, and a hundred more.
 
 ## The protocol
 
-Lines are UTF-8, and end in LF or CR LF. A day is `YYYY-MM-DD`, in UTC.
+Lines are UTF-8, and end in LF or CR LF. Split them at nothing else, since a name may hold a Unicode line separator. A day is `YYYY-MM-DD`, in UTC.
 
 ### Sites
 
@@ -123,7 +123,7 @@ The connection closes after an error, and a refused answer adds nothing.
 - **A provisional list is exact for what was heard:** the full counts of the sites that answered, and what the silent ones had sent. If their answers followed the protocol, no total is too high.
 - **`SKIP n` leaves out just what the site has already sent,** if it follows the protocol. Its answers then never contradict what's known of it.
 - **A file is dismissed exactly when its upper bound can't qualify.** That includes files that no site has mentioned.
-- **There are at most three rounds.**
+- **There are at most three rounds.** The last asks a site for more than the files that are left only if all its unsent counts are sure to fit in one answer.
 - **A list is final exactly when every question was answered.** Otherwise it names exactly the sites that left one unanswered, in any round. Such a site is asked nothing more in that run.
 - **Each question is addressed to its site by name,** and only the reply under that name is taken as its answer.
 
@@ -131,6 +131,7 @@ The connection closes after an error, and a refused answer adds nothing.
 
 - **Only a site itself can report its counts.** An answer is passed on only under the name whose token the caller gave. Only a reader's token gets a list.
 - **The switchboard takes each answer once.** It takes one exactly when its question is open, and for no other site or day. A question that's been answered or withdrawn never reopens, calling again changes no question or answer, and the end of a round hands each answer over once.
+- **A later run asks every site of the day's provisional list,** even if the settings have changed. A list that was saved before lists named all their sites only knows the silent ones.
 - **No code can change or remove a final list.** Publishing replaces a provisional list exactly when the new one has fewer silent sites. This assumes that Stet's store works as documented.
 
 Two rules are checked on every call: an answer is learned from only if it passes the checks behind `ERR untrue`, and the store refuses any change to a final list.
@@ -141,10 +142,11 @@ Two rules are checked on every call: an answer is learned from only if it passes
 - **How the steps above fit together** across tasks and connections, with deadlines, and with running the rounds again. src/drawn_sites.tests plays random sites against the whole server. They go silent, break their connections, answer twice and call late, and each list, its `SILENT` lines and its figures on data have to match what they saw and sent.
 - **That a run ends,** and in time. The proofs are about the runs that do.
 - **The figures on data,** the limit of four days at once, and the checking of a token itself.
+- **That open calls leave room** for readers and new days, through the built server in test/crowd.stet.
 - **That a list survives a crash,** and is announced only once it's saved.
 - **The largest sizes,** through the built server in test/run.stet. That includes an answer of exactly 256 MiB, and one that's a byte over.
 
-No test covers the `ERR busy` that's sent when memory or connections run short, or after many wrong tokens.
+No test covers running short of memory, or the `ERR busy` that's sent by a full listener or after many wrong tokens.
 
 Sites are trusted. One that hides a file or invents a count, without contradicting itself, makes the list wrong.
 
