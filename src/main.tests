@@ -4,7 +4,7 @@ import tasks
 import time
 import server/scenarios {
   checkpoint, close, count_writes_containing, power_loss, send_sigterm, set_disk_fault, start, wait,
-  write_bytes,
+  write_bytes, write_bytes_until,
 }
 import ./model
 
@@ -283,10 +283,11 @@ test "days that are reported at once don't mix" {
     simulate(only: [], () => {
       replies = tasks.map_index(4, at => {
         (site, number) = (sites[at % 2], 1 + at / 2)
-        send("{at}", "SITE {token_of(site)} 2020-01-0{number}\nCOUNTS 1 OF 1\n{number} /a\n")
+        text = "SITE {token_of(site)} 2020-01-0{number}\nCOUNTS 1 OF 1\n{number} /a\n"
+        write_bytes_until("{at}", text, 1s, reply => reply.is_closed()).bytes().utf8_lossy()
       })
 
-      expect replies.all(reply => reply.contains("FINAL"))
+      for at, reply in replies { expect reply == "LEADERS 2\nFINAL 2020-01-0{1 + at / 2}\n" }
       for number in 1..=2 {
         list = send_last("reader", "TOP {reader_token} 2020-01-0{number}\n")
         expect list.lines()[1] == "RANK 1 {2 * number} /a"
