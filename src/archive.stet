@@ -1,8 +1,11 @@
-// The published lists, one for each day. They're saved, and outlast a restart.
+// The published lists, one for each day, and the answers to the provisional days' catch-ups.
+// They're saved, and outlast a restart.
 import time { Date }
 import server/saved_state
 import server/store
-import ./ranking { Entry }
+import ./answers { SavedAnswers, Slot, Terms }
+import ./ranking { Entry, ListSize }
+import ./switchboard { Reply }
 
 // What one round cost. The bytes are those of the accepted answers and of their questions.
 pub data Traffic { sites_asked: Int = 0, counts: Int = 0, bytes: Int = 0 }
@@ -18,7 +21,10 @@ pub data TopList {
 
 pub fn TopList.is_final(self) -> Bool { @silent_sites.is_empty() }
 
-pub type Archive { lists: store.Table<Date, TopList> = store.Table() }
+pub type Archive {
+  lists: store.Table<Date, TopList> = store.Table(),
+  pub readonly answers: SavedAnswers = SavedAnswers.new(),
+}
 
 pub Archive is store.Tables
 
@@ -37,8 +43,10 @@ pub fn Archive.list_for(self, day: Date) -> TopList? { @lists.get(day) }
 pub fn Archive.has_list(self, day: Date) -> Bool { @lists.has(day) }
 
 pub fn Archive.is_final(self, day: Date) -> Bool {
-  @lists.get(day) is some(list) and list.is_final()
+  @lists.read(day, list => list.is_final()) else false
 }
+
+pub fn Archive.is_provisional(self, day: Date) -> Bool { @has_list(day) and not @is_final(day) }
 
 // The sites that a run for this day has to ask. One that has been taken out of the settings since
 // the day's list was published still served files on that day.
@@ -83,4 +91,23 @@ pub fn Archive.publish(edit self, day: Date, list: TopList) {
 
   if @lists.get(day) is some(published) and not list.improves_on(published) { return }
   @lists.put(day, list)
+  if list.is_final() { @answers.drop_day(day) }
+}
+
+// ## Catch-ups
+
+// The terms of a catch-up that began now, with these settings.
+pub fn Archive.terms_for(self, day: Date, listed: [Text], size: ListSize) -> Terms {
+  Terms { size, site_names: @sites_for(day, listed).sorted() }
+}
+
+// Returns false if the question already has an answer, or the day isn't provisional.
+pub fn Archive.accept(edit self, slot: Slot, reply: Reply, listed: [Text], size: ListSize) -> Bool {
+  if not @is_provisional(slot.day) or @answers.has(slot) { return false }
+  if @answers.terms_of(slot.day) is none {
+    @answers.begin(slot.day, @terms_for(slot.day, listed, size))
+  }
+
+  @answers.add(slot, reply)
+  true
 }

@@ -29,6 +29,9 @@ claim never uses switchboard.Board.open_round except [coordinator.ask]
 claim never uses coordinator.ask except [coordinator.relay]
 claim never uses coordinator.relay except [coordinator.find_list]
 
+// An answer is saved in one change, so only the protocol's limits should apply to it.
+const store_options = saved_state.Options { max_change_bytes: system.no_limit }
+
 // Finds each day's most requested files across many edge sites.
 // SITE_TOKENS lists the sites, and READER_TOKENS who may read the lists, as name:token,name:token.
 data Options is cli.Cli {
@@ -80,7 +83,7 @@ fn main() {
   }
 
   data: Path = options.data?.path() else "data"
-  with saved_state.Store = database.open_in(data, saved_state.Options {}),
+  with saved_state.Store = database.open_in(data, store_options),
       Seats = seats.new(talk.options.effective_max_connections(), plan.site_names.size),
       Switchboard = switchboard.new() {
     database.upkeep().run(() => run_listener(options.listen, access, plan))
