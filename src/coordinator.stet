@@ -184,7 +184,7 @@ spec fn is_addressed(
     }
 }
 
-fn address(names: [Text], sites: [Site], questions: [Question?]) -> List<Addressed> {
+pub fn address(names: [Text], sites: [Site], questions: [Question?]) -> List<Addressed> {
   require names.size == sites.size == questions.size
   claim is_addressed(result, names, sites, questions)
 
@@ -215,7 +215,7 @@ fn ask(day: Date, questions: [Addressed], timeout: Duration) -> Map<Text, Reply>
   shared_state.change(Switchboard, (board, tx) => board.close_round(edit tx, day))
 }
 
-fn summarize(names: [Text], outcome: Outcome, traffic: [Traffic]) -> TopList {
+pub fn summarize(names: [Text], outcome: Outcome, traffic: [Traffic]) -> TopList {
   require names.size == outcome.sites.size
   claim result.entries == outcome.entries
   claim result.is_final() == not outcome.sites.any(site => site.is_silent)
