@@ -7,53 +7,12 @@ import server/scenarios {
   write_bytes, write_bytes_until,
 }
 import ./model
+import ./scenes {
+  call, day, listen_flag, read_list, reader_token, receive, send, send_last, sites, token_of,
+  with_server,
+}
 
 with scenarios
-
-const reader_token = "token-of-the-reader"
-const listen_flag = "--listen=127.0.0.1:8090"  // A restart with any flag has to repeat this one.
-const day = "2020-01-06"
-const sites: List<Text> = ["lima", "oslo"]
-
-fn token_of(site: Str) -> Text { "token-of-the-site-{site}" }
-
-fn with_server(scenario: fn()) {
-  site_tokens = sites.map(site => "{site}:{token_of(site)}").join(",")
-  scenarios.run(
-    main,
-    settings: [
-      listen_flag,
-      "--top=2",
-      "--call-window=30s",
-      "--round-timeout=10s",
-      "SITE_TOKENS={site_tokens}",
-      "READER_TOKENS=team:{reader_token}",
-    ],
-    scenario,
-  )
-}
-
-// Sends text on the named connection, and returns what arrives within a second.
-fn send(connection: Str, text: Str) -> Text {
-  write_bytes(connection, text, 1s).bytes().utf8_lossy()
-}
-
-// Sends text that should make the server reply and close the connection.
-fn send_last(connection: Str, text: Str) -> Text {
-  reply = write_bytes(connection, text, 1s)
-  expect reply.is_closed()
-  close(connection)
-  reply.bytes().utf8_lossy()
-}
-
-fn receive(connection: Str) -> Text { send(connection, "") }
-
-// The connection is named for the site.
-fn call(site: Str) -> Text { send(site, "SITE {token_of(site)} {day}\n") }
-
-fn read_list() -> List<Text> {
-  send_last("reader", "TOP {reader_token} {day}\n").lines().map(line => copy line)
-}
 
 // These are the two sites' answers in README.md's example. Each has 1,000 files.
 const lima_leaders = "COUNTS 2 OF 1000\n90 /intro.mp4\n60 /logo.png\n"
