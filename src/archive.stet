@@ -38,6 +38,9 @@ pub Archive is saved_state.Stored {
   }
 }
 
+// The days that have a list, oldest first.
+pub fn Archive.days(self) -> List<Date> { @lists.all().keys() }
+
 pub fn Archive.list_for(self, day: Date) -> TopList? { @lists.get(day) }
 
 pub fn Archive.has_list(self, day: Date) -> Bool { @lists.has(day) }

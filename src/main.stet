@@ -62,7 +62,7 @@ fn run_listener(address: net.Address, access: Access, plan: Plan) {
     address.port,
     talk.options,
     port => Console.line("listening on {address.line_with_port(port)}"),
-    connection => talk.handle_connection(edit connection, access),
+    connection => talk.handle_connection(edit connection, access, plan),
     talk.send_goodbye,
     background: () => coordinator.serve(plan),
   )

@@ -15,7 +15,11 @@ pub const counts_sure_to_fit = max_answer_bytes / (max_name_size + 20)
 const piece_size = 16 << 10
 
 // The first line of a connection. Each has only one.
-pub type Request = site(token: Text, day: Date) | top(token: Text, day: Date?)
+pub type Request =
+  | site(token: Text, day: Date)
+  | owed(token: Text)
+  | top(token: Text, day: Date?)
+  | progress(token: Text, day: Date?)
 
 // Why a connection is being closed. The client gets "ERR" and the case's name.
 pub type Refusal =
@@ -31,8 +35,11 @@ pub type Refusal =
 pub fn parse_request(line: [u8]) -> Request? {
   match (try line.utf8()).split(' ').list() {
     ["SITE", token, day] => :site(token, try Date.parse(day))
+    ["OWED", token] => :owed(token)
     ["TOP", token] => :top(token, none)
     ["TOP", token, day] => :top(token, try Date.parse(day))
+    ["PROGRESS", token] => :progress(token, none)
+    ["PROGRESS", token, day] => :progress(token, try Date.parse(day))
     else => none
   }
 }
@@ -86,8 +93,12 @@ pub fn format_refusal(refusal: Refusal) -> Text {
   }
 }
 
+pub fn format_final(day: Date) -> Text { "FINAL {day}\n" }
+
+pub fn format_provisional(day: Date) -> Text { "PROVISIONAL {day}\n" }
+
 pub fn format_status(day: Date, list: TopList) -> Text {
-  if list.is_final() { "FINAL {day}\n" } else { "PROVISIONAL {day}\n" }
+  if list.is_final() { format_final(day) } else { format_provisional(day) }
 }
 
 pub fn format_list(day: Date, list: TopList) -> Text {
@@ -105,3 +116,12 @@ pub fn format_list(day: Date, list: TopList) -> Text {
 }
 
 pub fn format_no_list(day: Date) -> Text { "NONE {day}\nEND\n" }
+
+pub fn format_owed(days: [Date]) -> Text { days.map(day => "DAY {day}\n").join("") + "END\n" }
+
+pub fn format_progress(day: Date, round: Int, awaited_sites: [Text]) -> Text {
+  waiting = awaited_sites.map(site => "WAITING {site}\n").join("")
+  "{format_provisional(day)}OPEN {round}\n{waiting}END\n"
+}
+
+pub fn format_final_progress(day: Date) -> Text { "{format_final(day)}END\n" }

@@ -12,6 +12,11 @@ test "a malformed request isn't read" {
     is none
 }
 
+test "a malformed request about a catch-up isn't read" {
+  expect parse_request(each("OWED", "OWED a 2027-01-06", "PROGRESS", "PROGRESS a 2027-02-30"))
+    is none
+}
+
 test "a list shows its status, its ranking and its cost" {
   list = TopList {
     entries: [Entry { file: "/a b", count: 9 }, Entry { file: "/c", count: 4 }],

@@ -5,6 +5,8 @@ import server/auth_throttle
 import server/config { Tokens }
 import server/listener { Connection }
 import ./archive { database }
+import ./catch_up
+import ./coordinator { Plan }
 import ./interview { Call }
 import ./protocol { Refusal, max_line_size }
 
@@ -16,13 +18,13 @@ pub const options: listener.Options = listener.Options {
 
 pub data Access { sites: Tokens, readers: Tokens }
 
-pub fn handle_connection(edit connection: Connection, access: Access) {
-  serve_request(edit connection, access) catch Refusal(refusal) {
+pub fn handle_connection(edit connection: Connection, access: Access, plan: Plan) {
+  serve_request(edit connection, access, plan) catch Refusal(refusal) {
     connection.send(protocol.format_refusal(refusal))
   }
 }
 
-fn serve_request(edit connection: Connection, access: Access) {
+fn serve_request(edit connection: Connection, access: Access, plan: Plan) {
   // A caller only reports as the site whose token it gave.
   claim before interview.run(_, call) {
     any sign_in(_, _, tokens) returned name {
@@ -43,9 +45,17 @@ fn serve_request(edit connection: Connection, access: Access) {
       if day > yesterday() { fail Refusal.early }
       interview.run(edit connection, Call { name, day })
     }
+    :owed(token) => {
+      name = sign_in(connection, token, access.sites)
+      connection.send(protocol.format_owed(catch_up.days_owed(database.state(), plan, name)))
+    }
     :top(token, day) => {
       _ = sign_in(connection, token, access.readers)
       connection.send(look_up(day else yesterday()))
+    }
+    :progress(token, day) => {
+      _ = sign_in(connection, token, access.readers)
+      connection.send(look_up_progress(plan, day else yesterday()))
     }
   }
 }
@@ -70,6 +80,13 @@ fn yesterday() -> Date { time.date(Clock.now() - 24h) }
 fn look_up(day: Date) -> Text {
   list = database.state().list_for(day) else return protocol.format_no_list(day)
   protocol.format_list(day, list)
+}
+
+fn look_up_progress(plan: Plan, day: Date) -> Text {
+  archive = database.state()
+  if not archive.has_list(day) { return protocol.format_no_list(day) }
+  if archive.is_final(day) { return protocol.format_final_progress(day) }
+  protocol.format_progress(day, 1, catch_up.awaited_sites(archive, plan, day))
 }
 
 pub fn send_goodbye(socket: net.Conn, reason: listener.EndReason) {
