@@ -1,13 +1,14 @@
 // A site's call: it puts each question to the site, reads and checks the answer, and at the end
 // tells the site how the day's list came out.
 import shared_state
+import tasks { Notify }
 import time { Date }
 import server/config
 import server/listener { Connection }
 import ./archive { TopList, database }
 import ./protocol { Refusal, max_answer_bytes, max_answer_counts, max_line_size }
 import ./seats { Seat, Seats }
-import ./site { Answer, Counts }
+import ./site { Answer, Counts, Question, Site }
 import ./switchboard { News, Reply, Request, Switchboard, Ticket }
 
 // A shutdown doesn't end a connection's wait, so the wait looks for one this often.
@@ -101,21 +102,15 @@ fn put_question(edit connection: Connection, seat: Seat, request: Request) {
       and request.site.objection(request.question, reply.answer) is none
   }
 
-  var question_bytes = 0
-  protocol.write_question(request.site, request.question, piece => {
-    question_bytes += piece.size
-    connection.send(piece)
-  })
-
-  connection.mark_idle()
-  (answer, answer_bytes) = read_answer(edit connection, seat, request.ticket)
-  if request.site.objection(request.question, answer) is some(objection) {
-    Log.line("refused an answer from {seat.site} for {seat.day}: {objection.name}")
-    fail Refusal.untrue(objection)
-  }
-
-  if not config.has_memory_for_growth() { fail Refusal.busy }
-  reply = Reply { answer: Frozen.of(answer), bytes: question_bytes + answer_bytes }
+  question_bytes = send_question(edit connection, request.site, request.question)
+  reply = read_reply(
+    edit connection,
+    seat,
+    question_bytes,
+    switchboard.news_of(seat.day),
+    () => not is_seated(seat) or not is_awaited(seat, request.ticket),
+  )
+  check_answer(seat, request.site, request.question, reply.answer)
   is_taken = shared_state.change(
     Switchboard,
     (board, tx) => board.deliver(edit tx, seat.day, seat.site, request.ticket, reply),
@@ -123,36 +118,69 @@ fn put_question(edit connection: Connection, seat: Seat, request: Request) {
   if not is_taken { fail Refusal.late }
 }
 
-// Also returns how many bytes the answer took.
-fn read_answer(edit connection: Connection, seat: Seat, ticket: Ticket) -> (Answer, Int) {
+fn is_awaited(seat: Seat, ticket: Ticket) -> Bool {
+  shared_state.read(Switchboard, board => board.awaits(seat.day, seat.site, ticket))
+}
+
+// ## One question and its answer
+
+// Returns how many bytes it took.
+fn send_question(edit connection: Connection, site: Site, question: Question) -> Int {
+  var bytes = 0
+  protocol.write_question(site, question, piece => {
+    bytes += piece.size
+    connection.send(piece)
+  })
+
+  connection.mark_idle()
+  bytes
+}
+
+// While it waits, it tests `should_give_up` each time that `news` is woken.
+fn read_reply(
+  edit connection: Connection,
+  seat: Seat,
+  question_bytes: Int,
+  news: Notify,
+  should_give_up: concurrent nonblocking fn() -> Bool,
+) -> Reply {
   var bytes = 0, counts = Counts()
-  head = protocol.parse_answer_head(read_line(edit connection, seat, ticket, edit bytes))
-    else fail Refusal.syntax
+  first_line = read_line(edit connection, seat, edit bytes, news, should_give_up)
+  head = protocol.parse_answer_head(first_line) else fail Refusal.syntax
   if head.size > max_answer_counts { fail Refusal.too_large }
 
   for _ in 0..head.size {
-    (file, count) = protocol.parse_count(read_line(edit connection, seat, ticket, edit bytes))
-      else fail Refusal.syntax
+    line = read_line(edit connection, seat, edit bytes, news, should_give_up)
+    (file, count) = protocol.parse_count(line) else fail Refusal.syntax
     if bytes > max_answer_bytes { fail Refusal.too_large }
     if counts.has(file) { fail Refusal.untrue(:repeated) }
     counts[file] = count
   }
 
-  (Answer { files_held: head.files_held, counts }, bytes)
+  answer = Answer { files_held: head.files_held, counts }
+  Reply { answer: Frozen.of(answer), bytes: question_bytes + bytes }
 }
 
-fn is_awaited(seat: Seat, ticket: Ticket) -> Bool {
-  shared_state.read(Switchboard, board => board.awaits(seat.day, seat.site, ticket))
-}
-
-// Adds the line's size to `bytes`. It gives up once the question is withdrawn or the seat is lost.
-fn read_line(edit connection: Connection, seat: Seat, ticket: Ticket, edit bytes: Int) -> List<u8> {
-  line = connection.read_line_or(
-    max_line_size,
-    switchboard.news_of(seat.day),
-    () => not is_seated(seat) or not is_awaited(seat, ticket),
-  ) else fail if is_seated(seat) { Refusal.late } else { Refusal.busy }
+// Adds the line's size to `bytes`.
+fn read_line(
+  edit connection: Connection,
+  seat: Seat,
+  edit bytes: Int,
+  news: Notify,
+  should_give_up: concurrent nonblocking fn() -> Bool,
+) -> List<u8> {
+  line = connection.read_line_or(max_line_size, news, should_give_up)
+    else fail if is_seated(seat) { Refusal.late } else { Refusal.busy }
 
   bytes += line.size + if connection.had_crlf { 2 } else { 1 }
   line
+}
+
+fn check_answer(seat: Seat, site: Site, question: Question, answer: Answer) {
+  if site.objection(question, answer) is some(objection) {
+    Log.line("refused an answer from {seat.site} for {seat.day}: {objection.name}")
+    fail Refusal.untrue(objection)
+  }
+
+  if not config.has_memory_for_growth() { fail Refusal.busy }
 }
