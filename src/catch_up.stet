@@ -1,17 +1,71 @@
 // Each provisional day's catch-up: a run's three rounds with no deadline, which the sites can
-// answer one at a time.
+// answer one at a time. The archive has the answers. This keeps the questions that follow from
+// them, and moves on whenever a round has all its answers.
+import shared_state { SharedState, Table, Visitor }
+import tasks { Notify }
 import time { Date }
+import server/rules
 import ./answers { Slot }
-import ./archive { Archive }
+import ./archive { Archive, database }
 import ./coordinator { Plan }
+import ./replay { Unfinished }
+import ./rounds { Stopping }
 import ./site { Question, Site }
+import ./switchboard { Addressed, Reply }
+
+// A save can take effect without its caller learning of it, so the rounds are also polled.
+const poll_interval = 1s
+const max_retry_delay = 1m
+
+const round_answered = Notify.new()
+const site_answered = Notify.new()
+
+pub fn answers_from(name: Str) -> Notify { site_answered.derive_from_text(name) }
 
 pub data OpenQuestion { slot: Slot, site: Frozen<Site>, question: Question }
 
+// The questions are by site name, and include those that have been answered.
+data Round { number: Int, questions: Map<Text, Addressed> }
+
+data Retry { at: MonotonicTime, delay: Duration }
+
+pub type Agenda {
+  rounds: Table<Date, Frozen<Round>> = Table(),  // A day that isn't here is in round 1.
+  retries: Table<Date, Retry> = Table(),         // For the days that failed to move on.
+}
+
+pub shared port CatchUps = SharedState<Agenda>
+
+fn Agenda.visit_tables(edit self, edit visitor: Visitor) {
+  @rounds.visit(edit visitor)
+  @retries.visit(edit visitor)
+}
+
+pub fn new() -> SharedState<Agenda> { shared_state.new(Agenda {}, Agenda.visit_tables) }
+
+fn later_round(day: Date) -> Frozen<Round>? {
+  shared_state.read(CatchUps, agenda => copy agenda.rounds.get(day))
+}
+
+fn retry_for(day: Date) -> Retry? {
+  shared_state.read(CatchUps, agenda => agenda.retries.get(day))
+}
+
+// ## For a connection
+
+pub fn round_number(day: Date) -> Int { later_round(day)?.number else 1 }
+
 // `name` has to be one of the sites that the day needs, as every site with a token is.
 pub fn open_question(archive: Archive, plan: Plan, day: Date, name: Str) -> OpenQuestion? {
-  slot = Slot { day, round: 1, site: name }
-  if not archive.is_provisional(day) or archive.answers.has(slot) { return none }
+  if not archive.is_provisional(day) { return none }
+  round = later_round(day)
+  slot = Slot { day, round: round?.number else 1, site: name }
+  if archive.answers.has(slot) { return none }
+  if round is some(later) {
+    item = try later.questions.get(name)
+    return OpenQuestion { slot, site: item.site, question: item.question }
+  }
+
   OpenQuestion { slot, site: Frozen.of(Site.new()), question: :leaders(plan.size) }
 }
 
@@ -24,4 +78,97 @@ pub fn days_owed(archive: Archive, plan: Plan, name: Str) -> List<Date> {
 pub fn awaited_sites(archive: Archive, plan: Plan, day: Date) -> List<Text> {
   terms = archive.terms_for(day, plan.site_names, plan.size)
   terms.site_names.filter(name => open_question(archive, plan, day, name) is not none)
+}
+
+// Returns false if the question has been answered on another connection, or the day is final.
+pub fn save(plan: Plan, slot: Slot, reply: Reply) -> Bool {
+  is_accepted = database.change(
+    rules.no_caller(),
+    (archive, _) => archive.accept(slot, reply, plan.site_names, plan.size),
+  )
+  answers_from(slot.site).wake_all()
+  if is_round_over(slot.day) { round_answered.wake_all() }
+  is_accepted
+}
+
+// The next round's questions, or the final list, are about to come. `news_of` tells when they have.
+pub fn is_moving_on(day: Date) -> Bool { is_round_over(day) and retry_for(day) is none }
+
+fn is_round_over(day: Date) -> Bool {
+  archive = database.state()
+  terms = archive.answers.terms_of(day) else return false
+  asked = later_round(day)?.questions.size else terms.site_names.size
+  archive.answers.count(day, round_number(day)) == asked
+}
+
+// ## Moving on
+
+pub fn serve(plan: Plan) {
+  while not tasks.is_canceled() {
+    for day in due_days() { move_on(plan, day) }
+    forget_final_days()
+    _ = round_answered.wait_until(poll_interval, () => not due_days().is_empty())
+  }
+}
+
+fn due_days() -> List<Date> {
+  now = Clock.monotonic()
+  days = database.state().answers.days()
+  days.filter(day => is_round_over(day) and (retry_for(day)?.at else now) <= now)
+}
+
+fn forget_final_days() {
+  archive = database.state()
+  shared_state.change(CatchUps, (agenda, _) => {
+    for day in agenda.rounds.keys() + agenda.retries.keys() {
+      if not archive.is_final(day) { continue }
+      agenda.rounds.remove(day)
+      agenda.retries.remove(day)
+    }
+  })
+}
+
+fn move_on(plan: Plan, day: Date) {
+  has_moved = tasks.isolated(() => try_to_move_on(plan, day)) catch stop {
+    Log.line("the catch-up for {day} was stopped: {stop}")
+    false
+  }
+
+  if has_moved {
+    shared_state.change(CatchUps, (agenda, _) => agenda.retries.remove(day))
+  } else {
+    delay = retry_for(day).map(last => min(last.delay * 2, max_retry_delay)) else poll_interval
+    retry = Retry { at: Clock.monotonic() + delay, delay }
+    shared_state.change(CatchUps, (agenda, _) => agenda.retries.put(day, retry))
+  }
+
+  switchboard.news_of(day).wake_all()
+}
+
+// Opens the next round that has any questions, or else publishes the final list.
+fn try_to_move_on(plan: Plan, day: Date) -> Bool {
+  saved = database.state()
+  terms = saved.terms_for(day, plan.site_names, plan.size)
+  list = replay.find_list(saved.answers, day, terms) catch e {
+    Unfinished(next) = e else return false
+    open_round(day, next)
+    return true
+  }
+
+  database.change(rules.no_caller(), (archive, tx) => {
+    tx.allow_when_full()  // Nothing else would free the room that the answers take.
+    archive.publish(day, list)
+  }) catch e {
+    Log.line("can't save the list for {day}: {e}")
+    return false
+  }
+
+  Log.line("the catch-up for {day} ended")
+  true
+}
+
+fn open_round(day: Date, next: Unfinished) {
+  questions = Map.of(next.questions, item => (copy item.name, copy item))
+  round = Frozen.of(Round { number: next.round, questions })
+  shared_state.change(CatchUps, (agenda, _) => agenda.rounds.put(day, round))
 }

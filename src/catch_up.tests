@@ -8,6 +8,22 @@ with scenarios
 // lima has 90 /intro.mp4, 60 /logo.png, 55 /app.css, 38 /map.js and 1 /a.txt.
 // oslo has 84 /map.js, 70 /intro.mp4, 65 /app.css and 1 /b.txt.
 const lima_leaders = "COUNTS 2 OF 5\n90 /intro.mp4\n60 /logo.png\n"
+const oslo_leaders = "COUNTS 2 OF 4\n84 /map.js\n70 /intro.mp4\n"
+const lima_above = "COUNTS 1 OF 5\n55 /app.css\n"
+const oslo_above = "COUNTS 1 OF 4\n65 /app.css\n"
+const lima_files = "COUNTS 1 OF 5\n38 /map.js\n"
+
+const final_list: List<Text> = [
+  "FINAL {day}",
+  "RANK 1 160 /intro.mp4",
+  "RANK 2 122 /map.js",
+  "THRESHOLD 41",
+  "ROUND 1 SITES 2 COUNTS 4 BYTES 100",
+  "ROUND 2 SITES 2 COUNTS 2 BYTES 84",
+  "ROUND 3 SITES 1 COUNTS 1 BYTES 41",
+  "NEEDED 7 OF 9",
+  "END",
+]
 
 // Only lima calls. It's left on the line, on the connection "held".
 fn run_without_oslo(date: Str) {
@@ -40,6 +56,74 @@ fn expect_open(round: Int, waiting: [Text]) {
   }
 }
 
+// The connection is named for the site.
+fn catch_up(site: Str) -> Text { send(site, "CATCHUP {token_of(site)} {day}\n") }
+
+// For a call that has no question to get.
+fn catch_up_in_vain(site: Str, date: Str) -> Text {
+  send_last("extra", "CATCHUP {token_of(site)} {date}\n")
+}
+
+// Plays one of the four calls that finish the day.
+fn play_call(number: Int) {
+  match number {
+    1 => {
+      expect catch_up("oslo") == "LEADERS 2\n"
+      expect send_last("oslo", oslo_leaders) == "WAIT {day}\n"
+    }
+    2 => {
+      expect catch_up("lima") == "LEADERS 2\n"
+      expect send("lima", lima_leaders) == "ABOVE 41 SKIP 2\n"
+      expect send_last("lima", lima_above) == "WAIT {day}\n"
+    }
+    3 => {
+      expect catch_up("oslo") == "ABOVE 41 SKIP 2\n"
+      expect send_last("oslo", oslo_above) == "WAIT {day}\n"
+    }
+    else => {
+      expect catch_up("lima") == "FILES 1\n/map.js\n"
+      expect send_last("lima", lima_files) == "FINAL {day}\n"
+      expect read_list() == final_list
+    }
+  }
+}
+
+fn play_calls(first: Int, last: Int) {
+  for number in first..=last { play_call(number) }
+}
+
+// ## One at a time
+
+test "sites that call one at a time finish the day, and each step shows who is waited for" {
+  with_provisional_day(() => {
+    provisional = read_list()
+    play_call(1)
+    expect_open(1, ["lima"])
+    expect catch_up_in_vain("oslo", day) == "WAIT {day}\n"
+    expect_open(1, ["lima"])
+    play_call(2)
+    expect_open(2, ["oslo"])
+    play_call(3)
+    expect_open(3, ["lima"])
+    expect read_list() == provisional
+
+    play_call(4)
+    expect progress(day) == "FINAL {day}\nEND\n"
+    for site in sites {
+      expect owed(site) == "END\n" and catch_up_in_vain(site, day) == "FINAL {day}\n"
+    }
+  })
+}
+
+test "a catch-up starts no run for a day with no list, or one that hasn't ended" {
+  with_provisional_day(() => {
+    expect catch_up_in_vain("oslo", "2020-01-05") == "NONE 2020-01-05\n"
+    wait(1m)
+    expect progress("2020-01-05") == "NONE 2020-01-05\nEND\n"
+    expect catch_up_in_vain("oslo", "{time.date(Clock.now())}") == "ERR early\n"
+  })
+}
+
 // ## Who is waited for
 
 test "a catch-up starts from nothing, so it also waits for a site that answered the run" {
@@ -67,6 +151,7 @@ test "the wrong kind of token is denied" {
   with_provisional_day(() => {
     for token in [reader_token, "wrong"] {
       expect send_last("stranger", "OWED {token}\n") == "ERR denied\n"
+      expect send_last("stranger", "CATCHUP {token} {day}\n") == "ERR denied\n"
     }
 
     for token in [token_of("oslo"), "wrong"] {

@@ -6,6 +6,8 @@ import time { Date }
 import server/config
 import server/listener { Connection }
 import ./archive { TopList, database }
+import ./catch_up { OpenQuestion }
+import ./coordinator { Plan }
 import ./protocol { Refusal, max_answer_bytes, max_answer_counts, max_line_size }
 import ./seats { Seat, Seats }
 import ./site { Answer, Counts, Question, Site }
@@ -37,12 +39,14 @@ fn sit(call: Call) -> HeldSeat {
 
 fn is_seated(seat: Seat) -> Bool { shared_state.read(Seats, seating => seating.has(seat)) }
 
+fn is_final(day: Date) -> Bool { database.state().is_final(day) }
+
+// ## A call by SITE
+
 pub fn run(edit connection: Connection, call: Call) {
   claim before put_question(_, seat, _) { seat.site == call.name and seat.day == call.day }
 
-  if database.state().is_final(call.day) {
-    return connection.send(protocol.format_status(call.day, published_list(call.day)))
-  }
+  if is_final(call.day) { return connection.send(protocol.format_final(call.day)) }
 
   held = sit(call)
   if not is_seated(held.seat) { fail Refusal.busy }
@@ -120,6 +124,85 @@ fn put_question(edit connection: Connection, seat: Seat, request: Request) {
 
 fn is_awaited(seat: Seat, ticket: Ticket) -> Bool {
   shared_state.read(Switchboard, board => board.awaits(seat.day, seat.site, ticket))
+}
+
+// ## A call by CATCHUP
+
+pub fn run_catch_up(edit connection: Connection, call: Call, plan: Plan) {
+  if not database.state().has_list(call.day) {
+    return connection.send(protocol.format_none(call.day))
+  }
+
+  if is_final(call.day) { return connection.send(protocol.format_final(call.day)) }
+
+  held = sit(call)
+  connection.idle_timeout = forever  // Each question has its own deadline.
+  while next_question(edit connection, held.seat, plan) is some(open) {
+    put_open_question(edit connection, held.seat, open, plan)
+  }
+
+  connection.send(
+    if is_final(call.day) {
+      protocol.format_final(call.day)
+    } else {
+      protocol.format_wait(call.day)
+    }
+  )
+}
+
+// If a round has just ended, this waits to see what follows it.
+fn next_question(edit connection: Connection, seat: Seat, plan: Plan) -> OpenQuestion? {
+  connection.flush()
+  connection.mark_idle()
+  while is_seated(seat) and catch_up.is_moving_on(seat.day) {
+    if listener.is_draining() { fail Refusal.down }
+    _ = connection.wait_for(
+      switchboard.news_of(seat.day),
+      shutdown_poll,
+      () => not is_seated(seat) or not catch_up.is_moving_on(seat.day),
+    )
+  }
+
+  if not is_seated(seat) { fail Refusal.busy }
+  catch_up.open_question(database.state(), plan, seat.day, seat.site)
+}
+
+fn put_open_question(edit connection: Connection, seat: Seat, open: OpenQuestion, plan: Plan) {
+  question_bytes = send_question(edit connection, open.site, open.question)
+  deadline = Clock.monotonic() + plan.round_timeout
+
+  // The read waits on the site's own key, so that one site's answer doesn't wake all the others.
+  // A second task passes on the day's news and the deadline.
+  news = catch_up.answers_from(seat.site)
+  reply = tasks.cancel_when(
+    () => read_reply(
+      edit connection,
+      seat,
+      question_bytes,
+      news,
+      () => is_over(seat, open, deadline),
+    ),
+    () => {
+      _ = switchboard.news_of(seat.day)
+        .wait_until(plan.round_timeout, () => is_over(seat, open, deadline))
+      news.wake_all()
+      _ = tasks.sleep(forever)  // Returning would cancel the read, and lose its `ERR`.
+    },
+  )
+  if Clock.monotonic() >= deadline { fail Refusal.late }
+
+  check_answer(seat, open.site, open.question, reply.answer)
+  is_accepted = catch_up.save(plan, open.slot, reply) catch e {
+    Log.line("can't save an answer from {seat.site} for {seat.day}: {e}")
+    fail Refusal.down
+  }
+
+  if not is_accepted { fail Refusal.late }
+}
+
+// This connection can no longer answer the question.
+fn is_over(seat: Seat, open: OpenQuestion, deadline: MonotonicTime) -> Bool {
+  Clock.monotonic() >= deadline or not is_seated(seat) or database.state().answers.has(open.slot)
 }
 
 // ## One question and its answer

@@ -7,6 +7,7 @@ import server/config
 import server/listener
 import server/saved_state
 import ./archive { database }
+import ./catch_up { CatchUps }
 import ./coordinator { Plan }
 import ./interview
 import ./protocol
@@ -24,7 +25,11 @@ claim never uses protocol.format_list except [talk.look_up]
 claim never uses talk.look_up except [talk.serve_request]
 
 // Nor does any other code publish a list or open a round.
-claim never uses archive.Archive.publish except [coordinator.try_to_publish]
+claim never uses archive.Archive.publish except [
+  coordinator.try_to_publish,
+  catch_up.try_to_move_on,
+]
+
 claim never uses switchboard.Board.open_round except [coordinator.ask]
 claim never uses coordinator.ask except [coordinator.relay]
 claim never uses coordinator.relay except [coordinator.find_list]
@@ -64,7 +69,9 @@ fn run_listener(address: net.Address, access: Access, plan: Plan) {
     port => Console.line("listening on {address.line_with_port(port)}"),
     connection => talk.handle_connection(edit connection, access, plan),
     talk.send_goodbye,
-    background: () => coordinator.serve(plan),
+    background: () => {
+      _ = tasks.all(() => coordinator.serve(plan), () => catch_up.serve(plan))
+    },
   )
   if not has_listened { tasks.quit(1) }
 }
@@ -85,7 +92,8 @@ fn main() {
   data: Path = options.data?.path() else "data"
   with saved_state.Store = database.open_in(data, store_options),
       Seats = seats.new(talk.options.effective_max_connections(), plan.site_names.size),
-      Switchboard = switchboard.new() {
+      Switchboard = switchboard.new(),
+      CatchUps = catch_up.new() {
     database.upkeep().run(() => run_listener(options.listen, access, plan))
   }
 }

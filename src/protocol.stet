@@ -18,6 +18,7 @@ const piece_size = 16 << 10
 pub type Request =
   | site(token: Text, day: Date)
   | owed(token: Text)
+  | catch_up(token: Text, day: Date)
   | top(token: Text, day: Date?)
   | progress(token: Text, day: Date?)
 
@@ -36,6 +37,7 @@ pub fn parse_request(line: [u8]) -> Request? {
   match (try line.utf8()).split(' ').list() {
     ["SITE", token, day] => :site(token, try Date.parse(day))
     ["OWED", token] => :owed(token)
+    ["CATCHUP", token, day] => :catch_up(token, try Date.parse(day))
     ["TOP", token] => :top(token, none)
     ["TOP", token, day] => :top(token, try Date.parse(day))
     ["PROGRESS", token] => :progress(token, none)
@@ -93,6 +95,10 @@ pub fn format_refusal(refusal: Refusal) -> Text {
   }
 }
 
+pub fn format_none(day: Date) -> Text { "NONE {day}\n" }
+
+pub fn format_wait(day: Date) -> Text { "WAIT {day}\n" }
+
 pub fn format_final(day: Date) -> Text { "FINAL {day}\n" }
 
 pub fn format_provisional(day: Date) -> Text { "PROVISIONAL {day}\n" }
@@ -115,7 +121,7 @@ pub fn format_list(day: Date, list: TopList) -> Text {
   text
 }
 
-pub fn format_no_list(day: Date) -> Text { "NONE {day}\nEND\n" }
+pub fn format_no_list(day: Date) -> Text { "{format_none(day)}END\n" }
 
 pub fn format_owed(days: [Date]) -> Text { days.map(day => "DAY {day}\n").join("") + "END\n" }
 

@@ -49,6 +49,11 @@ fn serve_request(edit connection: Connection, access: Access, plan: Plan) {
       name = sign_in(connection, token, access.sites)
       connection.send(protocol.format_owed(catch_up.days_owed(database.state(), plan, name)))
     }
+    :catch_up(token, day) => {
+      name = sign_in(connection, token, access.sites)
+      if day > yesterday() { fail Refusal.early }
+      interview.run_catch_up(edit connection, Call { name, day }, plan)
+    }
     :top(token, day) => {
       _ = sign_in(connection, token, access.readers)
       connection.send(look_up(day else yesterday()))
@@ -86,7 +91,11 @@ fn look_up_progress(plan: Plan, day: Date) -> Text {
   archive = database.state()
   if not archive.has_list(day) { return protocol.format_no_list(day) }
   if archive.is_final(day) { return protocol.format_final_progress(day) }
-  protocol.format_progress(day, 1, catch_up.awaited_sites(archive, plan, day))
+  protocol.format_progress(
+    day,
+    catch_up.round_number(day),
+    catch_up.awaited_sites(archive, plan, day),
+  )
 }
 
 pub fn send_goodbye(socket: net.Conn, reason: listener.EndReason) {
