@@ -1,7 +1,10 @@
 // These tests run the real main on a simulated network, disk and clock.
+import tasks
 import time
-import server/scenarios { close, wait }
-import ./scenes { day, read_list, reader_token, send, send_last, sites, token_of, with_server }
+import server/scenarios { checkpoint, close, send_sigterm, set_disk_fault, wait }
+import ./scenes {
+  day, read_list, reader_token, receive, send, send_last, sites, token_of, with_server,
+}
 
 with scenarios
 
@@ -157,5 +160,123 @@ test "the wrong kind of token is denied" {
     for token in [token_of("oslo"), "wrong"] {
       expect send_last("stranger", "PROGRESS {token} {day}\n") == "ERR denied\n"
     }
+  })
+}
+
+// ## Answers that don't count
+
+test "a question stays open after a late answer, a refused one or a broken connection" {
+  with_provisional_day(() => {
+    expect catch_up("oslo") == "LEADERS 2\n"
+    wait(8s)
+    expect receive("oslo") == ""
+    wait(1s)
+    expect send_last("oslo", "") == "ERR late\n"
+
+    expect catch_up("oslo") == "LEADERS 2\n"
+    expect send_last("oslo", "COUNTS 1 OF 4\n84 /map.js\n") == "ERR untrue miscount\n"
+    expect catch_up("oslo") == "LEADERS 2\n"
+    expect send_last("oslo", "COUNTS 2000001 OF 4\n") == "ERR too_large\n"
+    expect catch_up("oslo") == "LEADERS 2\n"
+    expect send("oslo", "COUNTS 2 OF 4\n99 /wrong\n") == ""
+    close("oslo")
+
+    expect_open(1, ["lima", "oslo"])
+    play_calls(1, 4)
+  })
+}
+
+test "sending an answer bit by bit doesn't put off its deadline" {
+  with_provisional_day(() => {
+    expect catch_up("oslo") == "LEADERS 2\n"
+    for piece in ["COUNTS 2 OF 4\n", "84 /map.js\n", "70 /in"] {
+      expect send("oslo", piece) == ""
+      wait(2.5s)
+    }
+
+    expect send_last("oslo", "") == "ERR late\n"
+  })
+}
+
+test "each question has the whole time limit, and a round has none" {
+  with_provisional_day(() => {
+    play_call(1)
+    wait(48h)
+    expect catch_up("lima") == "LEADERS 2\n"
+    wait(9s)
+    expect send("lima", lima_leaders) == "ABOVE 41 SKIP 2\n"
+    wait(9s)
+    expect send_last("lima", lima_above) == "WAIT {day}\n"
+    play_calls(3, 4)
+  })
+}
+
+test "a connection is told at once when another has answered its question" {
+  with_provisional_day(() => {
+    expect send("twin", "CATCHUP {token_of("oslo")} {day}\n") == "LEADERS 2\n"
+    play_call(1)
+    expect send_last("twin", "") == "ERR late\n"
+    play_calls(2, 4)
+  })
+}
+
+test "of two answers at once, only the one that was accepted counts" {
+  with_provisional_day(() => {
+    simulate(only: [], () => {
+      for at in 0..2 {
+        expect send("{at}", "CATCHUP {token_of("oslo")} {day}\n") == "LEADERS 2\n"
+      }
+
+      replies = tasks.map_index(2, at => send("{at}", "COUNTS 1 OF 1\n{at + 1} /a\n"))
+      expect replies.sorted() == ["ERR late\n", "WAIT {day}\n"]
+
+      expect catch_up("lima") == "LEADERS 2\n"
+      expect send("lima", "COUNTS 0 OF 0\n") == "FINAL {day}\n"
+      expect read_list()[1] == "RANK 1 {if replies[0] == "ERR late\n" { 2 } else { 1 }} /a"
+    })
+  })
+}
+
+// ## Failures of the coordinator
+
+test "an answer that can't be saved gets ERR down, and its question stays open" {
+  with_provisional_day(() => {
+    expect catch_up("oslo") == "LEADERS 2\n"
+    set_disk_fault(:full)
+    expect send_last("oslo", oslo_leaders) == "ERR down\n"
+    expect_open(1, ["lima", "oslo"])
+    set_disk_fault(:ok)
+    play_calls(1, 4)
+  })
+}
+
+// The disk fills up between the last answer and the list.
+fn save_all_but_the_list() {
+  play_calls(1, 3)
+  expect catch_up("lima") == "FILES 1\n/map.js\n"
+  set_disk_fault(:slow(2s))
+  expect send("lima", lima_files) == ""
+  set_disk_fault(:full)
+  wait(5s)
+  expect send_last("lima", "") == "WAIT {day}\n"
+  expect_open(3, [])
+}
+
+test "a list that can't be saved is published later, with no further call" {
+  with_provisional_day(() => {
+    save_all_but_the_list()
+    set_disk_fault(:ok)
+    wait(1m)
+    expect read_list() == final_list
+  })
+}
+
+test "a shutdown doesn't wait for an answer" {
+  with_provisional_day(() => {
+    expect catch_up("oslo") == "LEADERS 2\n"
+    since = checkpoint()
+    send_sigterm()
+    expect since.exit_codes() == [0] and checkpoint().at - since.at < 1_000
+    expect send_last("oslo", "") == "ERR down\n"
   })
 }
