@@ -114,3 +114,12 @@ pub fn Archive.accept(edit self, slot: Slot, reply: Reply, listed: [Text], size:
   @answers.add(slot, reply)
   true
 }
+
+// Whether the day's catch-up began with other terms than it would with these settings.
+pub fn Archive.is_outdated(self, day: Date, listed: [Text], size: ListSize) -> Bool {
+  @answers.terms_of(day) is some(terms) and terms.value != @terms_for(day, listed, size)
+}
+
+pub fn Archive.drop_outdated(edit self, day: Date, listed: [Text], size: ListSize) {
+  if @is_outdated(day, listed, size) { @answers.drop_day(day) }
+}

@@ -31,7 +31,7 @@ data Retry { at: MonotonicTime, delay: Duration }
 
 pub type Agenda {
   rounds: Table<Date, Frozen<Round>> = Table(),  // A day that isn't here is in round 1.
-  retries: Table<Date, Retry> = Table(),         // For the days that failed to move on.
+  retries: Table<Date, Retry> = Table(),         // A day that failed to move on asks nothing.
 }
 
 pub shared port CatchUps = SharedState<Agenda>
@@ -57,7 +57,7 @@ pub fn round_number(day: Date) -> Int { later_round(day)?.number else 1 }
 
 // `name` has to be one of the sites that the day needs, as every site with a token is.
 pub fn open_question(archive: Archive, plan: Plan, day: Date, name: Str) -> OpenQuestion? {
-  if not archive.is_provisional(day) { return none }
+  if not archive.is_provisional(day) or retry_for(day) is not none { return none }
   round = later_round(day)
   slot = Slot { day, round: round?.number else 1, site: name }
   if archive.answers.has(slot) { return none }
@@ -103,6 +103,17 @@ fn is_round_over(day: Date) -> Bool {
 
 // ## Moving on
 
+// Brings each catch-up back to where it was, before any site can call.
+pub fn resume(plan: Plan) {
+  for day in database.state().answers.days() {
+    if is_outdated(plan, day) or is_round_over(day) { move_on(plan, day) }
+  }
+}
+
+fn is_outdated(plan: Plan, day: Date) -> Bool {
+  database.state().is_outdated(day, plan.site_names, plan.size)
+}
+
 pub fn serve(plan: Plan) {
   while not tasks.is_canceled() {
     for day in due_days() { move_on(plan, day) }
@@ -113,8 +124,11 @@ pub fn serve(plan: Plan) {
 
 fn due_days() -> List<Date> {
   now = Clock.monotonic()
-  days = database.state().answers.days()
-  days.filter(day => is_round_over(day) and (retry_for(day)?.at else now) <= now)
+  to_retry = shared_state.read(
+    CatchUps,
+    agenda => agenda.retries.keys().filter(day => agenda.retries.at(day).at <= now),
+  )
+  database.state().answers.days().filter(is_moving_on) + to_retry
 }
 
 fn forget_final_days() {
@@ -147,6 +161,8 @@ fn move_on(plan: Plan, day: Date) {
 
 // Opens the next round that has any questions, or else publishes the final list.
 fn try_to_move_on(plan: Plan, day: Date) -> Bool {
+  if is_outdated(plan, day) and not try_to_start_again(plan, day) { return false }
+
   saved = database.state()
   terms = saved.terms_for(day, plan.site_names, plan.size)
   list = replay.find_list(saved.answers, day, terms) catch e {
@@ -164,6 +180,18 @@ fn try_to_move_on(plan: Plan, day: Date) -> Bool {
   }
 
   Log.line("the catch-up for {day} ended")
+  true
+}
+
+fn try_to_start_again(plan: Plan, day: Date) -> Bool {
+  database.change(rules.no_caller(), (archive, _) => {
+    archive.drop_outdated(day, plan.site_names, plan.size)
+  }) catch e {
+    Log.line("can't start the catch-up for {day} again: {e}")
+    return false
+  }
+
+  Log.line("the catch-up for {day} starts again, since --top or its sites have changed")
   true
 }
 

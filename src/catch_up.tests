@@ -1,9 +1,11 @@
 // These tests run the real main on a simulated network, disk and clock.
 import tasks
 import time
-import server/scenarios { checkpoint, close, send_sigterm, set_disk_fault, wait }
+import server/scenarios {
+  checkpoint, close, kill, power_loss, send_sigterm, set_disk_fault, start, stored_rows, wait,
+}
 import ./scenes {
-  day, read_list, reader_token, receive, send, send_last, sites, token_of, with_server,
+  day, listen_flag, read_list, reader_token, receive, send, send_last, sites, token_of, with_server,
 }
 
 with scenarios
@@ -278,5 +280,150 @@ test "a shutdown doesn't wait for an answer" {
     send_sigterm()
     expect since.exit_codes() == [0] and checkpoint().at - since.at < 1_000
     expect send_last("oslo", "") == "ERR down\n"
+  })
+}
+
+// ## Restarts
+
+fn restart(size: Int, names: [Text]) {
+  kill()
+  site_tokens = names.map(name => "{name}:{token_of(name)}").join(",")
+  start([
+    listen_flag,
+    "--top={size}",
+    "--call-window=30s",
+    "--round-timeout=10s",
+    "SITE_TOKENS={site_tokens}",
+  ])
+}
+
+fn count_saved_rows() -> Int {
+  ["terms", "heads", "pieces"].sum(table_name => stored_rows("answers.{table_name}").size)
+}
+
+test "after a crash, a catch-up goes on where it was" {
+  loses_power = each(false, true)
+  with_provisional_day(() => {
+    waiting: List<List<Text>> = [["lima"], ["oslo"], ["lima"]]
+    for number in 1..=4 {
+      play_call(number)
+      if loses_power { power_loss() } else { kill() }
+      start([])
+      expect (count_saved_rows() > 0) == (number < 4)
+      if number < 4 { expect_open(number, waiting[number - 1]) }
+    }
+
+    expect read_list() == final_list
+  })
+}
+
+test "after a restart, an answer is still checked against the site's earlier ones" {
+  with_provisional_day(() => {
+    play_calls(1, 2)
+    restart(2, sites)
+    expect catch_up("oslo") == "ABOVE 41 SKIP 2\n"
+    expect send_last("oslo", "COUNTS 1 OF 9\n65 /app.css\n") == "ERR untrue changed\n"
+    play_calls(3, 4)
+  })
+}
+
+test "a crash between the last answer and the list needs no further call" {
+  with_provisional_day(() => {
+    save_all_but_the_list()
+    power_loss()
+    set_disk_fault(:ok)
+    start([])
+    expect read_list() == final_list
+  })
+}
+
+test "whatever fails, an answer that the site was told of is kept, and none counts twice" {
+  with_provisional_day(() => {
+    play_call(1)
+    request = "CATCHUP {token_of("lima")} {day}\n"
+    reply = simulate(() => send("lima", request + lima_leaders + lima_above))
+    close("lima")
+    power_loss()
+    start([])
+
+    var question = catch_up("lima")
+    if question == "LEADERS 2\n" {
+      expect not reply.contains("ABOVE") and not reply.contains("WAIT")
+      question = send("lima", lima_leaders)
+    }
+
+    if question == "ABOVE 41 SKIP 2\n" {
+      expect not reply.contains("WAIT")
+      question = send("lima", lima_above)
+    }
+
+    expect question == "WAIT {day}\n"
+    close("lima")
+    play_calls(3, 4)
+  })
+}
+
+test "another size starts a catch-up again" {
+  with_provisional_day(() => {
+    play_calls(1, 2)
+    restart(1, sites)
+    expect_open(1, ["lima", "oslo"])
+    expect catch_up("oslo") == "LEADERS 1\n"
+    expect send_last("oslo", "COUNTS 1 OF 4\n84 /map.js\n") == "WAIT {day}\n"
+    expect catch_up("lima") == "LEADERS 1\n"
+    expect send("lima", "COUNTS 1 OF 5\n90 /intro.mp4\n") == "ABOVE 44 SKIP 1\n"
+    expect send_last("lima", "COUNTS 2 OF 5\n60 /logo.png\n55 /app.css\n") == "WAIT {day}\n"
+    expect catch_up("oslo") == "ABOVE 44 SKIP 1\n"
+    expect send_last("oslo", "COUNTS 2 OF 4\n70 /intro.mp4\n65 /app.css\n") == "FINAL {day}\n"
+    list = read_list()
+    expect list[1..3] == ["RANK 1 160 /intro.mp4", "THRESHOLD 44"] and list.has("NEEDED 6 OF 9")
+  })
+}
+
+test "changing the settings back doesn't bring the old answers back" {
+  with_provisional_day(() => {
+    play_calls(1, 2)
+    if each(false, true) { restart(1, sites) } else { restart(2, ["lima", "oslo", "perth"]) }
+    restart(2, sites)
+    expect count_saved_rows() == 0
+    play_calls(1, 4)
+  })
+}
+
+test "a new site starts a catch-up again, and is waited for in byte order" {
+  with_provisional_day(() => {
+    play_calls(1, 2)
+    restart(2, ["oslo", "Perth"])
+    expect progress(day)
+      == "PROVISIONAL {day}\nOPEN 1\nWAITING Perth\nWAITING lima\nWAITING oslo\nEND\n"
+  })
+}
+
+test "a removed site is still waited for, and keeps its answers" {
+  with_provisional_day(() => {
+    play_call(1)
+    restart(2, ["lima"])
+    play_call(2)
+    expect progress(day) == "PROVISIONAL {day}\nOPEN 2\nWAITING oslo\nEND\n"
+    restart(2, ["oslo"])
+    play_call(3)
+    restart(2, ["lima"])
+    play_call(4)
+  })
+}
+
+test "a full disk doesn't keep the server from starting with another size" {
+  with_provisional_day(() => {
+    play_calls(1, 2)
+    set_disk_fault(:full)
+    restart(1, sites)
+
+    // No question is asked until the old answers are gone.
+    expect_open(1, [])
+    expect catch_up_in_vain("oslo", day) == "WAIT {day}\n"
+    set_disk_fault(:ok)
+    wait(1m)
+    expect_open(1, ["lima", "oslo"])
+    expect catch_up("oslo") == "LEADERS 1\n"
   })
 }

@@ -94,6 +94,9 @@ fn main() {
       Seats = seats.new(talk.options.effective_max_connections(), plan.site_names.size),
       Switchboard = switchboard.new(),
       CatchUps = catch_up.new() {
-    database.upkeep().run(() => run_listener(options.listen, access, plan))
+    database.upkeep().run(() => {
+      catch_up.resume(plan)
+      run_listener(options.listen, access, plan)
+    })
   }
 }
