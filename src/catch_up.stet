@@ -156,7 +156,9 @@ fn move_on(plan: Plan, day: Date) {
     shared_state.change(CatchUps, (agenda, _) => agenda.retries.put(day, retry))
   }
 
+  // If the day is now final, that also ends its calls by SITE, and any run.
   switchboard.news_of(day).wake_all()
+  switchboard.answers_for(day).wake_all()
 }
 
 // Opens the next round that has any questions, or else publishes the final list.

@@ -5,7 +5,8 @@ import server/scenarios {
   checkpoint, close, kill, power_loss, send_sigterm, set_disk_fault, start, stored_rows, wait,
 }
 import ./scenes {
-  day, listen_flag, read_list, reader_token, receive, send, send_last, sites, token_of, with_server,
+  call, day, listen_flag, read_list, reader_token, receive, send, send_last, sites, token_of,
+  with_server,
 }
 
 with scenarios
@@ -425,5 +426,87 @@ test "a full disk doesn't keep the server from starting with another size" {
     wait(1m)
     expect_open(1, ["lima", "oslo"])
     expect catch_up("oslo") == "LEADERS 1\n"
+  })
+}
+
+// ## Beside the runs
+
+test "a site that stayed on its SITE call hears only that the day is final" {
+  with_server(() => {
+    run_without_oslo(day)
+    play_calls(1, 3)
+    expect receive("held") == ""
+    play_call(4)
+    expect send_last("held", "") == "FINAL {day}\n"
+  })
+}
+
+test "a run shares no answers with the catch-up, and settles the day if it ends first" {
+  with_provisional_day(() => {
+    play_calls(1, 2)
+    expect send("midway", "CATCHUP {token_of("oslo")} {day}\n") == "ABOVE 41 SKIP 2\n"
+    expect send("midway", each("", "COUNTS 1 OF 4\n65 /ap")) == ""
+
+    for site in sites { expect call(site) == "LEADERS 2\n" }
+    expect send("lima", lima_leaders + lima_above + lima_files) == ""
+    expect send("oslo", oslo_leaders) == "ABOVE 41 SKIP 2\n"
+    expect_open(2, ["oslo"])
+    expect send_last("oslo", oslo_above) == "FINAL {day}\n"
+
+    expect send_last("midway", "") == "FINAL {day}\n"
+    expect owed("oslo") == "END\n" and catch_up_in_vain("oslo", day) == "FINAL {day}\n"
+    expect read_list() == final_list and count_saved_rows() == 0
+  })
+}
+
+test "a catch-up that ends first ends the run, which no longer counts toward its starter's four" {
+  with_provisional_day(() => {
+    play_calls(1, 3)
+    expect send("held", "SITE {token_of("oslo")} {day}\n") == "LEADERS 2\n"
+    expect send("held", each("", "COUNTS 1 OF 1\n5", "COUNTS 1 OF 1\n500 /other\n")) == ""
+    play_call(4)
+    expect send_last("held", "") == "FINAL {day}\n"
+    for number in 1..=4 {
+      expect send("{number}", "SITE {token_of("oslo")} 2020-02-0{number}\n") == "LEADERS 2\n"
+    }
+
+    wait(1m)
+    expect read_list() == final_list
+  })
+}
+
+test "when a run and a catch-up end together, one settles the day and every site hears of it" {
+  with_provisional_day(() => {
+    play_calls(1, 3)
+    expect catch_up("lima") == "FILES 1\n/map.js\n"
+    expect send("held", "SITE {token_of("lima")} {day}\nCOUNTS 0 OF 0\n") == "LEADERS 2\n"
+    expect call("oslo") == "LEADERS 2\n"
+    simulate(only: [], () => {
+      last_words: List<(Text, Text)> = [
+        ("lima", lima_files),
+        ("oslo", "COUNTS 0 OF 0\n"),
+        ("held", ""),
+      ]
+      replies = tasks.map(last_words, ((connection, text)) => send_last(connection, text))
+      expect replies.all(reply => reply == "FINAL {day}\n")
+    })
+
+    list = read_list()
+    expect list == final_list or list[..2] == ["FINAL {day}", "THRESHOLD 0"]
+    restart(2, sites)
+    expect read_list() == list and count_saved_rows() == 0
+  })
+}
+
+test "a better provisional list doesn't disturb a catch-up" {
+  with_server(() => {
+    expect send("silent", "SITE {token_of("lima")} {day}\n") == "LEADERS 2\n"
+    wait(30s)
+    play_calls(1, 2)
+    expect read_list().has("SILENT lima")
+    make_provisional(day)
+    expect not read_list().has("SILENT lima")
+    if each(false, true) { restart(2, sites) }
+    play_calls(3, 4)
   })
 }

@@ -207,11 +207,16 @@ fn ask(day: Date, questions: [Addressed], timeout: Duration) -> Map<Text, Reply>
   claim before switchboard.Board.close_round(_, _, closed) { closed == day }
 
   shared_state.change(Switchboard, (board, tx) => board.open_round(edit tx, day, questions))
-  is_answered = switchboard.answers_for(day)
-    .wait_until(timeout, () => shared_state.read(Switchboard, board => board.is_answered(day)))
+  has_ended_early = switchboard.answers_for(day).wait_until(timeout, () => {
+    database.state().is_final(day)
+      or shared_state.read(Switchboard, board => board.is_answered(day))
+  })
+
+  // The day's catch-up got there first, and the sites are hanging up.
+  if database.state().is_final(day) { fail Stopping {} }
 
   // During a shutdown, a site's silence says nothing about that site.
-  if not is_answered and (tasks.is_canceled() or listener.is_stopping()) { fail Stopping {} }
+  if not has_ended_early and (tasks.is_canceled() or listener.is_stopping()) { fail Stopping {} }
   shared_state.change(Switchboard, (board, tx) => board.close_round(edit tx, day))
 }
 

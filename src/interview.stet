@@ -5,7 +5,7 @@ import tasks { Notify }
 import time { Date }
 import server/config
 import server/listener { Connection }
-import ./archive { TopList, database }
+import ./archive { database }
 import ./catch_up { OpenQuestion }
 import ./coordinator { Plan }
 import ./protocol { Refusal, max_answer_bytes, max_answer_counts, max_line_size }
@@ -41,6 +41,8 @@ fn is_seated(seat: Seat) -> Bool { shared_state.read(Seats, seating => seating.h
 
 fn is_final(day: Date) -> Bool { database.state().is_final(day) }
 
+fn has_to_end(seat: Seat) -> Bool { not is_seated(seat) or is_final(seat.day) }
+
 // ## A call by SITE
 
 pub fn run(edit connection: Connection, call: Call) {
@@ -56,41 +58,47 @@ pub fn run(edit connection: Connection, call: Call) {
   ) else fail Refusal.busy
 
   connection.idle_timeout = forever  // Each round has its own deadline.
-  loop {
-    match wait_for_news(edit connection, held.seat, endings_heard) {
-      :asked(request) => put_question(edit connection, held.seat, request)
+  while wait_for_news(edit connection, held.seat, endings_heard) is some(news) {
+    match news {
+      :asked(request) => put_question(edit connection, held.seat, request) catch Refusal(refusal) {
+        if not is_run_overtaken(held.seat, request.ticket, endings_heard) { fail refusal }
+      }
       :ended(ending) => {
         if not ending.is_published { fail Refusal.down }
-        list = published_list(call.day)
-        connection.send(protocol.format_status(call.day, list))
-        if list.is_final() { return }
+        connection.send(protocol.format_provisional(call.day))
 
         // The site stays on the line, to be asked again if a silent site turns up.
         endings_heard = ending.number
       }
     }
   }
+
+  connection.send(protocol.format_final(call.day))
 }
 
-fn published_list(day: Date) -> TopList {
-  database.state().list_for(day) else panic("the day's list has been published")
+// The catch-up made the day final before this question's round was over.
+fn is_run_overtaken(seat: Seat, ticket: Ticket, endings_heard: Int) -> Bool {
+  was_stopped = news_for(seat, endings_heard) is some(:ended(ending)) and not ending.is_published
+  is_final(seat.day) and (was_stopped or is_awaited(seat, ticket))
 }
 
 fn news_for(seat: Seat, endings_heard: Int) -> News? {
   shared_state.read(Switchboard, board => board.news(seat.day, seat.site, endings_heard))
 }
 
-fn wait_for_news(edit connection: Connection, seat: Seat, endings_heard: Int) -> News {
+// Returns none once the day is final.
+fn wait_for_news(edit connection: Connection, seat: Seat, endings_heard: Int) -> News? {
   connection.flush()
   connection.mark_idle()
   loop {
+    if is_final(seat.day) { return none }
     if not is_seated(seat) { fail Refusal.busy }
     if news_for(seat, endings_heard) is some(news) { return news }
     if listener.is_draining() { fail Refusal.down }
     woken_by = connection.wait_for(
       switchboard.news_of(seat.day),
       shutdown_poll,
-      () => news_for(seat, endings_heard) is not none or not is_seated(seat),
+      () => news_for(seat, endings_heard) is not none or has_to_end(seat),
     )
     if woken_by is :peer_closed { fail listener.EndReason.closed }
   }
@@ -112,7 +120,7 @@ fn put_question(edit connection: Connection, seat: Seat, request: Request) {
     seat,
     question_bytes,
     switchboard.news_of(seat.day),
-    () => not is_seated(seat) or not is_awaited(seat, request.ticket),
+    () => has_to_end(seat) or not is_awaited(seat, request.ticket),
   )
   check_answer(seat, request.site, request.question, reply.answer)
   is_taken = shared_state.change(
@@ -138,7 +146,9 @@ pub fn run_catch_up(edit connection: Connection, call: Call, plan: Plan) {
   held = sit(call)
   connection.idle_timeout = forever  // Each question has its own deadline.
   while next_question(edit connection, held.seat, plan) is some(open) {
-    put_open_question(edit connection, held.seat, open, plan)
+    put_open_question(edit connection, held.seat, open, plan) catch Refusal(refusal) {
+      if not is_final(call.day) { fail refusal }
+    }
   }
 
   connection.send(
@@ -163,6 +173,7 @@ fn next_question(edit connection: Connection, seat: Seat, plan: Plan) -> OpenQue
     )
   }
 
+  if is_final(seat.day) { return none }
   if not is_seated(seat) { fail Refusal.busy }
   catch_up.open_question(database.state(), plan, seat.day, seat.site)
 }
@@ -202,7 +213,7 @@ fn put_open_question(edit connection: Connection, seat: Seat, open: OpenQuestion
 
 // This connection can no longer answer the question.
 fn is_over(seat: Seat, open: OpenQuestion, deadline: MonotonicTime) -> Bool {
-  Clock.monotonic() >= deadline or not is_seated(seat) or database.state().answers.has(open.slot)
+  Clock.monotonic() >= deadline or has_to_end(seat) or database.state().answers.has(open.slot)
 }
 
 // ## One question and its answer

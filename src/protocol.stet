@@ -103,7 +103,7 @@ pub fn format_final(day: Date) -> Text { "FINAL {day}\n" }
 
 pub fn format_provisional(day: Date) -> Text { "PROVISIONAL {day}\n" }
 
-pub fn format_status(day: Date, list: TopList) -> Text {
+fn format_status(day: Date, list: TopList) -> Text {
   if list.is_final() { format_final(day) } else { format_provisional(day) }
 }
 

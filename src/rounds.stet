@@ -9,7 +9,7 @@ import ./protocol { counts_sure_to_fit }
 import ./ranking { Entry, ListSize, is_ahead, is_shut_out, is_top_list }
 import ./site { Answer, Counts, Question, Site, Threshold, count_in }
 
-// The work was canceled, as it is at a shutdown.
+// The work was canceled, as it is at a shutdown, or its list is no longer needed.
 pub data Stopping {}
 
 pub data Outcome { entries: List<Entry>, threshold: Threshold, sites: List<Site> }
