@@ -2,7 +2,9 @@
 // connections and repeated calls. What a reader gets is compared with what the sites saw and sent.
 import sim
 import tasks
-import server/scenarios { becomes_true, checkpoint, close, wait, write_bytes, write_bytes_until }
+import server/scenarios {
+  becomes_true, checkpoint, close, power_loss, start, wait, write_bytes, write_bytes_until,
+}
 import ./main
 import ./model { number }
 import ./ranking { Entry }
@@ -45,6 +47,7 @@ data Exchange { question: Text, answer: List<Entry>?, bytes: Int = 0 }
 type Edge {
   name: Text,
   full: Counts,
+  request: Text = "SITE",
   connection: Text? = none,
   calls_made: Int = 0,
   unread: Text = "",
@@ -64,7 +67,7 @@ fn Edge.send(edit self, text: Str) {
 fn Edge.call(edit self) {
   @calls_made += 1
   (@connection, @unread) = ("{@name}-{@calls_made}", "")
-  @send("SITE token-of-the-site-{@name} {day}\n")
+  @send("{@request} token-of-the-site-{@name} {day}\n")
 }
 
 fn Edge.hang_up(edit self) {
@@ -267,8 +270,10 @@ fn expected_list(edges: [Edge], size: Size) -> List<Text> {
 
 fn count_silent(list: [Text]) -> Int { list.count(line => line.starts_with("SILENT ")) }
 
-fn read_list() -> List<Text> {
-  reply = write_bytes("reader", "TOP token-of-the-reader {day}\n", 1s)
+fn read_list() -> List<Text> { ask("TOP token-of-the-reader {day}\n") }
+
+fn ask(request: Str) -> List<Text> {
+  reply = write_bytes("reader", request, 1s)
   close("reader")
   reply.bytes().utf8_lossy().lines().map(line => copy line)
 }
@@ -317,4 +322,70 @@ test "the list, its silent sites and its figures match what drawn sites did" (si
 
 test "they match in whatever order the server's tasks run" {
   with_drawn_sites(2, (edit edges) => simulate(only: [], () => play_day(edit edges, 2)))
+}
+
+// ## Catching up
+
+const catch_up_habits: List<Habit> = answering_habits + [Habit.hangs_up, :stalls]
+
+// Makes one call by CATCHUP, and returns whether it got a question.
+fn Edge.catch_up(edit self, habits: [Habit]) -> Bool {
+  var was_asked = false
+  @call()
+  while @connection is not none {
+    message = @read_message()
+    if message.ends_with(" {day}\n") {
+      @status = message
+      @hang_up()
+    } else {
+      was_asked = true
+      exchange = @respond(message, sim.one_of(habits))
+      if exchange.answer is not none { @exchanges.push(exchange) }
+    }
+  }
+
+  was_asked
+}
+
+// One site calls, and then the power may fail. Returns whether the day is final.
+fn take_turn(edit edge: Edge, habits: [Habit]) -> Bool {
+  is_owed = ask("OWED token-of-the-site-{edge.name}\n").has("DAY {day}")
+  expect ask("PROGRESS token-of-the-reader {day}\n").has("WAITING {edge.name}") == is_owed
+  expect edge.catch_up(habits) == is_owed
+  if Sim.below(4) == 0 {
+    power_loss()
+    start([])
+  }
+
+  edge.status == "FINAL {day}\n"
+}
+
+// Some turns in any order, and then each site has to need only one more for each round.
+fn play_catch_up(edit edges: List<Edge>) {
+  provisional = read_list()
+  for _ in 0..Sim.below(8) {
+    if take_turn(edit edges[Sim.below(edges.size)], catch_up_habits) { return }
+  }
+
+  for _ in 1..=3 {
+    for edit edge in edges {
+      expect read_list() == provisional
+      if take_turn(edit edge, answering_habits) { return }
+    }
+  }
+
+  panic("the day is still provisional")
+}
+
+test "drawn sites that are never connected at once get the exact list" (size: ShortList) {
+  with_drawn_sites(size, (edit edges) => {
+    edges[0].call()
+    wait(31s)
+    edges[0].hang_up()
+    for edit edge in edges { edge.request = "CATCHUP" }
+    play_catch_up(edit edges)
+
+    // This also checks that no site had to answer twice in a round.
+    expect read_list() == expected_list(edges, size)
+  })
 }
