@@ -112,9 +112,28 @@ fn check_drawn_calls(name: Literal, site_count: Size) {
   stop_server(server)
 }
 
+// With this many sites, each has a share of one connection.
+fn check_catch_up_calls() {
+  server = start_server("catch-up", 39)
+  var held = play_day(38, day_of(1), "PROVISIONAL")
+  for _ in 0..3 {
+    for site in 0..held.size {
+      var call = dial("CATCHUP {token_of(site)} {day_of(1)}\n")
+      call.hear("LEADERS 10")
+      held[site].hear("ERR busy")
+      held[site] = call
+    }
+  }
+
+  _ = play_day(39, day_of(2), "FINAL")
+  for edit call in held { call.hear("ERR busy") }
+  stop_server(server)
+}
+
 fn main() {
   check_drawn_calls("two-sites", 2)
   check_drawn_calls("few-sites", 7)
   check_drawn_calls("many-sites", 39)
   check_long_silence()
+  check_catch_up_calls()
 }

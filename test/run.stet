@@ -34,10 +34,11 @@ fn send_counts(edit connection: Connection, entries: [Entry], files_held: Int) {
   }
 }
 
-fn play_site(port: net.Port, site: Int, log: Log) {
+// Makes one call by SITE or CATCHUP, and returns whether the day is final.
+fn play_site(port: net.Port, request: Str, site: Int, log: Log) -> Bool {
   socket = net.connect("127.0.0.1", port)
   var connection = listener.wrap_outgoing(socket.id(), patience)
-  connection.send("SITE {token_of(site)} {day}\n")
+  connection.send("{request} {token_of(site)} {day}\n")
   loop {
     line = read_line(edit connection)
     match line.words().list() {
@@ -52,7 +53,8 @@ fn play_site(port: net.Port, site: Int, log: Log) {
         for _ in 0..number(size) { names.add(read_line(edit connection)) }
         send_counts(edit connection, log.filter(entry => names.has(entry.file)), log.size)
       }
-      ["FINAL", _] => return
+      ["FINAL", _] => return true
+      ["WAIT", _] if request == "CATCHUP" => return false
       else => panic("site {site} was told: {line}")
     }
   }
@@ -85,13 +87,19 @@ fn expected_ranks(logs: [Log], size: Int) -> List<Text> {
 
 fn server_port() -> net.Port { settings.port("PORT") else panic("PORT isn't set") }
 
-fn start_server(name: Literal, site_count: Size, size: Int) -> exec.Child {
+fn start_server(
+  name: Literal,
+  site_count: Size,
+  size: Int,
+  call_window: Duration = 10m,
+) -> exec.Child {
   program = Env.get("PROGRAM") else panic("PROGRAM isn't set")
   site_tokens = List.filled_by(site_count, site => "{site}:{token_of(site)}").join(",")
   command = exec.any_program(program, [
     "--listen=127.0.0.1:{server_port()}",
     "--top={size}",
     "--data={name}",
+    "--call-window={call_window.ms()}ms",
     "--round-timeout=5m",
   ])
   :started(server) = exec.start(command, exec.Start {
@@ -115,11 +123,40 @@ fn stop_server(server: exec.Child) {
 fn check_day(name: Literal, logs: [Log], size: Int) -> Int {
   (server, port) = (start_server(name, logs.size, size), server_port())
   started_at = Clock.monotonic()
-  _ = tasks.map_index(logs.size, site => play_site(port, site, logs[site]))
-  elapsed = Clock.monotonic() - started_at
-
-  lines = read_list(port)
+  _ = tasks.map_index(logs.size, site => play_site(port, "SITE", site, logs[site]))
+  needed = check_list(name, logs, size, Clock.monotonic() - started_at)
   stop_server(server)
+  needed
+}
+
+// The sites call one at a time, and the server is killed each time that they've all had a turn.
+fn check_catch_up(name: Literal, logs: [Log], size: Int) {
+  var server = start_server(name, logs.size, size, call_window: 10ms)
+  make_provisional()
+  started_at = Clock.monotonic()
+  for _ in 1..=3 {
+    for site, log in logs { _ = play_site(server_port(), "CATCHUP", site, log) }
+    _ = exec.stop(server, :kill, 10s)
+    server = start_server(name, logs.size, size)
+  }
+
+  _ = check_list(name, logs, size, Clock.monotonic() - started_at)
+  stop_server(server)
+}
+
+// Starts a run in which every site is silent.
+fn make_provisional() {
+  socket = net.connect("127.0.0.1", server_port())
+  var connection = listener.wrap_outgoing(socket.id(), patience)
+  connection.send("SITE {token_of(0)} {day}\n")
+  while read_line(edit connection) != "ERR late" {}
+  while read_list(server_port())[0] == "NONE {day}" and tasks.sleep(10ms) is :woke {}
+}
+
+// Returns how many counts the server needed.
+fn check_list(name: Literal, logs: [Log], size: Int, elapsed: Duration) -> Int {
+  lines = read_list(server_port())
+  if lines[0] != "FINAL {day}" { panic("{name}: the list isn't final") }
   if lines.filter(line => line.starts_with("RANK ")) != expected_ranks(logs, size) {
     panic("{name}: the list isn't the sum of the full counts")
   }
@@ -189,8 +226,11 @@ fn main() {
   var rng = random.new(1)
   typical = List.filled_by(100, _ => long_tailed_log(edit rng, 20_000))
   if check_day("typical", typical, 100) > 40_000 { panic("it needed over 2% of the counts") }
+  check_catch_up("typical-catch-up", typical, 100)
 
-  _ = check_day("most-sites", List.filled_by(5_000, _ => long_tailed_log(edit rng, 100)), 10)
+  most_sites = List.filled_by(5_000, _ => long_tailed_log(edit rng, 100))
+  _ = check_day("most-sites", most_sites, 10)
+  check_catch_up("most-sites-catch-up", most_sites, 10)
 
   longest_names = List.filled_by(3, _ => {
     in_order(long_tailed_log(edit rng, 3_000)
@@ -198,10 +238,14 @@ fn main() {
   })
 
   _ = check_day("longest-list", longest_names, 1_000)
+  check_catch_up("longest-list-catch-up", longest_names, 1_000)
 
   // Equal counts leave no room for a threshold, so round 2 takes 2,000,000 counts in 255 MiB.
   flat = List.filled_by(2_001_000, at => Entry { file: "/{at.zero_pad(130)}", count: 1 })
   _ = check_day("largest-answer", [flat], 1_000)
+
+  // The first site keeps round 2 open, so that answer has to outlast a crash.
+  check_catch_up("largest-answer-catch-up", [copy flat[..1_001], flat], 1_000)
 
   // The last site has fewer counts left than the shortlist has files, but they're over 256 MiB.
   long_shortlist = [
@@ -210,6 +254,7 @@ fn main() {
     regional_log("/c", 140_000, 1, 2_000),
   ]
   _ = check_day("long-shortlist", long_shortlist, 1)
+  check_catch_up("long-shortlist-catch-up", long_shortlist, 1)
 
   check_answer_limit()
 }
