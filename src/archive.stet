@@ -46,6 +46,8 @@ pub fn Archive.list_for(self, day: Date) -> TopList? { @lists.get(day) }
 pub fn Archive.has_list(self, day: Date) -> Bool { @lists.has(day) }
 
 pub fn Archive.is_final(self, day: Date) -> Bool {
+  claim result == (@list_for(day) is some(list) and list.is_final())
+
   @lists.read(day, list => list.is_final()) else false
 }
 
@@ -92,6 +94,15 @@ pub fn Archive.publish(edit self, day: Date, list: TopList) {
     other == day or @list_for(other) == (old self).list_for(other)
   }
 
+  // An accepted answer stays just as it is, until its day is final.
+  claim every slot: Slot {
+    if slot.day == day and @is_final(day) and not (old self).is_final(day) {
+      not @answers.has(slot)
+    } else {
+      @answers.is_unchanged(old @answers, slot)
+    }
+  }
+
   if @lists.get(day) is some(published) and not list.improves_on(published) { return }
   @lists.put(day, list)
   if list.is_final() { @answers.drop_day(day) }
@@ -101,11 +112,23 @@ pub fn Archive.publish(edit self, day: Date, list: TopList) {
 
 // The terms of a catch-up that began now, with these settings.
 pub fn Archive.terms_for(self, day: Date, listed: [Text], size: ListSize) -> Terms {
+  claim result.size == size and result.site_names.all_distinct(name => name)
+  claim every name: Text {
+    result.site_names.has(name)
+      == (listed.has(name) or (@list_for(day) is some(list) and list.needs(name)))
+  }
+
   Terms { size, site_names: @sites_for(day, listed).sorted() }
 }
 
 // Returns false if the question already has an answer, or the day isn't provisional.
 pub fn Archive.accept(edit self, slot: Slot, reply: Reply, listed: [Text], size: ListSize) -> Bool {
+  claim result == ((old self).is_provisional(slot.day) and not (old self).answers.has(slot))
+  claim if result { @answers.holds(slot, reply) } else { identical(self, old self) }
+
+  // It counts for no other site, round or day.
+  claim every other: Slot { other == slot or @answers.is_unchanged(old @answers, other) }
+
   if not @is_provisional(slot.day) or @answers.has(slot) { return false }
   if @answers.terms_of(slot.day) is none {
     @answers.begin(slot.day, @terms_for(slot.day, listed, size))
@@ -121,5 +144,13 @@ pub fn Archive.is_outdated(self, day: Date, listed: [Text], size: ListSize) -> B
 }
 
 pub fn Archive.drop_outdated(edit self, day: Date, listed: [Text], size: ListSize) {
+  claim every slot: Slot {
+    if slot.day == day and (old self).is_outdated(day, listed, size) {
+      not @answers.has(slot)
+    } else {
+      @answers.is_unchanged(old @answers, slot)
+    }
+  }
+
   if @is_outdated(day, listed, size) { @answers.drop_day(day) }
 }

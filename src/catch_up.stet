@@ -5,6 +5,7 @@ import shared_state { SharedState, Table, Visitor }
 import tasks { Notify }
 import time { Date }
 import server/rules
+import server/saved_state
 import ./answers { Slot }
 import ./archive { Archive, database }
 import ./coordinator { Plan }
@@ -57,6 +58,11 @@ pub fn round_number(day: Date) -> Int { later_round(day)?.number else 1 }
 
 // `name` has to be one of the sites that the day needs, as every site with a token is.
 pub fn open_question(archive: Archive, plan: Plan, day: Date, name: Str) -> OpenQuestion? {
+  // A question that has a saved answer is never asked again.
+  claim if result is some(open) {
+    open.slot.day == day and open.slot.site == name and not archive.answers.has(open.slot)
+  }
+
   if not archive.is_provisional(day) or retry_for(day) is not none { return none }
   round = later_round(day)
   slot = Slot { day, round: round?.number else 1, site: name }
@@ -82,6 +88,12 @@ pub fn awaited_sites(archive: Archive, plan: Plan, day: Date) -> List<Text> {
 
 // Returns false if the question has been answered on another connection, or the day is final.
 pub fn save(plan: Plan, slot: Slot, reply: Reply) -> Bool {
+  claim before Archive.accept(_, saved_slot, saved, _, _) {
+    saved_slot == slot and identical(saved, reply)
+  }
+
+  claim if succeeds { saved_state.Database.change returned _ }
+
   is_accepted = database.change(
     rules.no_caller(),
     (archive, _) => archive.accept(slot, reply, plan.site_names, plan.size),
@@ -163,6 +175,19 @@ fn move_on(plan: Plan, day: Date) {
 
 // Opens the next round that has any questions, or else publishes the final list.
 fn try_to_move_on(plan: Plan, day: Date) -> Bool {
+  // What's saved for the day is the list that was found for it.
+  claim before Archive.publish(_, saved_day, published) {
+    saved_day == day
+      and any replay.find_list(_, asked, _) returned found { asked == day and found == published }
+  }
+
+  // That list counts every site that the day needs.
+  claim before replay.find_list(_, _, used) {
+    any Archive.terms_for(_, asked, listed, size) returned needed {
+      asked == day and listed == plan.site_names and size == plan.size and used == needed
+    }
+  }
+
   if is_outdated(plan, day) and not try_to_start_again(plan, day) { return false }
 
   saved = database.state()

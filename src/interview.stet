@@ -137,6 +137,13 @@ fn is_awaited(seat: Seat, ticket: Ticket) -> Bool {
 // ## A call by CATCHUP
 
 pub fn run_catch_up(edit connection: Connection, call: Call, plan: Plan) {
+  claim before put_open_question(_, _, open, _) {
+    open.slot.site == call.name and open.slot.day == call.day
+  }
+
+  // It never starts or joins a run.
+  claim never uses Switchboard
+
   if not database.state().has_list(call.day) {
     return connection.send(protocol.format_none(call.day))
   }
@@ -179,6 +186,13 @@ fn next_question(edit connection: Connection, seat: Seat, plan: Plan) -> OpenQue
 }
 
 fn put_open_question(edit connection: Connection, seat: Seat, open: OpenQuestion, plan: Plan) {
+  // An answer is only saved once it has passed the checks, and for the question that was sent.
+  claim before catch_up.save(_, slot, reply) {
+    slot == open.slot and open.site.objection(open.question, reply.answer) is none
+  }
+
+  claim if succeeds { catch_up.save returned true }
+
   question_bytes = send_question(edit connection, open.site, open.question)
   deadline = Clock.monotonic() + plan.round_timeout
 

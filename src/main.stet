@@ -6,6 +6,7 @@ import tasks
 import server/config
 import server/listener
 import server/saved_state
+import ./answers
 import ./archive { database }
 import ./catch_up { CatchUps }
 import ./coordinator { Plan }
@@ -23,6 +24,12 @@ claim never uses interview.put_question except [interview.run]
 claim never uses interview.run except [talk.serve_request]
 claim never uses protocol.format_list except [talk.look_up]
 claim never uses talk.look_up except [talk.serve_request]
+claim never uses archive.Archive.accept except [catch_up.save]
+claim never uses catch_up.save except [interview.put_open_question]
+claim never uses interview.put_open_question except [interview.run_catch_up]
+claim never uses interview.run_catch_up except [talk.serve_request]
+claim never uses protocol.format_progress except [talk.look_up_progress]
+claim never uses talk.look_up_progress except [talk.serve_request]
 
 // Nor does any other code publish a list or open a round.
 claim never uses archive.Archive.publish except [
@@ -33,6 +40,14 @@ claim never uses archive.Archive.publish except [
 claim never uses switchboard.Board.open_round except [coordinator.ask]
 claim never uses coordinator.ask except [coordinator.relay]
 claim never uses coordinator.relay except [coordinator.find_list]
+
+// Nor does any add to a catch-up's answers, or drop them.
+claim never uses answers.SavedAnswers.add except [archive.Archive.accept]
+
+claim never uses answers.SavedAnswers.drop_day except [
+  archive.Archive.publish,
+  archive.Archive.drop_outdated,
+]
 
 // An answer is saved in one change, so only the protocol's limits should apply to it.
 const store_options = saved_state.Options { max_change_bytes: system.no_limit }

@@ -1,7 +1,6 @@
 import sim
 import ./model
 import ./protocol
-import ./site { Count, Counts }
 import ./switchboard { Reply }
 
 const day = Date { year: 2027, month: 1, day: 6 }

@@ -32,7 +32,17 @@ fn serve_request(edit connection: Connection, access: Access, plan: Plan) {
     }
   }
 
-  // Only a reader's token gets a list.
+  claim before interview.run_catch_up(_, call, _) {
+    any sign_in(_, _, tokens) returned name {
+      name == call.name and identical(tokens, access.sites)
+    }
+  }
+
+  // Only a reader's token gets a list, or a day's progress.
+  claim before look_up_progress(_, _) {
+    any sign_in(_, _, tokens) returned _ { identical(tokens, access.readers) }
+  }
+
   claim before look_up(_) {
     any sign_in(_, _, tokens) returned _ { identical(tokens, access.readers) }
   }
