@@ -10,7 +10,6 @@ import ./answers { Slot }
 import ./archive { Archive, database }
 import ./coordinator { Plan }
 import ./replay { Unfinished }
-import ./rounds { Stopping }
 import ./site { Question, Site }
 import ./switchboard { Addressed, Reply }
 
@@ -194,7 +193,7 @@ fn try_to_move_on(plan: Plan, day: Date) -> Bool {
   terms = saved.terms_for(day, plan.site_names, plan.size)
   list = replay.find_list(saved.answers, day, terms) catch e {
     Unfinished(next) = e else return false
-    open_round(day, next)
+    open_round(day, next.round, next.questions)
     return true
   }
 
@@ -203,6 +202,7 @@ fn try_to_move_on(plan: Plan, day: Date) -> Bool {
     archive.publish(day, list)
   }) catch e {
     Log.line("can't save the list for {day}: {e}")
+    open_round(day, list.rounds.size, [])  // After a restart, it would seem to be in round 1.
     return false
   }
 
@@ -222,8 +222,8 @@ fn try_to_start_again(plan: Plan, day: Date) -> Bool {
   true
 }
 
-fn open_round(day: Date, next: Unfinished) {
-  questions = Map.of(next.questions, item => (copy item.name, copy item))
-  round = Frozen.of(Round { number: next.round, questions })
+fn open_round(day: Date, number: Int, addressed: [Addressed]) {
+  questions = Map.of(addressed, item => (copy item.name, copy item))
+  round = Frozen.of(Round { number, questions })
   shared_state.change(CatchUps, (agenda, _) => agenda.rounds.put(day, round))
 }

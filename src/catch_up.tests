@@ -338,6 +338,17 @@ test "a crash between the last answer and the list needs no further call" {
   })
 }
 
+test "a catch-up whose list still can't be saved after a restart stays in its last round" {
+  with_provisional_day(() => {
+    save_all_but_the_list()
+    restart(2, sites)
+    expect_open(3, [])
+    set_disk_fault(:ok)
+    wait(1m)
+    expect read_list() == final_list
+  })
+}
+
 test "whatever fails, an answer that the site was told of is kept, and none counts twice" {
   with_provisional_day(() => {
     play_call(1)
