@@ -1,7 +1,8 @@
 # Notes
 
 ## Open questions about the spec
-None.
+- **Should a `CATCHUP` call matter more than a `SITE` call that's only waiting?** Here both have the same order in a site's share. So a site that fills its share with calls about later provisional days gets `ERR busy` for an older day's catch-up, until it hangs one up or one of those days is final.
+- **Should a catch-up that can't end ever be given up?** Here it isn't, since an accepted answer may never be lost. So if a site never returns, the others' answers for each day that needs it stay on disk and in memory, even after a restart.
 
 ## Rules that must always hold
 1. A final list, from a run or a catch-up, is what adding up every site's full counts would give: the same files, totals and order.
@@ -39,3 +40,11 @@ None.
 ### Catch-ups
 - Every provisional day has one, including a day that an earlier release saved. It asks the sites that a later run would ask, and its rounds have no deadline.
 - An answer is saved before the site hears anything more. The saved answers are dropped when the day becomes final, and a better provisional list leaves them alone.
+- A call that finds a round just ended waits until the next questions or the final list are ready, and only then gets a question, `WAIT` or `FINAL`.
+- A connection gets `ERR late` as soon as another has answered its question.
+- A catch-up that ends first stops any run for its day. That run's sites get `FINAL day` at once, even in the middle of a question.
+- If a step after the answers fails, as when the sums don't fit in memory or the list can't be saved, it's tried again after a second, and then at intervals that double up to a minute. Meanwhile no question is open, and the sites get `WAIT day`.
+- If the disk fails in the middle of a save, an answer that got `ERR down` may turn out to be saved. It then counts once, and isn't asked for again.
+- An answer that there's no memory to save gets `ERR down`.
+- Answers that a restart has outdated are dropped at that start, so changing the settings back doesn't restore them.
+- At a start, the server works out each catch-up's questions before it listens.

@@ -6,7 +6,7 @@ A TCP server that finds a day's most requested files across many edge sites, wit
 2. **Above the threshold.** Each site sends its other files that are above it. Every candidate now has a lower and an upper bound, and those whose upper bound can't qualify are dismissed.
 3. **The rest.** Each site sends its missing counts for the files that are left.
 
-The list is then saved and published, with how much data it took. Ties go to the name that's first in byte order. If a site stays silent, the list is provisional.
+The list is then saved and published, with how much data it took. Ties go to the name that's first in byte order. If a site stays silent, the list is provisional. The day then has a *catch-up*: the same rounds with no deadline, which the sites can answer one at a time.
 
 In test/run.stet, the top 100 of 100 sites with 20,000 long-tailed counts each takes under 1% of the counts. Counts that are nearly flat save little or nothing, but the list is still exact. If sites share few of their leaders, round 3 asks each about all the others', so its questions can be far larger than any answer. Those show in `BYTES`, and not in `NEEDED`.
 
@@ -61,9 +61,9 @@ END
 | `READER_TOKENS` | required | Who may read the lists, in the same form |
 | `--listen` | required | `HOST:PORT` |
 | `--top` | 10 | How many files a list has, up to 1,000 |
-| `--call-window` | 10m | How long round 1 stays open after a day's first call |
-| `--round-timeout` | 1m | How long rounds 2 and 3 each stay open |
-| `--data` | data | The folder for published lists |
+| `--call-window` | 10m | How long a run's round 1 stays open after a day's first call |
+| `--round-timeout` | 1m | How long a run's rounds 2 and 3 each stay open, and how long a site has to answer once it's sent a catch-up's question |
+| `--data` | data | The folder for published lists, and for the catch-ups' answers |
 
 Make each token from 16 random bytes, written without spaces. Two tokens with the same name are one site. There's no TLS, so use a private network or a tunnel. A site holds a connection for each day that isn't final, so allow at least three open files for each site, and a hundred more.
 
@@ -73,7 +73,7 @@ Lines are UTF-8, and end in LF or CR LF. Split them at nothing else, since a nam
 
 ### Sites
 
-A site calls with `SITE token day`, once that day has ended, and keeps both directions of the connection open. It orders its files by count, highest first, and then by name in byte order. It's only asked a question if its answer could matter.
+A site calls with `SITE token day`, once that day has ended, and keeps both directions of the connection open. That starts or joins a *run* of the three rounds. A site orders its files by count, highest first, and then by name in byte order. It's only asked a question if its answer could matter.
 
 | The coordinator sends | The site |
 |-|-|
@@ -81,13 +81,47 @@ A site calls with `SITE token day`, once that day has ended, and keeps both dire
 | `ABOVE t SKIP n` | sends every file with a count over t, apart from its first n |
 | `FILES n`, then n names, one to a line | sends those of them that it has |
 | `FINAL day` | is done, and the connection closes |
-| `PROVISIONAL day` | should stay on the line. It gets `LEADERS` again if a silent site turns up |
+| `PROVISIONAL day` | should stay on the line. It gets `LEADERS` again if a silent site turns up, or `FINAL day` if the catch-up ends |
 
 Each answer is `COUNTS n OF total`, and then n lines of `count name` in any order. `total` is how many files the site has for that day. A count is from 1 to 10^15. A name is the rest of its line: up to 2,048 bytes, with no ASCII control characters. One answer may have 2,000,000 counts and 256 MiB.
 
 A site whose connection breaks just calls again, and gets the question that's still open.
 
-Each site has an equal share of the server's connections. If it makes one call too many, the one that matters least gets `ERR busy`, and that may be the new one. A day with no list yet matters most, then a later day, and then a later call.
+Each site has an equal share of the server's connections. If it makes one call too many, by `SITE` or `CATCHUP`, the one that matters least gets `ERR busy`, and that may be the new one. A day with no list yet matters most, then a later day, and then a later call.
+
+### Catching up
+
+A provisional day's catch-up starts from nothing, and asks every site that a later run would. Its questions, answers, checks and limits are a run's, but a round only ends when every site that it asks has answered. The first run or catch-up to reach a final list settles the day, and every site that's on the line gets `FINAL day`.
+
+- `OWED token` gets `DAY day` for each day that has a question open for the site, oldest first, and then `END`.
+- `CATCHUP token day` gets the site's open question, and after each answer its next, if it has one. It ends with `WAIT day`, `FINAL day`, or `NONE day` if the day has no list, and the connection closes.
+
+An answer is saved before the site hears any more, and outlasts a crash. After an error or a broken connection, the site's next call gets whatever is still open. A restart that changes `--top`, or the sites that the day needs, starts the catch-up again.
+
+So besides calling by `SITE` once a day, each site should run a job like this every few minutes. It has to keep a day's counts unchanged until that day is final.
+
+```bash
+# counts/DAY has the site's "count name" lines for that day, in the protocol's order.
+connect() { exec 3<>/dev/tcp/127.0.0.1/7000; echo "$*" >&3; }
+
+connect OWED "$TOKEN"
+for day in $(sed -n 's/^DAY //p' <&3); do
+  counts=counts/$day
+  connect CATCHUP "$TOKEN" "$day"
+  while read -r word n detail skip <&3; do
+    case $word in
+      LEADERS) head -n "$n" "$counts" ;;
+      ABOVE) awk -v t="$n" -v skip="$skip" 'NR > skip && $1 > t' "$counts" ;;
+      FILES) head -n "$n" <&3 |
+        awk 'NR == FNR { asked[$0]; next } substr($0, length($1) + 2) in asked' - "$counts" ;;
+      *) echo "$word $n $detail" >&2; break ;;  # Anything that's left is for the next job.
+    esac > answer
+    echo "COUNTS $(wc -l < answer) OF $(wc -l < "$counts")" | cat - answer >&3
+  done
+done
+```
+
+A site with such a job needn't stay on the line after `PROVISIONAL day`. If those calls fill its share, a `CATCHUP` for an older day gets `ERR busy` until one of them ends.
 
 ### Readers
 
@@ -102,6 +136,10 @@ Each site has an equal share of the server's connections. If it makes one call t
 | `ROUND r SITES s COUNTS c BYTES b` | The sites asked, the counts accepted, and the size of the accepted answers and their questions |
 | `NEEDED c OF full` | The counts accepted, out of all those held by the sites that answered round 1 |
 
+A list's figures are for the one run or catch-up that found it.
+
+`PROGRESS token day` gets the same first line, and `PROGRESS token` gets yesterday's. For a provisional day, `OPEN r` follows with its catch-up's round, and then `WAITING site` for each site that has a question open, in byte order. The reply ends with `END`.
+
 ### Errors
 
 The connection closes after an error, and a refused answer adds nothing.
@@ -110,7 +148,7 @@ The connection closes after an error, and a refused answer adds nothing.
 |-|-|
 | `syntax`, `denied`, `too_large` | A bad line, a wrong token, or an answer over a limit |
 | `early` | The day hasn't ended |
-| `late` | The round is over, or the site has answered on another connection |
+| `late` | The round is over, a catch-up's question took longer than `--round-timeout`, or the site has answered on another connection |
 | `untrue changed`, `untrue miscount` | The site's `total` has changed, or doesn't fit the number of counts |
 | `untrue repeated`, `untrue unasked`, `untrue too_high` | A file was sent twice, wasn't asked for, or belonged in an earlier answer |
 | `busy`, `down` | Call again later |
@@ -129,10 +167,17 @@ The connection closes after an error, and a refused answer adds nothing.
 
 **Around the rounds,** one step at a time:
 
-- **Only a site itself can report its counts.** An answer is passed on only under the name whose token the caller gave. Only a reader's token gets a list.
+- **Only a site itself can report its counts.** An answer is passed on or saved only under the name whose token the caller gave. Only a reader's token gets a list, or a catch-up's progress.
 - **The switchboard takes each answer once.** It takes one exactly when its question is open, and for no other site or day. A question that's been answered or withdrawn never reopens, calling again changes no question or answer, and the end of a round hands each answer over once.
 - **A later run asks every site of the day's provisional list,** even if the settings have changed. A list that was saved before lists named all their sites only knows the silent ones.
 - **No code can change or remove a final list.** Publishing replaces a provisional list exactly when the new one has fewer silent sites. This assumes that Stet's store works as documented.
+
+**A catch-up,** one step at a time, if Stet's store works as documented:
+
+- **Its list is final and exact,** if each saved answer is what the protocol calls for. It comes from at most three rounds over every site that the day needs, and each answer is the one saved for that site, round and day.
+- **A question takes one answer.** One is accepted exactly when the day is provisional and the question has none yet, and for no other site, round or day. A question that has a saved answer is never open.
+- **An accepted answer reads back with the same counts.** It's dropped when its day becomes final, or its catch-up is found to be outdated, and at no other time. That this only follows a change of `--top` or the sites is just tested.
+- **A `CATCHUP` call never starts or joins a run.**
 
 Two rules are checked on every call: an answer is learned from only if it passes the checks behind `ERR untrue`, and the store refuses any change to a final list.
 
@@ -140,10 +185,11 @@ Two rules are checked on every call: an answer is learned from only if it passes
 
 - **The text of the protocol.** The proofs take a question to mean what src/obedience.stet says. Random sites that see only the text are compared with that, and with plain sums.
 - **How the steps above fit together** across tasks and connections, with deadlines, and with running the rounds again. src/drawn_sites.tests plays random sites against the whole server. They go silent, break their connections, answer twice and call late, and each list, its `SILENT` lines and its figures on data have to match what they saw and sent.
+- **That a catch-up ends** if the sites keep calling, and that a restart leads to the same questions, since only the answers are saved. src/drawn_sites.tests plays random sites one at a time, with power failures between their calls, and compares `OWED` and `PROGRESS` with what they're asked. src/catch_up.tests has the deadlines, full disks, changes of settings and races with a run.
 - **That a run ends,** and in time. The proofs are about the runs that do.
 - **The figures on data,** the limit of four days at once, and the checking of a token itself.
 - **That open calls leave room** for readers and new days, through the built server in test/crowd.stet.
-- **That a list survives a crash,** and is announced only once it's saved.
+- **That a list or a catch-up's answer survives a crash,** and is saved before any site hears of it.
 - **The largest sizes,** through the built server in test/run.stet. That includes an answer of exactly 256 MiB, and one that's a byte over.
 
 No test covers running short of memory, or the `ERR busy` that's sent by a full listener or after many wrong tokens.
@@ -157,4 +203,5 @@ Sites are trusted. One that hides a file or invents a count, without contradicti
 | ranking, site, bounds, rounds | The order of a list, what's known of one site, the bounds over all sites, and the three rounds |
 | obedience, proofs/ | Only for proofs: what it means for a site to do as it's asked, and the lemmas |
 | coordinator, switchboard, archive | Running a day's rounds against the clock, carrying questions and answers, and the saved lists |
+| catch_up, replay, answers | Each catch-up's open questions and next step, playing the rounds with its answers, and saving those |
 | main, talk, seats, interview, protocol | Settings, sign-in, each site's share of the connections, a site's call, and the text of each message |

@@ -56,10 +56,10 @@ const store_options = saved_state.Options { max_change_bytes: system.no_limit }
 // SITE_TOKENS lists the sites, and READER_TOKENS who may read the lists, as name:token,name:token.
 data Options is cli.Cli {
   listen: net.Address,           // where sites and readers connect
-  data: cli.File?,               // the folder for the published lists (data by default)
+  data: cli.File?,               // the folder for the lists and saved answers (data by default)
   top: ListSize = 10,            // how many files a list has
   call_window: Duration = 10m,   // how long after a day's first call the other sites have to answer
-  round_timeout: Duration = 1m,  // how long a site has to answer in rounds 2 and 3
+  round_timeout: Duration = 1m,  // how long a site has to answer in rounds 2 and 3, or a catch-up
 } where call_window > 0s and round_timeout > 0s, "a time limit has to be more than zero"
 
 fn read_access() -> Access {
