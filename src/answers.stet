@@ -85,10 +85,6 @@ fn split(counts: Counts) -> List<List<FileCount>> {
 
   var pieces = List<List<FileCount>>(), last = List<FileCount>()
   for file, count in counts {
-    invariant every piece in pieces {
-      every item in piece { counts.get(item.file) == item.count }
-    }
-
     invariant every item in last { counts.get(item.file) == item.count }
     invariant every name, number in counts {
       item = FileCount { file: name, count: number }
@@ -108,12 +104,7 @@ fn SavedAnswers.put_pieces(edit self, slot: Slot, take pieces: List<List<FileCou
   claim identical(@heads, old @heads)
   claim every other: Slot { other == slot or @is_unchanged(old self, other) }
 
-  for at, piece in take pieces {
-    invariant every i in 0..at { @piece(slot, i) == (old pieces)[i] }
-    invariant every other: Slot { other == slot or @is_unchanged(old self, other) }
-
-    @pieces.put((slot.day, slot.round, slot.site, at), piece)
-  }
+  for at, piece in take pieces { @pieces.put((slot.day, slot.round, slot.site, at), piece) }
 }
 
 pub fn SavedAnswers.drop_day(edit self, day: Date) {
