@@ -1,20 +1,21 @@
 # Notes
 
 ## Open questions about the spec
-- **Should a `CATCHUP` call matter more than a `SITE` call that's only waiting?** Here both have the same order in a site's share. So a site that fills its share with calls about later provisional days gets `ERR busy` for an older day's catch-up, until it hangs one up or one of those days is final.
-- **Should a catch-up that can't end ever be given up?** Here it isn't, since an accepted answer may never be lost. So if a site never returns, the others' answers for each day that needs it stay on disk and in memory, even after a restart.
+- **May a span be called `FINAL` when its list may not be exact?** Its ticket says `FINAL` whenever every day is final, but rule 1 and SPEC.md say that a final list matches the sites' full counts. A day's list stops at `--top`, so a file that just misses it every day can lead the week and be in none of the sums. Here rule 1 wins: such a span has the ticket's ranks, but is `PROVISIONAL`, with no `PENDING` line, for good. That will be common unless `--top` is well above n. The alternative is to exempt spans from rule 1, or to give this case a word of its own.
 
 ## Rules that must always hold
-1. A final list, from a run or a catch-up, is what adding up every site's full counts would give: the same files, totals and order.
+1. A final list, from a run, a catch-up or a span of days, is what adding up every site's full counts would give: the same files, totals and order.
 2. Ties always go the same way, whichever site spoke first.
 3. A file is dismissed only when its upper bound can't qualify.
 4. If a site stays silent in a run, the list is marked provisional and names that site. Nobody waits for it forever: a catch-up keeps its question open, but holds up no caller.
 5. Only a site itself can report its counts, and no count is added twice.
 6. Once a list is final, it's never changed or lost.
-7. A list takes three rounds at most, and says truthfully how much data it needed.
+7. A day's list takes three rounds at most, and says truthfully how much data it needed.
 8. The calls that sites leave open never keep out a reader or a new day.
 9. If every site keeps calling and answering, a provisional day becomes final, even if no two are ever connected at once.
 10. An answer that a catch-up has accepted is never lost, counted twice or asked for again by it, even across a crash. The one exception is a restart that changes `--top` or the sites that the day needs, when that catch-up starts again from nothing.
+11. Asking for a span changes nothing, and starts no run.
+12. Each day in a span is added once, and no day outside it is added.
 
 ## Other rules
 - A day is a UTC day, and can't be reported until it has ended. Any day that has ended can be, however old.
@@ -39,6 +40,8 @@
 
 ### Catch-ups
 - Every provisional day has one, including a day that an earlier release saved. It asks the sites that a later run would ask, and its rounds have no deadline.
+- A catch-up is never given up. If a site never returns, the others' answers stay on disk and in memory, even after a restart.
+- A `CATCHUP` call matters no more than a `SITE` call in a site's share.
 - An answer is saved before the site hears anything more. The saved answers are dropped when the day becomes final, and a better provisional list leaves them alone.
 - A call that finds a round just ended waits until the next questions or the final list are ready, and only then gets a question, `WAIT` or `FINAL`.
 - A connection gets `ERR late` as soon as another has answered its question.
@@ -48,3 +51,9 @@
 - An answer that there's no memory to save gets `ERR down`.
 - Answers that a restart has outdated are dropped at that start, so changing the settings back doesn't restore them.
 - At a start, the server works out each catch-up's questions before it listens.
+
+### Spans
+- A span's ranks are the sums of its days' saved lists, as they all stood at one moment. A file adds nothing for a day whose list doesn't have it.
+- A span is final if every day is, and nothing that those lists left out could change its files, totals or order. A file that a list left out may have any count that would put it behind that list's last entry, unless the list is known to have every file of its day.
+- A list that an earlier release saved is added like any other. But it's only known to have every file if it has an entry for each count that the sites held.
+- A bad span or n gets `ERR syntax` whatever the token, as any bad line does.
