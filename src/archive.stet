@@ -38,6 +38,8 @@ pub Archive is saved_state.Stored {
   }
 }
 
+pub fn Archive.new() -> Archive { Archive {} }
+
 // The days that have a list, oldest first.
 pub fn Archive.days(self) -> List<Date> { @lists.all().keys() }
 
