@@ -243,5 +243,11 @@ pub fn summarize(names: [Text], outcome: Outcome, traffic: [Traffic]) -> TopList
     rounds: traffic,
     full_counts: outcome.sites.sum(site => site.files_held else 0),
     other_sites: if silent_sites.is_empty() { [] } else { other_sites },
+    has_every_file: has_every_file(outcome),
   }
+}
+
+fn has_every_file(outcome: Outcome) -> Bool {
+  listed = Set.of(outcome.entries.map(entry => copy entry.file))
+  outcome.sites.all(site => site.ceiling == 0 and site.counts.all((file, _) => listed.has(file)))
 }

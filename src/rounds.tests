@@ -1,4 +1,6 @@
 import sim
+import ./archive { TopList }
+import ./coordinator
 import ./model { draw_sites }
 import ./protocol
 
@@ -48,6 +50,21 @@ test "the list is what adding up every site's full counts gives" {
       outcome = play_in_full(full, size).outcome
       expect outcome.entries == model.add_up(full, size)
       expect not outcome.sites.any(site => site.is_silent)
+    }
+  })
+}
+
+test "a list knows whether it has every file, with or without the mark that older ones lack" {
+  simulate(() => {
+    for _ in 0..20 {
+      (full, size) = (draw_sites(), 1 + Sim.below(12))
+      list = coordinator.summarize(full.map(_ => "a site"), play_in_full(full, size).outcome, [])
+      has_every_file = model.add_up(full, size + 1).size <= size
+      expect list.is_whole() == has_every_file
+
+      older = TopList { ..list, has_every_file: false }
+      expect has_every_file or not older.is_whole()
+      if full.size == 1 { expect older.is_whole() == has_every_file }
     }
   })
 }
