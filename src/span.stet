@@ -1,7 +1,8 @@
-// The top list for several days, from the sums of their saved lists.
+// The top list for several days, from the sums of their saved lists. Those stop at `--top`, so
+// the sums are only lower bounds, and it takes upper bounds to tell whether the list is exact.
 import time { Date }
 import ./archive { Archive, TopList }
-import ./ranking { ListSize }
+import ./ranking { Entry, ListSize }
 
 const max_days = 366
 
@@ -15,6 +16,7 @@ pub fn Span.days(self) -> List<Date> { @first.through(@last) }
 pub data Rank { file: Text, total: i128 }
 
 pub data SpanList {
+  is_final: Bool,
   pending_days: List<Date>,  // Those that are provisional or have no list, oldest first.
   ranks: List<Rank>,
 }
@@ -25,10 +27,10 @@ pub fn find_list(archive: Archive, span: Span, size: ListSize) -> SpanList? {
   lists = days.filter_map(day => archive.list_for(day))
   if lists.is_empty() { return none }
 
-  SpanList {
-    pending_days: days.filter(day => not archive.is_final(day)),
-    ranks: top_ranks(add_up(lists), size),
-  }
+  pending_days = days.filter(day => not archive.is_final(day))
+  ranks = top_ranks(add_up(lists), size)
+  is_final = pending_days.is_empty() and is_exact(lists, ranks, size)
+  SpanList { is_final, pending_days, ranks }
 }
 
 // The names are borrowed, since a year of them can take 750 MB.
@@ -55,4 +57,65 @@ fn top_ranks(totals: Map<Str, i128>, size: ListSize) -> List<Rank> {
   tallies.sort_with((a, b) => beats(a.file, a.total, b.file, b.total))
   tallies.truncate(size)
   tallies.map(tally => Rank { file: tally.file, total: tally.total })
+}
+
+// ## What the lists left out
+
+// Whether the ranks would be the same, whatever counts the lists left out.
+fn is_exact(lists: [TopList], ranks: [Rank], size: ListSize) -> Bool {
+  cutoffs = Cutoffs.new(lists)
+  cutoffs.exclude_unlisted(ranks, size) and top_ranks(upper_bounds(lists, cutoffs), size) == ranks
+}
+
+// Any file that the list left out is behind this entry.
+fn cutoff(list: TopList) -> read Entry? {
+  if list.is_whole() { none } else { list.entries.last() }
+}
+
+// The highest count that the file can have on this day, if the list doesn't have it.
+fn ceiling(list: TopList, file: Str) -> Int {
+  last = cutoff(list) else return 0
+  if last.file < file { last.count } else { last.count - 1 }
+}
+
+// The names are sorted, so that a file needn't be compared with each day's cutoff.
+type Cutoffs { total: i128, names: List<Str> }
+
+fn Cutoffs.new(lists: [TopList]) -> Cutoffs {
+  var total: i128 = 0, names = List<Str>()
+  for list in lists {
+    last = cutoff(list) else continue
+    total += last.count
+    names.push(last.file)
+  }
+
+  names.sort()
+  Cutoffs { total, names }
+}
+
+// The sum of the file's ceilings.
+fn Cutoffs.ceiling(self, file: Str) -> i128 {
+  @total - @names.size + @names.partition_point(name => name < file)
+}
+
+// Whether no file that's in none of the lists can qualify. One can reach `@total`, but if its name
+// would win a tie with the last rank, its ceiling is no higher than that rank's.
+fn Cutoffs.exclude_unlisted(self, ranks: [Rank], size: ListSize) -> Bool {
+  if @names.is_empty() { return true }
+  if ranks.size != size { return false }
+  last = ranks[size - 1]
+  @total <= last.total and @ceiling(last.file) < last.total
+}
+
+// Has each file that's in any of the lists.
+fn upper_bounds(lists: [TopList], cutoffs: Cutoffs) -> Map<Str, i128> {
+  var bounds = Map<Str, i128>()
+  for list in lists {
+    for entry in list.entries {
+      bounds.get_or_insert(entry.file, cutoffs.ceiling(entry.file)) += entry.count
+        - ceiling(list, entry.file)
+    }
+  }
+
+  bounds
 }
