@@ -24,6 +24,8 @@ claim never uses interview.put_question except [interview.run]
 claim never uses interview.run except [talk.serve_request]
 claim never uses protocol.format_list except [talk.look_up]
 claim never uses talk.look_up except [talk.serve_request]
+claim never uses protocol.format_span_list except [talk.look_up_span]
+claim never uses talk.look_up_span except [talk.serve_request]
 claim never uses archive.Archive.accept except [catch_up.save]
 claim never uses catch_up.save except [interview.put_open_question]
 claim never uses interview.put_open_question except [interview.run_catch_up]

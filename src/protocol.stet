@@ -1,7 +1,9 @@
 // The text of each message. README.md describes the protocol.
 import time { Date }
 import ./archive { TopList }
+import ./ranking { ListSize }
 import ./site { Count, CountOrZero, Objection, Question, Site }
+import ./span { Span, SpanList }
 
 pub const max_line_size = 4_096
 pub const max_name_size = 2_048
@@ -20,6 +22,7 @@ pub type Request =
   | owed(token: Text)
   | catch_up(token: Text, day: Date)
   | top(token: Text, day: Date?)
+  | top_span(token: Text, span: Span, size: ListSize)
   | progress(token: Text, day: Date?)
 
 // Why a connection is being closed. The client gets "ERR" and the case's name.
@@ -40,6 +43,11 @@ pub fn parse_request(line: [u8]) -> Request? {
     ["CATCHUP", token, day] => :catch_up(token, try Date.parse(day))
     ["TOP", token] => :top(token, none)
     ["TOP", token, day] => :top(token, try Date.parse(day))
+    ["TOP", token, first, last, size] => :top_span(
+      token,
+      try Span.of(try Date.parse(first), try Date.parse(last)),
+      try ListSize.of(try size.parse_digits(10)),
+    )
     ["PROGRESS", token] => :progress(token, none)
     ["PROGRESS", token, day] => :progress(token, try Date.parse(day))
     else => none
@@ -107,10 +115,12 @@ fn format_status(day: Date, list: TopList) -> Text {
   if list.is_final() { format_final(day) } else { format_provisional(day) }
 }
 
+fn format_rank(place: Int, total: i128, file: Str) -> Text { "RANK {place} {total} {file}\n" }
+
 pub fn format_list(day: Date, list: TopList) -> Text {
   var text = format_status(day, list)
   for site in list.silent_sites { text.add("SILENT {site}\n") }
-  for at, entry in list.entries { text.add("RANK {at + 1} {entry.count} {entry.file}\n") }
+  for at, entry in list.entries { text.add(format_rank(at + 1, entry.count, entry.file)) }
 
   text.add("THRESHOLD {list.threshold}\n")
   for at, round in list.rounds {
@@ -122,6 +132,17 @@ pub fn format_list(day: Date, list: TopList) -> Text {
 }
 
 pub fn format_no_list(day: Date) -> Text { "{format_none(day)}END\n" }
+
+pub fn format_span_list(span: Span, found: SpanList?) -> Text {
+  days = "{span.first} {span.last}"
+  list = found else return "NONE {days}\nEND\n"
+  var text = if list.is_final { "FINAL {days}\n" } else { "PROVISIONAL {days}\n" }
+  for day in list.pending_days { text.add("PENDING {day}\n") }
+  for at, rank in list.ranks { text.add(format_rank(at + 1, rank.total, rank.file)) }
+
+  text.add("END\n")
+  text
+}
 
 pub fn format_owed(days: [Date]) -> Text { days.map(day => "DAY {day}\n").join("") + "END\n" }
 

@@ -12,6 +12,20 @@ test "a malformed request isn't read" {
     is none
 }
 
+test "a span has from 1 to 366 days, and asks for from 1 to 1,000 files" {
+  (last, size) = each((day, 1), (Date { year: 2028, month: 1, day: 6 }, 1_000))
+  expect parse_request("TOP a {day} {last} {size}")
+    == :top_span("a", Span { first: day, last }, size)
+}
+
+test "a malformed request for a span isn't read" {
+  expect parse_request("TOP a {day} {each("2027-01-05", "2028-01-07", "2027-02-30", "")} 1") is none
+  expect parse_request(
+    "TOP a {day} {day} {each("0", "1001", "-1", "+1", "1 1", "", "9".repeat(30))}"
+  ) is none
+  expect parse_request("TOP a 0000-01-01 9999-12-31 1") is none
+}
+
 test "a malformed request about a catch-up isn't read" {
   expect parse_request(each("OWED", "OWED a 2027-01-06", "PROGRESS", "PROGRESS a 2027-02-30"))
     is none

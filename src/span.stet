@@ -7,8 +7,15 @@ import ./ranking { Entry, ListSize }
 const max_days = 366
 
 // Both days are included.
-pub data Span { first: Date, last: Date }
-  where 0 <= last.day_number() - first.day_number() < max_days
+pub data Span { first: Date, last: Date } where is_span(first, last)
+
+fn is_span(first: Date, last: Date) -> Bool {
+  0 <= last.day_number() - first.day_number() < max_days
+}
+
+pub fn Span.of(first: Date, last: Date) -> Span? {
+  if is_span(first, last) { Span { first, last } } else { none }
+}
 
 pub fn Span.days(self) -> List<Date> { @first.through(@last) }
 

@@ -1,4 +1,5 @@
 // Handles one connection: it checks who is calling, and carries out their request.
+import cores
 import net
 import time { Date }
 import server/auth_throttle
@@ -9,6 +10,8 @@ import ./catch_up
 import ./coordinator { Plan }
 import ./interview { Call }
 import ./protocol { Refusal, max_line_size }
+import ./ranking { ListSize }
+import ./span { Span, find_list }
 
 pub const options: listener.Options = listener.Options {
   files_per_connection: 0,
@@ -47,6 +50,10 @@ fn serve_request(edit connection: Connection, access: Access, plan: Plan) {
     any sign_in(_, _, tokens) returned _ { identical(tokens, access.readers) }
   }
 
+  claim before look_up_span(_, _) {
+    any sign_in(_, _, tokens) returned _ { identical(tokens, access.readers) }
+  }
+
   connection.mark_idle()
   request = protocol.parse_request(connection.read_line(max_line_size)) else fail Refusal.syntax
   match request {
@@ -67,6 +74,10 @@ fn serve_request(edit connection: Connection, access: Access, plan: Plan) {
     :top(token, day) => {
       _ = sign_in(connection, token, access.readers)
       connection.send(look_up(day else yesterday()))
+    }
+    :top_span(token, span, size) => {
+      _ = sign_in(connection, token, access.readers)
+      connection.send(look_up_span(span, size))
     }
     :progress(token, day) => {
       _ = sign_in(connection, token, access.readers)
@@ -95,6 +106,13 @@ fn yesterday() -> Date { time.date(Clock.now() - 24h) }
 fn look_up(day: Date) -> Text {
   list = database.state().list_for(day) else return protocol.format_no_list(day)
   protocol.format_list(day, list)
+}
+
+// A year of long lists takes seconds, in which other callers must still be served.
+fn look_up_span(span: Span, size: ListSize) -> Text {
+  archive = database.state()
+  found = cores.compute(() => find_list(archive, span, size)) else fail Refusal.down
+  protocol.format_span_list(span, found)
 }
 
 fn look_up_progress(plan: Plan, day: Date) -> Text {
