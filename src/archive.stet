@@ -50,6 +50,11 @@ pub fn Archive.days(self) -> List<Date> { @lists.all().keys() }
 
 pub fn Archive.list_for(self, day: Date) -> TopList? { @lists.get(day) }
 
+// Reads the day's list without copying it.
+pub fn Archive.measure(self, day: Date, size_of: fn(TopList) -> Int) -> Int {
+  @lists.read(day, size_of) else 0
+}
+
 pub fn Archive.has_list(self, day: Date) -> Bool { @lists.has(day) }
 
 pub fn Archive.is_final(self, day: Date) -> Bool {

@@ -40,6 +40,14 @@ pub fn find_list(archive: Archive, span: Span, size: ListSize) -> SpanList? {
   SpanList { is_final, pending_days, ranks }
 }
 
+// About what `find_list` takes: a copy of each list, and a few hundred bytes for each file's sums.
+pub fn memory_needed(archive: Archive, span: Span) -> Int {
+  span.days().sum(day => archive.measure(day, list => {
+    list.entries.sum(entry => entry.file.size + 640)
+      + (list.silent_sites.size + list.other_sites.size) * 64
+  }))
+}
+
 // The names are borrowed, since a year of them can take 750 MB.
 fn add_up(lists: [TopList]) -> Map<Str, i128> {
   var totals = Map<Str, i128>()

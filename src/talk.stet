@@ -11,7 +11,7 @@ import ./coordinator { Plan }
 import ./interview { Call }
 import ./protocol { Refusal, max_line_size }
 import ./ranking { ListSize }
-import ./span { Span, find_list }
+import ./span { Span, find_list, memory_needed }
 
 pub const options: listener.Options = listener.Options {
   files_per_connection: 0,
@@ -77,6 +77,7 @@ fn serve_request(edit connection: Connection, access: Access, plan: Plan) {
     }
     :top_span(token, span, size) => {
       _ = sign_in(connection, token, access.readers)
+      connection.reserve_memory(memory_needed(database.state(), span))
       connection.send(look_up_span(span, size))
     }
     :progress(token, day) => {
