@@ -231,6 +231,14 @@ pub fn summarize(names: [Text], outcome: Outcome, traffic: [Traffic]) -> TopList
 
   claim result.is_final() or every name in names { result.needs(name) }
 
+  // It's only marked as having every file if no site can have a count for another.
+  claim if result.has_every_file {
+    every file: Text {
+      result.entries.any(entry => entry.file == file)
+        or every site in outcome.sites { site.at_most(file) == 0 }
+    }
+  }
+
   var silent_sites = List<Text>(), other_sites = List<Text>()
   for at, site in outcome.sites {
     if site.is_silent { silent_sites.push(names[at]) } else { other_sites.push(names[at]) }

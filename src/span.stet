@@ -1,8 +1,10 @@
 // The top list for several days, from the sums of their saved lists. Those stop at `--top`, so
 // the sums are only lower bounds, and it takes upper bounds to tell whether the list is exact.
+part proofs/span
+
 import time { Date }
 import ./archive { Archive, TopList }
-import ./ranking { Entry, ListSize }
+import ./ranking { Entry, ListSize, is_ahead, is_top_list }
 
 const max_days = 366
 
@@ -14,6 +16,8 @@ fn is_span(first: Date, last: Date) -> Bool {
 }
 
 pub fn Span.of(first: Date, last: Date) -> Span? {
+  claim (result is not none) == (1 <= first.through(last).size <= 366)
+
   if is_span(first, last) { Span { first, last } } else { none }
 }
 
@@ -30,9 +34,34 @@ pub data SpanList {
 
 // Returns none if none of the days has a list.
 pub fn find_list(archive: Archive, span: Span, size: ListSize) -> SpanList? {
+  spec dates = span.first.through(span.last)
+  claim (result is none) == every day in dates { archive.list_for(day) is none }
+
+  // Each day in the span is added once, and no other is.
+  claim if result is some(list) {
+    are_top_ranks(list.ranks, size, file => dates.sum(day => saved_total(archive, day, file)))
+  }
+
+  claim if result is some(list) {
+    list.pending_days == dates.filter(day => not archive.is_final(day))
+      and (list.pending_days.is_empty() or not list.is_final)
+  }
+
+  // If each day's list is right for that day's real totals, a final span's is right for their sum.
+  claim if result is some(list) and list.is_final {
+    every real: List<Totals> {
+      if real.size == dates.size and every at, day in dates {
+        archive.list_for(day) is some(saved) and is_right(saved, real[at])
+      } {
+        are_top_ranks(list.ranks, size, file => real_total(real, file))
+      }
+    }
+  }
+
   days = span.days()
   lists = days.filter_map(day => archive.list_for(day))
   if lists.is_empty() { return none }
+  proof lists_are_the_days(archive, days)
 
   pending_days = days.filter(day => not archive.is_final(day))
   ranks = top_ranks(add_up(lists), size)
@@ -50,9 +79,19 @@ pub fn memory_needed(archive: Archive, span: Span) -> Int {
 
 // The names are borrowed, since a year of them can take 750 MB.
 fn add_up(lists: [TopList]) -> Map<Str, i128> {
+  claim every file: Text { (result.get(file) else 0) == lower(lists, file) }
+
   var totals = Map<Str, i128>()
-  for list in lists {
-    for entry in list.entries { totals.get_or_insert(entry.file, 0) += entry.count }
+  for at, list in lists {
+    invariant every name: Text { (totals.get(name) else 0) == lower(lists[..at], name) }
+
+    for place, entry in list.entries {
+      invariant every name: Text {
+        (totals.get(name) else 0) == lower(lists[..at], name) + listed(list.entries[..place], name)
+      }
+
+      totals.get_or_insert(entry.file, 0) += entry.count
+    }
   }
 
   totals
@@ -66,8 +105,21 @@ fn beats(file: Str, total: i128, other_file: Str, other_total: i128) -> Bool {
 }
 
 fn top_ranks(totals: Map<Str, i128>, size: ListSize) -> List<Rank> {
+  claim are_top_ranks(result, size, file => totals.get(file) else 0)
+
   var tallies = List<Tally>()
-  for file, total in totals { tallies.push(Tally { file, total }) }
+  for file, total in totals {
+    invariant tallies.all_distinct(tally => tally.file)
+    invariant every tally in tallies {
+      tally.total > 0 and totals.get(tally.file) == tally.total and not _rest.has(tally.file)
+    }
+
+    invariant every name, sum in totals {
+      _rest.has(name) or sum <= 0 or tallies.any(tally => tally.file == name)
+    }
+
+    if total > 0 { tallies.push(Tally { file, total }) }
+  }
 
   tallies.sort_with((a, b) => beats(a.file, a.total, b.file, b.total))
   tallies.truncate(size)
@@ -78,8 +130,18 @@ fn top_ranks(totals: Map<Str, i128>, size: ListSize) -> List<Rank> {
 
 // Whether the ranks would be the same, whatever counts the lists left out.
 fn is_exact(lists: [TopList], ranks: [Rank], size: ListSize) -> Bool {
+  proved require are_top_ranks(ranks, size, file => lower(lists, file))
+  claim every real: List<Totals> {
+    if result and all_are_right(lists, real) {
+      are_top_ranks(ranks, size, file => real_total(real, file))
+    }
+  }
+
   cutoffs = Cutoffs.new(lists)
-  cutoffs.exclude_unlisted(ranks, size) and top_ranks(upper_bounds(lists, cutoffs), size) == ranks
+  if not cutoffs.exclude_unlisted(ranks, size) { return false }
+  if top_ranks(upper_bounds(lists, cutoffs), size) != ranks { return false }
+  proof equal_bounds_are_enough(lists, ranks, size)
+  true
 }
 
 // Any file that the list left out is behind this entry.
@@ -89,16 +151,26 @@ fn cutoff(list: TopList) -> read Entry? {
 
 // The highest count that the file can have on this day, if the list doesn't have it.
 fn ceiling(list: TopList, file: Str) -> Int {
+  claim result == unlisted_at_most(list, file)
+
   last = cutoff(list) else return 0
   if last.file < file { last.count } else { last.count - 1 }
 }
 
 // The names are sorted, so that a file needn't be compared with each day's cutoff.
 type Cutoffs { total: i128, names: List<Str> }
+  claim @names.is_sorted() and (@names.size > 0 or @total == 0)
 
 fn Cutoffs.new(lists: [TopList]) -> Cutoffs {
+  claim result.describe(lists)
+
   var total: i128 = 0, names = List<Str>()
-  for list in lists {
+  for at, list in lists {
+    invariant names.size > 0 or total == 0
+    invariant every file: Text {
+      total - names.size + names.count(name => name < file) == unlisted_upper(lists[..at], file)
+    }
+
     last = cutoff(list) else continue
     total += last.count
     names.push(last.file)
@@ -110,12 +182,18 @@ fn Cutoffs.new(lists: [TopList]) -> Cutoffs {
 
 // The sum of the file's ceilings.
 fn Cutoffs.ceiling(self, file: Str) -> i128 {
+  claim result == @bound(file)
+
   @total - @names.size + @names.partition_point(name => name < file)
 }
 
 // Whether no file that's in none of the lists can qualify. One can reach `@total`, but if its name
 // would win a tie with the last rank, its ceiling is no higher than that rank's.
 fn Cutoffs.exclude_unlisted(self, ranks: [Rank], size: ListSize) -> Bool {
+  claim if result {
+    every file: Text { is_left_out(ranks, size, file, @bound(file)) }
+  }
+
   if @names.is_empty() { return true }
   if ranks.size != size { return false }
   last = ranks[size - 1]
@@ -124,11 +202,28 @@ fn Cutoffs.exclude_unlisted(self, ranks: [Rank], size: ListSize) -> Bool {
 
 // Has each file that's in any of the lists.
 fn upper_bounds(lists: [TopList], cutoffs: Cutoffs) -> Map<Str, i128> {
+  proved require cutoffs.describe(lists)
+  claim every file: Text {
+    (result.get(file) else cutoffs.bound(file)) == upper(lists, file)
+  }
+
   var bounds = Map<Str, i128>()
-  for list in lists {
-    for entry in list.entries {
-      bounds.get_or_insert(entry.file, cutoffs.ceiling(entry.file)) += entry.count
-        - ceiling(list, entry.file)
+  for at, list in lists {
+    invariant every name: Text {
+      (bounds.get(name) else cutoffs.bound(name)) - cutoffs.bound(name)
+        == upper(lists[..at], name) - unlisted_upper(lists[..at], name)
+    }
+
+    for place, entry in list.entries {
+      invariant every name: Text {
+        (bounds.get(name) else cutoffs.bound(name)) - cutoffs.bound(name)
+          == upper(lists[..at], name)
+            - unlisted_upper(lists[..at], name)
+            + margin(list, list.entries[..place], name)
+      }
+
+      edit bound = bounds.get_or_insert(entry.file, cutoffs.ceiling(entry.file))
+      bound += entry.count - ceiling(list, entry.file)
     }
   }
 

@@ -5,6 +5,7 @@ import time { Date }
 import server/auth_throttle
 import server/config { Tokens }
 import server/listener { Connection }
+import server/saved_state
 import ./archive { database }
 import ./catch_up
 import ./coordinator { Plan }
@@ -12,6 +13,7 @@ import ./interview { Call }
 import ./protocol { Refusal, max_line_size }
 import ./ranking { ListSize }
 import ./span { Span, find_list, memory_needed }
+import ./switchboard { Switchboard }
 
 pub const options: listener.Options = listener.Options {
   files_per_connection: 0,
@@ -111,6 +113,10 @@ fn look_up(day: Date) -> Text {
 
 // A year of long lists takes seconds, in which other callers must still be served.
 fn look_up_span(span: Span, size: ListSize) -> Text {
+  // It saves nothing, and starts no run.
+  claim never uses saved_state.Database.change
+  claim never uses Switchboard
+
   archive = database.state()
   found = cores.compute(() => find_list(archive, span, size)) else fail Refusal.down
   protocol.format_span_list(span, found)
