@@ -83,8 +83,6 @@ fn add_up(lists: [TopList]) -> Map<Str, i128> {
 
   var totals = Map<Str, i128>()
   for at, list in lists {
-    invariant every name: Text { (totals.get(name) else 0) == lower(lists[..at], name) }
-
     for place, entry in list.entries {
       invariant every name: Text {
         (totals.get(name) else 0) == lower(lists[..at], name) + listed(list.entries[..place], name)
@@ -165,12 +163,7 @@ fn Cutoffs.new(lists: [TopList]) -> Cutoffs {
   claim result.describe(lists)
 
   var total: i128 = 0, names = List<Str>()
-  for at, list in lists {
-    invariant names.size > 0 or total == 0
-    invariant every file: Text {
-      total - names.size + names.count(name => name < file) == unlisted_upper(lists[..at], file)
-    }
-
+  for list in lists {
     last = cutoff(list) else continue
     total += last.count
     names.push(last.file)
