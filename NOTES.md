@@ -56,4 +56,5 @@
 - A span's ranks are the sums of its days' saved lists, as they all stood at one moment. A file adds nothing for a day whose list doesn't have it.
 - A span is final if every day is, and nothing that those lists left out could change its files, totals or order. A file that a list left out may have any count that would put it behind that list's last entry, unless the list is known to have every file of its day.
 - A list that an earlier release saved is added like any other. But it's only known to have every file if it has an entry for each count that the sites held.
+- A span waits up to 30 seconds for the memory that it needs, before it gets `ERR busy`.
 - A bad span or n gets `ERR syntax` whatever the token, as any bad line does.

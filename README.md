@@ -140,6 +140,23 @@ A list's figures are for the one run or catch-up that found it.
 
 `PROGRESS token day` gets the same first line, and `PROGRESS token` gets yesterday's. For a provisional day, `OPEN r` follows with its catch-up's round, and then `WAITING site` for each site that has a question open, in byte order. The reply ends with `END`.
 
+### A week or a month
+
+`TOP token first last n` adds up each file's totals in the saved lists of the days from `first` to `last`, both included. It gets the first n files, or all if there are fewer, and no site is asked anything. A span has from 1 to 366 days, which needn't have ended, and n is from 1 to 1,000. Anything else gets `ERR syntax`.
+
+| Line | Meaning |
+|-|-|
+| `FINAL first last` | Every day is final, and the list is exact |
+| `NONE first last` | No day has a list. Only `END` follows |
+| `PROVISIONAL first last` | Any other span. Its totals are lower bounds, and a file may be missing |
+| `PENDING day` | Each day that's provisional or has no list, oldest first. A provisional day's totals are added too |
+| `RANK place total name` | One file, in the same order as in a day's list. The total may not fit in 64 bits |
+| `END` | Always last |
+
+**A span of final days can still be `PROVISIONAL`,** with no `PENDING` line, and it then stays so. A day's list stops at `--top`, so a file adds nothing for a day on which it missed the list. With `--top 1`, a file that's second every day may lead the week, and be in none of the sums. So a span is only `FINAL` if nothing that its lists left out could change its files, totals or order. To get that more often, ask for fewer files, or set `--top` well above your reports' n before those days are counted.
+
+Adding up a span takes about as much memory again as its lists, plus 640 bytes for each of their entries: 1 GB for a year of the longest. It waits for that memory, and gets `ERR busy` if there's none.
+
 ### Errors
 
 The connection closes after an error, and a refused answer adds nothing.
@@ -179,6 +196,13 @@ The connection closes after an error, and a refused answer adds nothing.
 - **An accepted answer reads back with the same counts.** It's dropped when its day becomes final, or its catch-up is found to be outdated, and at no other time. That this only follows a change of `--top` or the sites is just tested.
 - **A `CATCHUP` call never starts or joins a run.**
 
+**A span,** from the saved lists to the ranks that are written out:
+
+- **Each of its days is added once, and no other day is.** The ranks are the first n of those sums, in order. The pending days are exactly those that aren't final, and there's no list exactly when no day has one.
+- **A final span is exact.** None of its days is pending. If each day's list is right, and has every file when it's taken to, the span has the files, totals and order that adding up the days' full totals gives.
+- **A day's list is only marked as having every file** if no site's answers leave room for another. Telling that from the figures of a list with no such mark is just tested.
+- **Looking one up saves nothing and starts no run.**
+
 Two rules are checked on every call: an answer is learned from only if it passes the checks behind `ERR untrue`, and the store refuses any change to a final list.
 
 ## What's only tested
@@ -186,11 +210,12 @@ Two rules are checked on every call: an answer is learned from only if it passes
 - **The text of the protocol.** The proofs take a question to mean what src/obedience.stet says. Random sites that see only the text are compared with that, and with plain sums.
 - **How the steps above fit together** across tasks and connections, with deadlines, and with running the rounds again. src/drawn_sites.tests plays random sites against the whole server. They go silent, break their connections, answer twice and call late, and each list, its `SILENT` lines and its figures on data have to match what they saw and sent.
 - **That a catch-up ends** if the sites keep calling, and that a restart leads to the same questions, since only the answers are saved. src/drawn_sites.tests plays random sites one at a time, with power failures between their calls, and compares `OWED` and `PROGRESS` with what they're asked. src/catch_up.tests has the deadlines, full disks, changes of settings and races with a run.
+- **That a span is final whenever its lists allow.** src/span.tests tries the highest counts that random lists could have left out. src/span_scenes.tests has the replies' text, and readers who ask while a day becomes final.
 - **That a run ends,** and in time. The proofs are about the runs that do.
 - **The figures on data,** the limit of four days at once, and the checking of a token itself.
 - **That open calls leave room** for readers and new days, through the built server in test/crowd.stet.
 - **That a list or a catch-up's answer survives a crash,** and is saved before any site hears of it.
-- **The largest sizes,** through the built server in test/run.stet. That includes an answer of exactly 256 MiB, and one that's a byte over.
+- **The largest sizes,** through the built server in test/run.stet. That includes an answer of exactly 256 MiB, and one that's a byte over. test/spans.stet has a year of the longest lists, and a total over 2^63.
 
 No test covers running short of memory, or the `ERR busy` that's sent by a full listener or after many wrong tokens.
 
@@ -201,7 +226,8 @@ Sites are trusted. One that hides a file or invents a count, without contradicti
 | In src/ | Job |
 |-|-|
 | ranking, site, bounds, rounds | The order of a list, what's known of one site, the bounds over all sites, and the three rounds |
-| obedience, proofs/ | Only for proofs: what it means for a site to do as it's asked, and the lemmas |
+| span | Adding up several days' lists, and telling whether the result is exact |
+| obedience, proofs/ | Only for proofs: what it means for a site to do as it's asked and for a span to be right, and the lemmas |
 | coordinator, switchboard, archive | Running a day's rounds against the clock, carrying questions and answers, and the saved lists |
 | catch_up, replay, answers | Each catch-up's open questions and next step, playing the rounds with its answers, and saving those |
 | main, talk, seats, interview, protocol | Settings, sign-in, each site's share of the connections, a site's call, and the text of each message |
