@@ -49,18 +49,22 @@ fn play(request: Str, site: Str, day: Str) -> Text {
   heard.cut(' ').0
 }
 
-// The first three days are final, and the last is provisional.
-fn with_four_days(scenario: fn()) {
+// These days are final, and 2025-01-09 is provisional.
+fn with_final_days(days: [Str], scenario: fn()) {
   with_server(() => {
     send_sigterm()
-    start([listen_flag, "--top=3"])
-    for day in ["2025-01-06", "2025-01-07", "2025-01-08"] {
+    start([listen_flag, "--top=3", "--call-window=3s"])
+    for day in days {
       expect tasks.map(scenes.sites, site => play("SITE", site, day)) == ["FINAL", "FINAL"]
     }
 
     expect play("SITE", "lima", "2025-01-09") == "PROVISIONAL"
     scenario()
   })
+}
+
+fn with_four_days(scenario: fn()) {
+  with_final_days(["2025-01-06", "2025-01-07", "2025-01-08"], scenario)
 }
 
 fn catch_up_last_day() {
@@ -129,7 +133,7 @@ test "readers who ask while a day becomes final get its old list or its new one"
     "RANK 2 50 /map.js",
     "END",
   ]
-  with_four_days(() => {
+  with_final_days(["2025-01-08"], () => {
     expect play("CATCHUP", "lima", "2025-01-09") == "WAIT"
     simulate(only: [], () => {
       _ = tasks.map_index(4, at => {
@@ -168,6 +172,7 @@ test "a span of final days isn't final if --top cut off a file that belongs in i
 
 test "a span with no lists says so, saves nothing and starts no run" {
   with_four_days(() => {
+    wait(2m)  // The store writes once by itself, about a minute after it starts.
     writes = count_writes_containing("")
     expect top("2024-01-01 2024-12-31 10") == ["NONE 2024-01-01 2024-12-31", "END"]
     today = time.date(Clock.now())
