@@ -172,35 +172,37 @@ The connection closes after an error, and a refused answer adds nothing.
 
 ## What's proved
 
+The proofs say that a list is right if there is one, and not that a day becomes final. They cover an answer once it has arrived in time, within the size limits and with memory to hold it. So even a true answer can be refused, and its site counted as silent. REVIEWS.md has cases.
+
 **The rounds,** from the answers that they're given to the list that's saved:
 
 - **A final list is exact.** If each site answers as the protocol says, the list has the files, totals and order that adding up their full counts gives, ties included.
 - **A provisional list is exact for what was heard:** the full counts of the sites that answered, and what the silent ones had sent. If their answers followed the protocol, no total is too high.
 - **`SKIP n` leaves out just what the site has already sent,** if it follows the protocol. Its answers then never contradict what's known of it.
 - **A file is dismissed exactly when its upper bound can't qualify.** That includes files that no site has mentioned.
-- **There are at most three rounds.** The last asks a site for more than the files that are left only if all its unsent counts are sure to fit in one answer.
+- **There are at most three rounds.** The last asks a site about the files that weren't dismissed, or for all its unsent counts if those are sure to fit in one answer. An answer about the files that weren't dismissed may not fit.
 - **A list is final exactly when every question was answered.** Otherwise it names exactly the sites that left one unanswered, in any round. Such a site is asked nothing more in that run.
 - **Each question is addressed to its site by name,** and only the reply under that name is taken as its answer.
 
-**Around the rounds,** one step at a time:
+**Calls and saved lists,** for each step taken alone:
 
 - **Only a site itself can report its counts.** An answer is passed on or saved only under the name whose token the caller gave. Only a reader's token gets a list, or a catch-up's progress.
-- **The switchboard takes each answer once.** It takes one exactly when its question is open, and for no other site or day. A question that's been answered or withdrawn never reopens, calling again changes no question or answer, and the end of a round hands each answer over once.
-- **A later run asks every site of the day's provisional list,** even if the settings have changed. A list that was saved before lists named all their sites only knows the silent ones.
+- **A run takes each answer once.** It takes one exactly when its question is open, and for no other site or day. A question that's been answered or withdrawn never reopens, calling again changes no question or answer, and no answer carries over to a later round.
+- **A later run asks every site of the day's provisional list,** even if the settings have changed. A list from the earliest releases only records its silent sites, so only those are sure to be asked.
 - **No code can change or remove a final list.** Publishing replaces a provisional list exactly when the new one has fewer silent sites. This assumes that Stet's store works as documented.
 
-**A catch-up,** one step at a time, if Stet's store works as documented:
+**A catch-up,** for each step taken alone, if Stet's store works as documented:
 
 - **Its list is final and exact,** if each saved answer is what the protocol calls for. It comes from at most three rounds over every site that the day needs, and each answer is the one saved for that site, round and day.
 - **A question takes one answer.** One is accepted exactly when the day is provisional and the question has none yet, and for no other site, round or day. A question that has a saved answer is never open.
-- **An accepted answer reads back with the same counts.** It's dropped when its day becomes final, or its catch-up is found to be outdated, and at no other time. That this only follows a change of `--top` or the sites is just tested.
+- **An accepted answer reads back with the same counts.** It's only dropped when its day becomes final, or its catch-up starts again. That a catch-up starts again only after a change of `--top` or the sites is just tested.
 - **A `CATCHUP` call never starts or joins a run.**
 
-**A span,** from the saved lists to the ranks that are written out:
+**A span's sums.** Passing them the request's days and n, and writing the reply, are only tested.
 
-- **Each of its days is added once, and no other day is.** The ranks are the first n of those sums, in order. The pending days are exactly those that aren't final, and there's no list exactly when no day has one.
-- **A final span is exact.** None of its days is pending. If each day's list is right, and has every file when it's taken to, the span has the files, totals and order that adding up the days' full totals gives.
-- **A day's list is only marked as having every file** if no site's answers leave room for another. Telling that from the figures of a list with no such mark is just tested.
+- **Each of its days is added once, and no other day is.** The ranks are the first n of those sums, in order. The pending days are exactly those that aren't final, and the span is `NONE` exactly when no day has a list.
+- **A final span is exact.** None of its days is pending. If each day's list is right, the span has the files, totals and order that adding up the days' full totals gives. That relies on knowing which lists are complete, with no file cut off by `--top`.
+- **A final list is only marked complete** if the sites' answers show that they have no other file. A list from an earlier release has no mark, and is judged by its figures on data, which is only tested.
 - **Looking one up saves nothing and starts no run.**
 
 Two rules are checked on every call: an answer is learned from only if it passes the checks behind `ERR untrue`, and the store refuses any change to a final list.
@@ -209,11 +211,11 @@ Two rules are checked on every call: an answer is learned from only if it passes
 
 - **The text of the protocol.** The proofs take a question to mean what src/obedience.stet says. Random sites that see only the text are compared with that, and with plain sums.
 - **How the steps above fit together** across tasks and connections, with deadlines, and with running the rounds again. src/drawn_sites.tests plays random sites against the whole server. They go silent, break their connections, answer twice and call late, and each list, its `SILENT` lines and its figures on data have to match what they saw and sent.
-- **That a catch-up ends** if the sites keep calling, and that a restart leads to the same questions, since only the answers are saved. src/drawn_sites.tests plays random sites one at a time, with power failures between their calls, and compares `OWED` and `PROGRESS` with what they're asked. src/catch_up.tests has the deadlines, full disks, changes of settings and races with a run.
+- **That a catch-up ends** if the sites keep calling (REVIEWS.md has exceptions), and that a restart leads to the same questions, since only the answers are saved. src/drawn_sites.tests plays random sites one at a time, with power failures between their calls, and compares `OWED` and `PROGRESS` with what they're asked. src/catch_up.tests has the deadlines, full disks, changes of settings and races with a run.
 - **That a span is final whenever its lists allow.** src/span.tests tries the highest counts that random lists could have left out. src/span_scenes.tests has the replies' text, and readers who ask while a day becomes final.
 - **That a run ends,** and in time. The proofs are about the runs that do.
 - **The figures on data,** the limit of four days at once, and the checking of a token itself.
-- **That open calls leave room** for readers and new days, through the built server in test/crowd.stet.
+- **That open calls leave room** for readers and new days, through the built server in test/crowd.stet. Calls that don't read a long question can still fill the server (REVIEWS.md).
 - **That a list or a catch-up's answer survives a crash,** and is saved before any site hears of it.
 - **The largest sizes,** through the built server in test/run.stet. That includes an answer of exactly 256 MiB, and one that's a byte over. test/spans.stet has a year of the longest lists, and a total over 2^63.
 
