@@ -163,4 +163,32 @@ fn check_two_copies() {
   trial.stop()
 }
 
-fn main() { check_two_copies() }
+// However many copies run at each site, and whenever they start, the lists are the full sums.
+fn check_drawn_copies() {
+  trial = start("drawn-copies", 5, 30)
+  var rng = random.new(2)
+  expected = List.filled_by(30, at => {
+    logs = sites.map(_ => long_tailed_log(edit rng, rng.below(2_000)))
+    trial.write_day(day_of(at + 1), logs, plain_text)
+  })
+
+  for _ in 0..3 {
+    copies = List.filled_by(8, at => (copy sites[at % 2], Duration.from_ms(rng.below(100))))
+    trial.run_jobs_at_once(copies)
+  }
+
+  // A file in the site's folder would be shared with the other copies.
+  for site in sites {
+    names = io.list_names("trials/{trial.name}/{site}")
+    if names != ["counts"] { panic("the job left files in {site}'s folder: {names}") }
+  }
+
+  trial.run_jobs_in_turn(3)
+  for at, ranks in expected { trial.expect_ranks(day_of(at + 1), ranks) }
+  trial.stop()
+}
+
+fn main() {
+  check_drawn_copies()
+  check_two_copies()
+}
