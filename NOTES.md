@@ -16,6 +16,7 @@
 10. An answer that a catch-up has accepted is never lost, counted twice or asked for again by it, even across a crash. The one exception is a restart that changes `--top` or the sites that the day needs, when that catch-up starts again from nothing.
 11. Asking for a span changes nothing, and starts no run.
 12. Each day in a span is added once, and no day outside it is added.
+13. A list made final through README.md's job, as printed there, matches the sum of the sites' count files.
 
 ## Other rules
 - A day is a UTC day, and can't be reported until it has ended. Any day that has ended can be, however old.

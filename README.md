@@ -102,12 +102,15 @@ So besides calling by `SITE` once a day, each site should run a job like this ev
 
 ```bash
 # counts/DAY has the site's "count name" lines for that day, in the protocol's order.
-connect() { exec 3<>/dev/tcp/127.0.0.1/7000; echo "$*" >&3; }
+connect() { exec 3<>/dev/tcp/127.0.0.1/7000 && echo "$*" >&3; }
 
-connect OWED "$TOKEN"
-for day in $(sed -n 's/^DAY //p' <&3); do
-  counts=counts/$day
-  connect CATCHUP "$TOKEN" "$day"
+# Each call has a subshell and a folder of its own, so copies of the job may overlap.
+catch_up() (
+  day=$1
+  work=$(mktemp -d) || exit
+  trap 'rm -r "$work"' EXIT
+  counts=counts/$day answer=$work/answer
+  connect CATCHUP "$TOKEN" "$day" || exit
   while read -r word n detail skip <&3; do
     case $word in
       LEADERS) head -n "$n" "$counts" ;;
@@ -115,10 +118,13 @@ for day in $(sed -n 's/^DAY //p' <&3); do
       FILES) head -n "$n" <&3 |
         awk 'NR == FNR { asked[$0]; next } substr($0, length($1) + 2) in asked' - "$counts" ;;
       *) echo "$word $n $detail" >&2; break ;;  # Anything that's left is for the next job.
-    esac > answer
-    echo "COUNTS $(wc -l < answer) OF $(wc -l < "$counts")" | cat - answer >&3
+    esac > "$answer"
+    echo "COUNTS $(wc -l < "$answer") OF $(wc -l < "$counts")" | cat - "$answer" >&3
   done
-done
+)
+
+connect OWED "$TOKEN" || exit
+for day in $(sed -n 's/^DAY //p' <&3); do catch_up "$day"; done
 ```
 
 A site with such a job needn't stay on the line after `PROVISIONAL day`. If those calls fill its share, a `CATCHUP` for an older day gets `ERR busy` until one of them ends.
