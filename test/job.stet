@@ -188,7 +188,47 @@ fn check_drawn_copies() {
   trial.stop()
 }
 
+// ## Count files
+
+fn check_line_ends(name: Str, lima_text: Str, oslo_text: Str) {
+  (trial, day) = (start(name, 1, 1), day_of(1))
+  trial.write_counts("lima", day, lima_text)
+  trial.write_counts("oslo", day, oslo_text)
+  trial.run_jobs_in_turn(3)
+  trial.expect_ranks(day, ["RANK 1 13 /x"])
+  trial.stop()
+}
+
+// `said` is what oslo's job said.
+fn Trial.expect_no_answer_from_oslo(self, day: Str, said: Str) {
+  progress = ask("PROGRESS {reader_token} {day}")
+  if progress != ["PROVISIONAL {day}", "OPEN 1", "WAITING oslo"] {
+    panic("{@name}: oslo's file for {day} was used: {progress}")
+  }
+
+  if not said.contains("counts/{day}") { panic("{@name}: nothing was said of {day}: {said}") }
+}
+
+// Oslo's file is out of order on the first day, missing on the second, and good on the third.
+fn check_unusable_files() {
+  trial = start("unusable", 1, 3)
+  for number in 1..=3 {
+    trial.write_counts("lima", day_of(number), "10 /a\n9 /x\n1 /t\n")
+  }
+
+  trial.write_counts("oslo", day_of(1), "1 /u\n10 /b\n4 /x\n")
+  trial.write_counts("oslo", day_of(3), "10 /b\n4 /x\n1 /u\n")
+  trial.run_jobs_in_turn(3)
+  said = trial.run_job("oslo")
+  for number in 1..=2 { trial.expect_no_answer_from_oslo(day_of(number), said) }
+  trial.expect_ranks(day_of(3), ["RANK 1 13 /x"])
+  trial.stop()
+}
+
 fn main() {
+  check_line_ends("no-final-newline", "10 /a\n9 /x\n1 /t\n", "10 /b\n4 /x")
+  check_line_ends("cr-lf", "10 /a\r\n9 /x\r\n1 /t\r\n", "10 /b\r\n4 /x\r\n1 /u\r\n")
+  check_unusable_files()
   check_drawn_copies()
   check_two_copies()
 }
