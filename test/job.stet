@@ -81,9 +81,9 @@ fn job_text() -> Text {
   job.trim_prefix("bash").replace("/7000", "/{server_port()}")
 }
 
-// Returns what the job said.
-fn Trial.run_job(self, site: Str) -> Text {
-  script = "cd trials/{@name}/{site} || exit\nTOKEN={token_of(site)}\n{job_text()}"
+// Returns what the job said. `setup` is a command to run before it.
+fn Trial.run_job(self, site: Str, setup: Str = "") -> Text {
+  script = "cd trials/{@name}/{site} || exit\nTOKEN={token_of(site)}\n{setup}\n{job_text()}"
   exec.run(exec.any_program("bash", ["-c", script]), timeout: 5m).error.utf8_lossy()
 }
 
@@ -225,7 +225,142 @@ fn check_unusable_files() {
   trial.stop()
 }
 
+// Names that a shell or awk might split, trim, expand or take for numbers.
+const odd_names: List<Text> = [
+  "/a",
+  "/a ",
+  " /a",
+  "/a  b",
+  "/B",
+  "/é",
+  "/\u{85}\u{2028}",
+  "7",
+  "07",
+  "7.0",
+  "-",
+  "*",
+  `\n`,
+  "END",
+  "x".repeat(2_048),
+]
+
+// Few names and close counts, so that sites overlap and totals tie.
+fn odd_log(edit rng: random.Rng, highest: Int) -> List<Entry> {
+  var names = copy odd_names
+  rng.shuffle(edit names)
+  names[..rng.below(names.size)].map(file => Entry { file, count: highest - rng.below(12) })
+}
+
+// The line ends are mixed, the last may be missing, and equal counts are in any order.
+fn odd_text(edit rng: random.Rng, take entries: List<Entry>) -> Text {
+  rng.shuffle(edit entries)
+  entries.sort_by(entry => -entry.count)
+  var text = ""
+  for at, entry in entries {
+    text.add("{entry.count} {entry.file}")
+    if at < entries.size - 1 or rng.below(2) == 0 {
+      text.add(if rng.below(2) == 0 { "\n" } else { "\r\n" })
+    }
+  }
+
+  text
+}
+
+fn check_drawn_files() {
+  trial = start("drawn-files", 3, 31)
+  var rng = random.new(3)
+  expected = List.filled_by(31, at => {
+    highest = if at % 3 == 0 { 1_000_000_000_000_000 } else { 12 }
+    logs = sites.map(_ => odd_log(edit rng, highest))
+    trial.write_day(day_of(at + 1), logs, entries => odd_text(edit rng, entries))
+  })
+
+  trial.run_jobs_in_turn(3)
+  for at, ranks in expected { trial.expect_ranks(day_of(at + 1), ranks) }
+  trial.stop()
+}
+
+// None of these may be in a file whose other lines are `5 /f0`, `5 /f1` and so on.
+fn bad_lines() -> List<List<u8>> {
+  texts: List<Text> = [
+    "",
+    "\r",
+    "5",
+    "5 ",
+    "/x",
+    " 5 /x",
+    "5\t/x",
+    "+5 /x",
+    "5.0 /x",
+    "5e0 /x",
+    "\u{feff}5 /x",
+    "5 /x\ty",
+    "5 /x\ry",
+    "5 /x\r\r",
+    "5 /x\u{0}y",
+    "5 /x\u{7f}",
+    "5 {"é".repeat(1_024)}x",
+    "5 /f1",
+    "5 /x\n5 /x\r",
+    "4 /x\n5 /y",
+    "9 /x\n10 /y",
+  ]
+  not_utf8: List<List<u8>> = [[0xe9], [0xed, 0xa0, 0x80], [0xf4, 0x90, 0x80, 0x80]]
+  texts.map(text => copy text.bytes) + not_utf8.map(bytes => concat(["5 /", bytes]))
+}
+
+// Wherever the fault is, even far past what round 1 asks for, no answer is sent.
+fn check_drawn_faults() {
+  var rng = random.new(4)
+  good: List<Text> = List.filled_by(50, at => "5 /f{at}\n")
+  var files = bad_lines().map(line => {
+    at = rng.below(good.size + 1)
+    concat([good[..at].join(""), line, "\n", good[at..].join("")])
+  })
+
+  files.push(concat(["1000000000000001 /x\n", good.join("")]))
+  files.push(concat([good.join(""), "0 /x\n"]))
+  trial = start("drawn-faults", 1, files.size)
+  for at, contents in files {
+    trial.write_counts("lima", day_of(at + 1), "9 /a\n6 /f7\n")
+    trial.write_counts("oslo", day_of(at + 1), contents)
+  }
+
+  _ = trial.run_job("lima")
+  said = trial.run_job("oslo")
+  for at in 0..files.size {
+    trial.expect_no_answer_from_oslo(day_of(at + 1), said)
+    trial.write_counts("oslo", day_of(at + 1), good.join(""))
+  }
+
+  trial.run_jobs_in_turn(3)
+  for at in 0..files.size { trial.expect_ranks(day_of(at + 1), ["RANK 1 11 /f7"]) }
+  trial.stop()
+}
+
+// Oslo's disk has room for the first KiB of a file, which is 64 whole lines of its second answer.
+fn check_full_disk() {
+  (trial, day) = (start("full-disk", 1, 1), day_of(1))
+  tail = List.filled_by(100, at => Entry { file: "/{at.zero_pad(12)}", count: 9 })
+  logs: List<List<Entry>> = [
+    [Entry { file: "/a", count: 10 }, Entry { file: tail[99].file, count: 4 }],
+    [Entry { file: "/b", count: 10 }] + tail,
+  ]
+  ranks = trial.write_day(day, logs, plain_text)
+  for _ in 0..3 {
+    _ = trial.run_job("lima")
+    _ = trial.run_job("oslo", setup: "trap '' XFSZ; ulimit -f 1")
+  }
+
+  trial.run_jobs_in_turn(3)
+  trial.expect_ranks(day, ranks)
+  trial.stop()
+}
+
 fn main() {
+  check_drawn_files()
+  check_drawn_faults()
+  check_full_disk()
   check_line_ends("no-final-newline", "10 /a\n9 /x\n1 /t\n", "10 /b\n4 /x")
   check_line_ends("cr-lf", "10 /a\r\n9 /x\r\n1 /t\r\n", "10 /b\r\n4 /x\r\n1 /u\r\n")
   check_unusable_files()
