@@ -101,15 +101,33 @@ An answer is saved before the site hears any more, and outlasts a crash. After a
 So besides calling by `SITE` once a day, each site should run a job like this every few minutes. It has to keep a day's counts unchanged until that day is final.
 
 ```bash
-# counts/DAY has the site's "count name" lines for that day, in the protocol's order.
+# counts/DAY has the site's "count name" lines for that day, highest count first.
+export LC_ALL=C
+set -o pipefail
+
 connect() { exec 3<>/dev/tcp/127.0.0.1/7000 && echo "$*" >&3; }
+
+# Copies the counts in $1 to $2, with each line ending in LF, or else says why not and fails.
+copy_counts() {
+  iconv -f UTF-8 -t UTF-32 < "$1" > /dev/null &&
+  awk '
+    function refuse(why) { print "line " NR " " why > "/dev/stderr"; exit 1 }
+    { sub(/\r$/, ""); sub(/^0+/, ""); count = $1 + 0 }
+    !/^[0-9]+ ./ || /[[:cntrl:]]/ { refuse("is not a count and a name") }
+    count > 1e15 || length($0) - length($1) - 1 > 2048 { refuse("is over a limit") }
+    NR > 1 && count > last { refuse("is out of order") }
+    { last = count; print }
+  ' < "$1" > "$2" &&
+  cut -d ' ' -f 2- "$2" | sort | uniq -d | awk '{ print $0 " is there twice"; exit 1 }' >&2
+}
 
 # Each call has a subshell and a folder of its own, so copies of the job may overlap.
 catch_up() (
   day=$1
   work=$(mktemp -d) || exit
   trap 'rm -r "$work"' EXIT
-  counts=counts/$day answer=$work/answer
+  counts=$work/counts answer=$work/answer
+  copy_counts "counts/$day" "$counts" || { echo "can't use counts/$day" >&2; exit 1; }
   connect CATCHUP "$TOKEN" "$day" || exit
   while read -r word n detail skip <&3; do
     case $word in
@@ -118,14 +136,16 @@ catch_up() (
       FILES) head -n "$n" <&3 |
         awk 'NR == FNR { asked[$0]; next } substr($0, length($1) + 2) in asked' - "$counts" ;;
       *) echo "$word $n $detail" >&2; break ;;  # Anything that's left is for the next job.
-    esac > "$answer"
+    esac > "$answer" || exit
     echo "COUNTS $(wc -l < "$answer") OF $(wc -l < "$counts")" | cat - "$answer" >&3
   done
 )
 
 connect OWED "$TOKEN" || exit
-for day in $(sed -n 's/^DAY //p' <&3); do catch_up "$day"; done
+for day in $(sed -n 's/^DAY //p' <&3); do catch_up "$day" || echo "going on without $day" >&2; done
 ```
+
+A count file's lines may end in LF or CR LF, or the last in neither, and equal counts may be in any order. If a day's file is missing, has a line that an answer couldn't have, repeats a name or has its counts out of order, the job sends no answer for that day, says why, and goes on to the next. For a day with no requests, give it an empty file. It can't tell that a file is half written, so put each in place by renaming it.
 
 A site with such a job needn't stay on the line after `PROVISIONAL day`. If those calls fill its share, a `CATCHUP` for an older day gets `ERR busy` until one of them ends.
 
