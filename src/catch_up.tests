@@ -4,10 +4,12 @@ import time
 import server/scenarios {
   checkpoint, close, kill, power_loss, send_sigterm, set_disk_fault, start, stored_rows, wait,
 }
+import ./model
 import ./scenes {
   call, day, listen_flag, read_list, reader_token, receive, send, send_last, sites, token_of,
   with_server,
 }
+import ./site { Count, Counts }
 
 with scenarios
 
@@ -519,5 +521,117 @@ test "a better provisional list doesn't disturb a catch-up" {
     expect not read_list().has("SILENT lima")
     if each(false, true) { restart(2, sites) }
     play_calls(3, 4)
+  })
+}
+
+// ## Starting again
+
+// Here lima has 10 /p, 5 /x and 4 /q, and oslo has 9 /x, 8 /y, 7 /z and 1 /w.
+const lima_first = "COUNTS 2 OF 3\n10 /p\n5 /x\n"
+const oslo_first = "COUNTS 2 OF 4\n9 /x\n8 /y\n"
+const lima_second = "COUNTS 0 OF 3\n"
+const oslo_second = "COUNTS 1 OF 4\n7 /z\n"
+
+fn reset(site: Str, date: Str) -> Text { send_last("reset", "RESET {token_of(site)} {date}\n") }
+
+fn answer_first(site: Str, answer: Str) -> Text {
+  expect catch_up(site) == "LEADERS 2\n"
+  send(site, answer)
+}
+
+// Each site in turn answers all that it's asked, from these counts.
+fn finish_with(at_oslo: [(Text, Count)]) {
+  full: List<Counts> = [Map.of_pairs([("/p", 10), ("/x", 5), ("/q", 4)]), Map.of_pairs(at_oslo)]
+  for _ in 1..=3 {
+    for at, site in sites {
+      var message = catch_up(site)
+      while not message.ends_with(" {day}\n") {
+        message = send(site, model.answer_text(full[at], model.files_to_send(full[at], message)))
+      }
+
+      close(site)
+    }
+  }
+}
+
+const oslo_counts: List<(Text, Count)> = [("/x", 9), ("/y", 8), ("/z", 7), ("/w", 1)]
+
+test "a day can be closed without a site that answered and was then gone" {
+  with_provisional_day(() => {
+    provisional = read_list()
+    expect answer_first("oslo", oslo_first) == "WAIT {day}\n"
+    close("oslo")
+    expect answer_first("lima", lima_first) == "ABOVE 4 SKIP 2\n"
+    expect send_last("lima", lima_second) == "WAIT {day}\n"
+    expect catch_up("oslo") == "ABOVE 4 SKIP 2\n"
+    expect send_last("oslo", "COUNTS 0 OF 0\n") == "ERR untrue changed\n"
+
+    expect reset("oslo", day) == "RESET {day}\n"
+    expect read_list() == provisional
+    expect_open(1, ["lima", "oslo"])
+    if each(false, true) {
+      power_loss()
+      start([])
+      expect_open(1, ["lima", "oslo"])
+    }
+
+    expect answer_first("oslo", "COUNTS 0 OF 0\n") == "WAIT {day}\n"
+    close("oslo")
+    finish_with([])
+    expect read_list()[..3] == ["FINAL {day}", "RANK 1 10 /p", "RANK 2 5 /x"]
+  })
+}
+
+// Lima's call on the connection "old" has round 2's question when oslo starts the day again. Then
+// lima answers round 1 on a new connection.
+fn reset_during_round_2() {
+  expect answer_first("oslo", oslo_first) == "WAIT {day}\n"
+  close("oslo")
+  expect send("old", "CATCHUP {token_of("lima")} {day}\n{lima_first}")
+    == "LEADERS 2\nABOVE 4 SKIP 2\n"
+
+  expect reset("oslo", day) == "RESET {day}\n"
+  expect answer_first("lima", lima_first) == "WAIT {day}\n"
+  close("lima")
+}
+
+test "a site with a late count starts the day again, and an earlier question is then late" {
+  with_provisional_day(() => {
+    reset_during_round_2()
+    expect answer_first("oslo", "COUNTS 2 OF 4\n20 /w\n9 /x\n") == "ABOVE 6 SKIP 2\n"
+    close("oslo")
+
+    // Lima has nothing left that's over 6, so this round 2 doesn't ask it.
+    expect send_last("old", lima_second) == "ERR late\n"
+    expect_open(2, ["oslo"])
+    finish_with([("/x", 9), ("/y", 8), ("/z", 7), ("/w", 20)])
+    expect read_list()[..3] == ["FINAL {day}", "RANK 1 20 /w", "RANK 2 14 /x"]
+  })
+}
+
+test "an earlier question is late even if the very same one is open again" {
+  with_provisional_day(() => {
+    reset_during_round_2()
+    expect answer_first("oslo", oslo_first) == "ABOVE 4 SKIP 2\n"
+    expect send_last("oslo", oslo_second) == "WAIT {day}\n"
+    expect send_last("old", lima_second) == "ERR late\n"
+    expect_open(2, ["lima"])
+  })
+}
+
+test "a reset changes nothing if the site has no answer to take back" {
+  with_provisional_day(() => {
+    expect answer_first("lima", lima_first) == "WAIT {day}\n"
+    close("lima")
+    expect reset("oslo", day) == "RESET {day}\n"
+    expect_open(1, ["oslo"])
+
+    finish_with(oslo_counts)
+    expect reset("oslo", day) == "FINAL {day}\n"
+    expect read_list()[..3] == ["FINAL {day}", "RANK 1 14 /x", "RANK 2 10 /p"]
+    expect reset("oslo", "2020-01-05") == "NONE 2020-01-05\n"
+    expect reset("oslo", "2999-01-01") == "ERR early\n"
+    expect reset("oslo", "2020-02-30") == "ERR syntax\n"
+    expect send_last("stranger", "RESET {reader_token} {day}\n") == "ERR denied\n"
   })
 }
