@@ -635,3 +635,109 @@ test "a reset changes nothing if the site has no answer to take back" {
     expect send_last("stranger", "RESET {reader_token} {day}\n") == "ERR denied\n"
   })
 }
+
+test "a reset leaves the day's run, and other days' catch-ups, as they were" {
+  with_provisional_day(() => {
+    make_provisional("2020-01-04")
+    expect send_last("other", "CATCHUP {token_of("oslo")} 2020-01-04\n{oslo_leaders}")
+      == "LEADERS 2\nWAIT 2020-01-04\n"
+    play_calls(1, 2)
+    for site in sites { expect call(site) == "LEADERS 2\n" }
+    expect send("oslo", oslo_leaders + oslo_above) == ""
+
+    expect reset("oslo", day) == "RESET {day}\n"
+    expect progress("2020-01-04") == "PROVISIONAL 2020-01-04\nOPEN 1\nWAITING lima\nEND\n"
+    expect send_last("lima", lima_leaders + lima_above + lima_files).ends_with("FINAL {day}\n")
+    expect read_list() == final_list
+  })
+}
+
+test "round 1's question is late too, though it's the same after every reset" {
+  with_provisional_day(() => {
+    for _ in 0..2 {
+      expect catch_up("lima") == "LEADERS 2\n"
+      play_call(1)
+      expect reset("oslo", day) == "RESET {day}\n"
+      expect send_last("lima", lima_leaders) == "ERR late\n"
+      expect_open(1, ["lima", "oslo"])
+    }
+  })
+}
+
+test "an answer that arrives while a reset is being saved is late" {
+  with_provisional_day(() => {
+    play_call(1)
+    expect catch_up("lima") == "LEADERS 2\n"
+    set_disk_fault(:slow(3s))
+    expect send("reset", "RESET {token_of("oslo")} {day}\n") == ""
+    expect send("lima", lima_leaders) == ""
+    wait(7s)
+    set_disk_fault(:ok)
+    expect send_last("reset", "") == "RESET {day}\n"
+    expect send_last("lima", "") == "ERR late\n"
+    expect_open(1, ["lima", "oslo"])
+  })
+}
+
+test "a reset that's saved just after a round's last answer undoes what would have followed" {
+  (calls_before, site, answer) =
+    each((1, "lima", lima_leaders + lima_leaders), (2, "oslo", oslo_above), (3, "lima", lima_files))
+  with_provisional_day(() => {
+    provisional = read_list()
+    play_calls(1, calls_before)
+    _ = catch_up(site)
+    set_disk_fault(:slow(3s))
+    expect send(site, answer) == ""
+    expect send("reset", "RESET {token_of("oslo")} {day}\n") == ""
+    wait(9s)
+    set_disk_fault(:ok)
+    expect send_last("reset", "") == "RESET {day}\n"
+    close(site)
+
+    wait(1m)
+    expect read_list() == provisional
+    expect_open(1, ["lima", "oslo"])
+    play_calls(1, 4)
+  })
+}
+
+test "of a last answer and a reset at once, the reset's reply says which won" {
+  with_provisional_day(() => {
+    play_calls(1, 3)
+    expect catch_up("lima") == "FILES 1\n/map.js\n"
+    simulate(only: [], () => {
+      (heard, reply) = tasks.all(() => send_last("lima", lima_files), () => reset("oslo", day))
+      if reply == "FINAL {day}\n" {
+        expect heard == reply and read_list() == final_list
+      } else {
+        expect reply == "RESET {day}\n" and heard is "ERR late\n" | "WAIT 2020-01-06\n"
+        expect_open(1, ["lima", "oslo"])
+      }
+    })
+  })
+}
+
+test "a reset opens round 1 at once, even if the list was waiting to be saved again" {
+  with_provisional_day(() => {
+    save_all_but_the_list()
+    wait(70s)
+    set_disk_fault(:ok)
+    expect reset("oslo", day) == "RESET {day}\n"
+    expect_open(1, ["lima", "oslo"])
+    wait(2m)
+    play_calls(1, 4)
+  })
+}
+
+test "whatever fails, a reset that the site was told of is kept, and none is half done" {
+  with_provisional_day(() => {
+    play_calls(1, 2)
+    reply = simulate(() => send("reset", "RESET {token_of("oslo")} {day}\n"))
+    close("reset")
+    power_loss()
+    start([])
+    has_started_again = progress(day).contains("OPEN 1")
+    expect has_started_again or reply != "RESET {day}\n"
+    play_calls(if has_started_again { 1 } else { 3 }, 4)
+  })
+}

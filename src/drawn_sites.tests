@@ -377,15 +377,78 @@ fn play_catch_up(edit edges: List<Edge>) {
   panic("the day is still provisional")
 }
 
+fn make_provisional(edit edges: List<Edge>) {
+  edges[0].call()
+  wait(31s)
+  edges[0].hang_up()
+  for edit edge in edges { edge.request = "CATCHUP" }
+}
+
 test "drawn sites that are never connected at once get the exact list" (size: ShortList) {
   with_drawn_sites(size, (edit edges) => {
-    edges[0].call()
-    wait(31s)
-    edges[0].hang_up()
-    for edit edge in edges { edge.request = "CATCHUP" }
+    make_provisional(edit edges)
     play_catch_up(edit edges)
 
     // This also checks that no site had to answer twice in a round.
+    expect read_list() == expected_list(edges, size)
+  })
+}
+
+// ## Starting again
+
+// Calls by CATCHUP, and returns the question. The call stays open if there is one.
+fn Edge.wait_with_question(edit self) -> Text? {
+  @call()
+  message = @read_message()
+  if not message.ends_with(" {day}\n") { return message }
+  @hang_up()
+  none
+}
+
+// One site's counts change and it says so, while the sites are on the line with their questions.
+fn change_counts(edit edges: List<Edge>, changed: Int) {
+  (provisional, progress) = (read_list(), ask("PROGRESS token-of-the-reader {day}\n"))
+  var questions = List<Text?>()
+  for edit edge in edges { questions.push(edge.wait_with_question()) }
+
+  starts_again = not edges[changed].exchanges.is_empty()
+  expect ask("RESET token-of-the-site-{edges[changed].name} {day}\n") == ["RESET {day}"]
+  for at, question in questions {
+    edit edge = edges[at]
+    if starts_again { edge.exchanges = [] }
+    asked = question else continue
+    if starts_again {
+      edge.send(model.answer_text(edge.full, model.files_to_send(edge.full, asked)))
+      expect edge.read_message() == "ERR late\n"
+    }
+
+    edge.hang_up()
+  }
+
+  edges[changed].full = model.draw_sites()[0]
+  waiting: List<Text> = edges.map(edge => "WAITING {edge.name}")
+  from_nothing: List<Text> = ["PROVISIONAL {day}", "OPEN 1"] + waiting + ["END"]
+  expect ask("PROGRESS token-of-the-reader {day}\n")
+    == if starts_again { from_nothing } else { progress }
+  expect read_list() == provisional
+}
+
+fn play_with_changes(edit edges: List<Edge>) {
+  for _ in 0..=Sim.below(3) {
+    for _ in 0..Sim.below(2 * edges.size) {
+      if take_turn(edit edges[Sim.below(edges.size)], answering_habits) { return }
+    }
+
+    change_counts(edit edges, Sim.below(edges.size))
+  }
+
+  play_catch_up(edit edges)
+}
+
+test "whenever sites take their answers back, only the later ones count" (size: ShortList) {
+  with_drawn_sites(size, (edit edges) => {
+    make_provisional(edit edges)
+    play_with_changes(edit edges)
     expect read_list() == expected_list(edges, size)
   })
 }
