@@ -1,7 +1,7 @@
 # Notes
 
 ## Open questions about the spec
-- **May a span be called `FINAL` when its list may not be exact?** Its ticket says `FINAL` whenever every day is final, but rule 1 and SPEC.md say that a final list matches the sites' full counts. A day's list stops at `--top`, so a file that just misses it every day can lead the week and be in none of the sums. Here rule 1 wins: such a span has the ticket's ranks, but is `PROVISIONAL`, with no `PENDING` line, for good. That will be common unless `--top` is well above n. The alternative is to exempt spans from rule 1, or to give this case a word of its own.
+- **Should round 2 ask a site whose answer can't matter?** Case 4 of the ticket that added `RESET` expects `OPEN 2` and `WAITING lima` once oslo's `/w` is 20. The threshold is then 6, and lima's leaders end at 5, so the round asks only oslo, and `PROGRESS` says `WAITING oslo`. That's taken as a slip in the case, since README.md says that a site is only asked if its answer could matter. The rest of the case holds.
 
 ## Rules that must always hold
 1. A final list, from a run, a catch-up or a span of days, is what adding up every site's full counts would give: the same files, totals and order.
@@ -13,17 +13,18 @@
 7. A day's list takes three rounds at most, and says truthfully how much data it needed.
 8. The calls that sites leave open never keep out a reader or a new day.
 9. If every site keeps calling and answering, a provisional day becomes final, even if no two are ever connected at once.
-10. An answer that a catch-up has accepted is never lost, counted twice or asked for again by it, even across a crash. The one exception is a restart that changes `--top` or the sites that the day needs, when that catch-up starts again from nothing.
+10. An answer that a catch-up has accepted is never lost, counted twice or asked for again by it, even across a crash. The exceptions are when that catch-up starts again from nothing: at a restart that changes `--top` or the sites that the day needs, or at a `RESET` from a site that it has an answer from.
 11. Asking for a span changes nothing, and starts no run.
 12. Each day in a span is added once, and no day outside it is added.
 13. A list made final through README.md's job, as printed there, matches the sum of the sites' count files.
+14. After a catch-up starts again, nothing asked or answered before counts toward its list.
 
 ## Other rules
 - A day is a UTC day, and can't be reported until it has ended. Any day that has ended can be, however old.
 - In a tie, the name that comes first in byte order wins, even at the last place. So a list never has more files than was asked for.
 - A provisional list is the exact list for all the counts of the sites that answered, plus whatever the silent sites had sent. So its totals may be too low and never too high, and a file that's popular at a silent site may be missing.
 - A provisional day becomes final by a later run or by its catch-up, whichever first reaches a final list. They share no answers.
-- Removing a site leaves the days that need it provisional. To close one without its counts, keep the site's token and answer `COUNTS 0 OF 0` for it.
+- Removing a site leaves the days that need it provisional. To close one without its counts, keep the site's token, send `RESET` with it in case the site had begun the catch-up, and answer `COUNTS 0 OF 0` for it.
 - A day stays provisional for good if a site has over 2,000,000 counts or 256 MiB above the threshold, or has to send a name that the protocol doesn't allow. Escaping or shortening a name is the site's job.
 - A round ends as soon as every site that was asked has answered. In a run, hanging up doesn't make a site silent until the deadline.
 - A site that misses a deadline is asked nothing more in that run. If it calls again meanwhile, another run follows straight after.
@@ -45,7 +46,8 @@
 - A `CATCHUP` call matters no more than a `SITE` call in a site's share.
 - An answer is saved before the site hears anything more. The saved answers are dropped when the day becomes final, and a better provisional list leaves them alone.
 - A call that finds a round just ended waits until the next questions or the final list are ready, and only then gets a question, `WAIT` or `FINAL`.
-- A connection gets `ERR late` as soon as another has answered its question.
+- A connection gets `ERR late` as soon as another has answered its question, or the catch-up starts again. A call that's between two questions at a `RESET` gets `WAIT day`, since it may have sent answers in advance.
+- A `RESET` that can't be saved gets `ERR down`, though it may turn out to be saved. It takes no place in a site's share.
 - A catch-up that ends first stops any run for its day. That run's sites get `FINAL day` at once, even in the middle of a question.
 - If a step after the answers fails, as when the sums don't fit in memory or the list can't be saved, it's tried again after a second, and then at intervals that double up to a minute. Meanwhile no question is open, and the sites get `WAIT day`.
 - If the disk fails in the middle of a save, an answer that got `ERR down` may turn out to be saved. It then counts once, and isn't asked for again.
@@ -55,7 +57,7 @@
 
 ### Spans
 - A span's ranks are the sums of its days' saved lists, as they all stood at one moment. A file adds nothing for a day whose list doesn't have it.
-- A span is final if every day is, and nothing that those lists left out could change its files, totals or order. A file that a list left out may have any count that would put it behind that list's last entry, unless the list is known to have every file of its day.
+- A span is only final if every day is, and nothing that those lists left out could change its files, totals or order. A file that a list left out may have any count that would put it behind that list's last entry, unless the list is known to have every file of its day.
 - A list that an earlier release saved is added like any other. But it's only known to have every file if it has an entry for each count that the sites held.
 - A span waits up to 30 seconds for the memory that it needs, before it gets `ERR busy`.
 - A bad span or n gets `ERR syntax` whatever the token, as any bad line does.

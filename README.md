@@ -95,10 +95,11 @@ A provisional day's catch-up starts from nothing, and asks every site that a lat
 
 - `OWED token` gets `DAY day` for each day that has a question open for the site, oldest first, and then `END`.
 - `CATCHUP token day` gets the site's open question, and after each answer its next, if it has one. It ends with `WAIT day`, `FINAL day`, or `NONE day` if the day has no list, and the connection closes.
+- `RESET token day` takes the site's answers back. See [Starting again](#starting-again).
 
 An answer is saved before the site hears any more, and outlasts a crash. After an error or a broken connection, the site's next call gets whatever is still open. A restart that changes `--top`, or the sites that the day needs, starts the catch-up again.
 
-So besides calling by `SITE` once a day, each site should run a job like this every few minutes. It has to keep a day's counts unchanged until that day is final.
+So besides calling by `SITE` once a day, each site should run a job like this every few minutes. It has to keep a day's counts unchanged until that day is final, or else send `RESET`.
 
 ```bash
 # counts/DAY has the site's "count name" lines for that day, highest count first.
@@ -149,6 +150,17 @@ A count file's lines may end in LF or CR LF, or the last in neither, and equal c
 
 A site with such a job needn't stay on the line after `PROVISIONAL day`. If those calls fill its share, a `CATCHUP` for an older day gets `ERR busy` until one of them ends.
 
+### Starting again
+
+The server refuses an answer that contradicts the site's earlier ones, since it can't know which is true. If a site can't stand by an answer that it gave a catch-up, send `RESET token day` with its token:
+
+- **Its counts for the day have changed,** as after a late log line. Put the new file in place, wait for any job that's running to end, and then send `RESET`. Don't wait for an `ERR untrue`, since the server can't notice every change.
+- **It's gone for good.** To close the day without its counts, send `RESET`, then call by `CATCHUP` and answer `COUNTS 0 OF 0` for it.
+
+If the day's catch-up has accepted an answer from that site, it starts again from nothing, for every site. Otherwise nothing changes. Either way the reply is `RESET day`, once any change is saved, and the connection closes. A final day gets `FINAL day`, and a day with no list gets `NONE day`.
+
+An answer to a question from before then gets `ERR late`. Saved lists, runs and other days are untouched. Every site has to answer again, so the job never sends `RESET`.
+
 ### Readers
 
 `TOP token day` gets that day's list, and `TOP token` gets yesterday's. The reply ends with `END`.
@@ -191,7 +203,7 @@ The connection closes after an error, and a refused answer adds nothing.
 |-|-|
 | `syntax`, `denied`, `too_large` | A bad line, a wrong token, or an answer over a limit |
 | `early` | The day hasn't ended |
-| `late` | The round is over, a catch-up's question took longer than `--round-timeout`, or the site has answered on another connection |
+| `late` | The round is over, a catch-up's question took longer than `--round-timeout`, the catch-up has started again, or the site has answered on another connection |
 | `untrue changed`, `untrue miscount` | The site's `total` has changed, or doesn't fit the number of counts |
 | `untrue repeated`, `untrue unasked`, `untrue too_high` | A file was sent twice, wasn't asked for, or belonged in an earlier answer |
 | `busy`, `down` | Call again later |

@@ -11,14 +11,19 @@ const counts_per_piece = 1_000
 // A catch-up's answers are only good for the terms that it began with. The sites are in byte order.
 pub data Terms { size: ListSize, site_names: List<Text> }
 
-// Names one question. A catch-up asks a site at most one in each round.
+// Each time that a day's catch-up starts again, it's a new attempt. They're numbered from 0.
+pub data Attempt { day: Date, number: Int }
+
+// Names one question. An attempt asks a site at most one in each round.
 pub data Slot { day: Date, round: Int, site: Text }
 
 data Head { files_held: CountOrZero, bytes: Int, pieces: Size }
 data FileCount { file: Text, count: Count }
 
-// The keys are a slot's parts, and then a piece's number.
+// Only each day's latest attempt has answers. Their keys are a slot's parts, and then a piece's
+// number.
 pub type SavedAnswers {
+  attempts: store.Table<Date, Int> = store.Table(),
   terms: store.Table<Date, Frozen<Terms>> = store.Table(),
   heads: store.Table<(Date, Int, Text), Head> = store.Table(),
   pieces: store.Table<(Date, Int, Text, Int), List<FileCount>> = store.Table(),
@@ -31,9 +36,18 @@ pub fn SavedAnswers.new() -> SavedAnswers { SavedAnswers {} }
 // The days that have any answers, oldest first.
 pub fn SavedAnswers.days(self) -> List<Date> { @terms.all().keys() }
 
+pub fn SavedAnswers.attempt(self, day: Date) -> Attempt {
+  Attempt { day, number: @attempts.get(day) else 0 }
+}
+
 pub fn SavedAnswers.terms_of(self, day: Date) -> Frozen<Terms>? { @terms.get(day) }
 
 pub fn SavedAnswers.has(self, slot: Slot) -> Bool { @heads.has((slot.day, slot.round, slot.site)) }
+
+// Round 1 asks every site, so one that has any answer has one there.
+pub fn SavedAnswers.has_any_from(self, day: Date, site: Str) -> Bool {
+  @has(Slot { day, round: 1, site })
+}
 
 pub fn SavedAnswers.count(self, day: Date, round: Int) -> Int { @heads.count_under((day, round)) }
 
@@ -112,9 +126,18 @@ pub fn SavedAnswers.drop_day(edit self, day: Date) {
     if slot.day == day { not @has(slot) } else { @is_unchanged(old self, slot) }
   }
 
+  @attempts.remove(day)
   @terms.remove(day)
   _ = @heads.remove_range(:under(day))
   _ = @pieces.remove_range(:under(day))
+}
+
+pub fn SavedAnswers.start_again(edit self, day: Date) {
+  claim @has_started_again(old self, day)
+
+  number = @attempt(day).number + 1
+  @drop_day(day)
+  @attempts.put(day, number)
 }
 
 // ## The terms that the claims use
@@ -144,6 +167,15 @@ pub spec fn SavedAnswers.is_unchanged(self, earlier: SavedAnswers, slot: Slot) -
   @heads.row((slot.day, slot.round, slot.site))
       == earlier.heads.row((slot.day, slot.round, slot.site))
     and every at: Size { @piece(slot, at) == earlier.piece(slot, at) }
+}
+
+// The day has a later attempt, with no answers, and every other day is as it was.
+pub spec fn SavedAnswers.has_started_again(self, earlier: SavedAnswers, day: Date) -> Bool {
+  @attempt(day).number > earlier.attempt(day).number
+    and every other: Date { other == day or @attempt(other) == earlier.attempt(other) }
+    and every slot: Slot {
+      if slot.day == day { not @has(slot) } else { @is_unchanged(earlier, slot) }
+    }
 }
 
 pub spec fn says_the_same(reply: Reply, other: Reply) -> Bool {

@@ -3,7 +3,7 @@
 import time { Date }
 import server/saved_state
 import server/store
-import ./answers { SavedAnswers, Slot, Terms }
+import ./answers { Attempt, SavedAnswers, Slot, Terms }
 import ./ranking { Entry, ListSize }
 import ./switchboard { Reply }
 
@@ -133,15 +133,27 @@ pub fn Archive.terms_for(self, day: Date, listed: [Text], size: ListSize) -> Ter
   Terms { size, site_names: @sites_for(day, listed).sorted() }
 }
 
-// Returns false if the question already has an answer, or the day isn't provisional.
-pub fn Archive.accept(edit self, slot: Slot, reply: Reply, listed: [Text], size: ListSize) -> Bool {
-  claim result == ((old self).is_provisional(slot.day) and not (old self).answers.has(slot))
+// Returns false if the question already has an answer, the catch-up has started again since it was
+// asked, or the day isn't provisional.
+pub fn Archive.accept(
+  edit self,
+  asked_in: Attempt,
+  slot: Slot,
+  reply: Reply,
+  listed: [Text],
+  size: ListSize,
+) -> Bool {
+  claim result
+    == ((old self).is_provisional(slot.day)
+      and (old self).answers.attempt(slot.day) == asked_in
+      and not (old self).answers.has(slot))
   claim if result { @answers.holds(slot, reply) } else { identical(self, old self) }
 
   // It counts for no other site, round or day.
   claim every other: Slot { other == slot or @answers.is_unchanged(old @answers, other) }
 
   if not @is_provisional(slot.day) or @answers.has(slot) { return false }
+  if @answers.attempt(slot.day) != asked_in { return false }
   if @answers.terms_of(slot.day) is none {
     @answers.begin(slot.day, @terms_for(slot.day, listed, size))
   }
@@ -156,13 +168,27 @@ pub fn Archive.is_outdated(self, day: Date, listed: [Text], size: ListSize) -> B
 }
 
 pub fn Archive.drop_outdated(edit self, day: Date, listed: [Text], size: ListSize) {
-  claim every slot: Slot {
-    if slot.day == day and (old self).is_outdated(day, listed, size) {
-      not @answers.has(slot)
-    } else {
-      @answers.is_unchanged(old @answers, slot)
-    }
+  claim if (old self).is_outdated(day, listed, size) {
+    @answers.has_started_again(old @answers, day)
+  } else {
+    identical(self, old self)
   }
 
-  if @is_outdated(day, listed, size) { @answers.drop_day(day) }
+  if @is_outdated(day, listed, size) { @answers.start_again(day) }
+}
+
+// Starts the day's catch-up again if it has an answer from this site, and returns whether it did.
+pub fn Archive.reset(edit self, day: Date, site: Str) -> Bool {
+  claim result == (old self).answers.has(Slot { day, round: 1, site })
+  claim if result {
+    @answers.has_started_again(old @answers, day)
+  } else {
+    identical(self, old self)
+  }
+
+  claim identical(@lists, old @lists)
+
+  if not @answers.has_any_from(day, site) { return false }
+  @answers.start_again(day)
+  true
 }

@@ -33,6 +33,8 @@ test "the store lets a provisional list become final" {
 
 const slot = Slot { day: provisional_day, round: 1, site: "lima" }
 
+fn first_attempt(day: Date) -> Attempt { Attempt { day, number: 0 } }
+
 fn reply_of(files: Size) -> Reply {
   var counts = Counts()
   for at in 0..files { counts["/{at}"] = at + 1 }
@@ -43,7 +45,7 @@ fn archive_with(reply: Reply) -> Archive {
   var archive = Archive {}
   archive.publish(final_day, list_without([]))
   archive.publish(provisional_day, list_without(["oslo", "cairo"]))
-  expect archive.accept(slot, reply, ["lima"], 2)
+  expect archive.accept(first_attempt(slot.day), slot, reply, ["lima"], 2)
   archive
 }
 
@@ -58,7 +60,7 @@ test "an answer comes back as it was accepted, however many pieces it takes" {
 test "only a question's first answer is accepted, and only for a provisional day" {
   var archive = archive_with(reply_of(1))
   day = each(provisional_day, final_day, Date { year: 2027, month: 1, day: 7 })
-  expect not archive.accept(Slot { ..slot, day }, reply_of(2), ["lima"], 2)
+  expect not archive.accept(first_attempt(day), Slot { ..slot, day }, reply_of(2), ["lima"], 2)
   expect archive.answers.get(slot) == reply_of(1) and archive.answers.days() == [provisional_day]
 }
 
@@ -66,7 +68,7 @@ test "a better provisional list keeps the answers, and a final one drops just it
   var archive = archive_with(reply_of(1))
   other = Slot { ..slot, day: Date { year: 2027, month: 1, day: 7 } }
   archive.publish(other.day, list_without(["oslo"]))
-  expect archive.accept(other, reply_of(2), ["lima"], 2)
+  expect archive.accept(first_attempt(other.day), other, reply_of(2), ["lima"], 2)
 
   archive.publish(provisional_day, list_without(["oslo"]))
   expect archive.answers.get(slot) == reply_of(1)

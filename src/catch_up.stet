@@ -6,7 +6,7 @@ import tasks { Notify }
 import time { Date }
 import server/rules
 import server/saved_state
-import ./answers { Slot }
+import ./answers { Attempt, Slot }
 import ./archive { Archive, database }
 import ./coordinator { Plan }
 import ./replay { Unfinished }
@@ -22,16 +22,17 @@ const site_answered = Notify.new()
 
 pub fn answers_from(name: Str) -> Notify { site_answered.derive_from_text(name) }
 
-pub data OpenQuestion { slot: Slot, site: Frozen<Site>, question: Question }
+pub data OpenQuestion { attempt: Attempt, slot: Slot, site: Frozen<Site>, question: Question }
 
 // The questions are by site name, and include those that have been answered.
 data Round { number: Int, questions: Map<Text, Addressed> }
 
 data Retry { at: MonotonicTime, delay: Duration }
 
+// It's by attempt, so nothing here applies once the archive says that a day has started again.
 pub type Agenda {
-  rounds: Table<Date, Frozen<Round>> = Table(),  // A day that isn't here is in round 1.
-  retries: Table<Date, Retry> = Table(),         // A day that failed to move on asks nothing.
+  rounds: Table<Attempt, Frozen<Round>> = Table(),  // One that isn't here is in round 1.
+  retries: Table<Attempt, Retry> = Table(),         // One that failed to move on asks nothing.
 }
 
 pub shared port CatchUps = SharedState<Agenda>
@@ -43,17 +44,21 @@ fn Agenda.visit_tables(edit self, edit visitor: Visitor) {
 
 pub fn new() -> SharedState<Agenda> { shared_state.new(Agenda {}, Agenda.visit_tables) }
 
-fn later_round(day: Date) -> Frozen<Round>? {
-  shared_state.read(CatchUps, agenda => copy agenda.rounds.get(day))
+fn later_round(attempt: Attempt) -> Frozen<Round>? {
+  shared_state.read(CatchUps, agenda => copy agenda.rounds.get(attempt))
 }
 
-fn retry_for(day: Date) -> Retry? {
-  shared_state.read(CatchUps, agenda => agenda.retries.get(day))
+fn retry_for(attempt: Attempt) -> Retry? {
+  shared_state.read(CatchUps, agenda => agenda.retries.get(attempt))
 }
 
 // ## For a connection
 
-pub fn round_number(day: Date) -> Int { later_round(day)?.number else 1 }
+pub fn latest_attempt(day: Date) -> Attempt { database.state().answers.attempt(day) }
+
+pub fn is_latest(attempt: Attempt) -> Bool { attempt == latest_attempt(attempt.day) }
+
+pub fn round_number(day: Date) -> Int { later_round(latest_attempt(day))?.number else 1 }
 
 // `name` has to be one of the sites that the day needs, as every site with a token is.
 pub fn open_question(archive: Archive, plan: Plan, day: Date, name: Str) -> OpenQuestion? {
@@ -62,16 +67,17 @@ pub fn open_question(archive: Archive, plan: Plan, day: Date, name: Str) -> Open
     open.slot.day == day and open.slot.site == name and not archive.answers.has(open.slot)
   }
 
-  if not archive.is_provisional(day) or retry_for(day) is not none { return none }
-  round = later_round(day)
+  attempt = archive.answers.attempt(day)
+  if not archive.is_provisional(day) or retry_for(attempt) is not none { return none }
+  round = later_round(attempt)
   slot = Slot { day, round: round?.number else 1, site: name }
   if archive.answers.has(slot) { return none }
   if round is some(later) {
     item = try later.questions.get(name)
-    return OpenQuestion { slot, site: item.site, question: item.question }
+    return OpenQuestion { attempt, slot, site: item.site, question: item.question }
   }
 
-  OpenQuestion { slot, site: Frozen.of(Site.new()), question: :leaders(plan.size) }
+  OpenQuestion { attempt, slot, site: Frozen.of(Site.new()), question: :leaders(plan.size) }
 }
 
 // The days that have a question open for this site, oldest first.
@@ -85,30 +91,51 @@ pub fn awaited_sites(archive: Archive, plan: Plan, day: Date) -> List<Text> {
   terms.site_names.filter(name => open_question(archive, plan, day, name) is not none)
 }
 
-// Returns false if the question has been answered on another connection, or the day is final.
-pub fn save(plan: Plan, slot: Slot, reply: Reply) -> Bool {
-  claim before Archive.accept(_, saved_slot, saved, _, _) {
-    saved_slot == slot and identical(saved, reply)
+// Returns false if the question is no longer open.
+pub fn save(plan: Plan, attempt: Attempt, slot: Slot, reply: Reply) -> Bool {
+  claim before Archive.accept(_, asked_in, saved_slot, saved, _, _) {
+    asked_in == attempt and saved_slot == slot and identical(saved, reply)
   }
 
   claim if succeeds { saved_state.Database.change returned _ }
 
   is_accepted = database.change(
     rules.no_caller(),
-    (archive, _) => archive.accept(slot, reply, plan.site_names, plan.size),
+    (archive, _) => archive.accept(attempt, slot, reply, plan.site_names, plan.size),
   )
   answers_from(slot.site).wake_all()
   if is_round_over(slot.day) { round_answered.wake_all() }
   is_accepted
 }
 
+// Starts the day's catch-up again, if it has an answer from this site. Returns false if the day is
+// final.
+pub fn save_reset(day: Date, name: Str) -> Bool {
+  claim before Archive.reset(_, reset_day, site) { reset_day == day and site == name }
+  claim if succeeds { saved_state.Database.change returned _ }
+
+  (has_started_again, is_final) = database.change(rules.no_caller(), (archive, tx) => {
+    tx.allow_when_full()
+    (archive.reset(day, name), archive.is_final(day))
+  })
+
+  if has_started_again {
+    Log.line("the catch-up for {day} starts again, since {name} has taken its answers back")
+    switchboard.news_of(day).wake_all()
+  }
+
+  not is_final
+}
+
 // The next round's questions, or the final list, are about to come. `news_of` tells when they have.
-pub fn is_moving_on(day: Date) -> Bool { is_round_over(day) and retry_for(day) is none }
+pub fn is_moving_on(day: Date) -> Bool {
+  is_round_over(day) and retry_for(latest_attempt(day)) is none
+}
 
 fn is_round_over(day: Date) -> Bool {
   archive = database.state()
   terms = archive.answers.terms_of(day) else return false
-  asked = later_round(day)?.questions.size else terms.site_names.size
+  asked = later_round(latest_attempt(day))?.questions.size else terms.site_names.size
   archive.answers.count(day, round_number(day)) == asked
 }
 
@@ -128,7 +155,7 @@ fn is_outdated(plan: Plan, day: Date) -> Bool {
 pub fn serve(plan: Plan) {
   while not tasks.is_canceled() {
     for day in due_days() { move_on(plan, day) }
-    forget_final_days()
+    forget_past_attempts()
     _ = round_answered.wait_until(poll_interval, () => not due_days().is_empty())
   }
 }
@@ -137,34 +164,36 @@ fn due_days() -> List<Date> {
   now = Clock.monotonic()
   to_retry = shared_state.read(
     CatchUps,
-    agenda => agenda.retries.keys().filter(day => agenda.retries.at(day).at <= now),
+    agenda => agenda.retries.keys().filter(attempt => agenda.retries.at(attempt).at <= now),
   )
-  database.state().answers.days().filter(is_moving_on) + to_retry
+  database.state().answers.days().filter(is_moving_on) + to_retry.map(attempt => attempt.day)
 }
 
-fn forget_final_days() {
+fn forget_past_attempts() {
   archive = database.state()
   shared_state.change(CatchUps, (agenda, _) => {
-    for day in agenda.rounds.keys() + agenda.retries.keys() {
-      if not archive.is_final(day) { continue }
-      agenda.rounds.remove(day)
-      agenda.retries.remove(day)
+    for attempt in agenda.rounds.keys() + agenda.retries.keys() {
+      day = attempt.day
+      if not archive.is_final(day) and archive.answers.attempt(day) == attempt { continue }
+      agenda.rounds.remove(attempt)
+      agenda.retries.remove(attempt)
     }
   })
 }
 
 fn move_on(plan: Plan, day: Date) {
+  attempt = latest_attempt(day)
   has_moved = tasks.isolated(() => try_to_move_on(plan, day)) catch stop {
     Log.line("the catch-up for {day} was stopped: {stop}")
     false
   }
 
   if has_moved {
-    shared_state.change(CatchUps, (agenda, _) => agenda.retries.remove(day))
+    shared_state.change(CatchUps, (agenda, _) => agenda.retries.remove(attempt))
   } else {
-    delay = retry_for(day).map(last => min(last.delay * 2, max_retry_delay)) else poll_interval
+    delay = retry_for(attempt).map(last => min(last.delay * 2, max_retry_delay)) else poll_interval
     retry = Retry { at: Clock.monotonic() + delay, delay }
-    shared_state.change(CatchUps, (agenda, _) => agenda.retries.put(day, retry))
+    shared_state.change(CatchUps, (agenda, _) => agenda.retries.put(attempt, retry))
   }
 
   // If the day is now final, that also ends its calls by SITE, and any run.
@@ -180,6 +209,13 @@ fn try_to_move_on(plan: Plan, day: Date) -> Bool {
       and any replay.find_list(_, asked, _) returned found { asked == day and found == published }
   }
 
+  // The catch-up hasn't started again since that list's answers were read.
+  claim before Archive.publish(archive, _, published) {
+    any replay.find_list(used, _, _) returned found {
+      found == published and used.attempt(day) == archive.answers.attempt(day)
+    }
+  }
+
   // That list counts every site that the day needs.
   claim before replay.find_list(_, _, used) {
     any Archive.terms_for(_, asked, listed, size) returned needed {
@@ -190,28 +226,32 @@ fn try_to_move_on(plan: Plan, day: Date) -> Bool {
   if is_outdated(plan, day) and not try_to_start_again(plan, day) { return false }
 
   saved = database.state()
+  attempt = saved.answers.attempt(day)
   terms = saved.terms_for(day, plan.site_names, plan.size)
   list = replay.find_list(saved.answers, day, terms) catch e {
     Unfinished(next) = e else return false
-    open_round(day, next.round, next.questions)
+    open_round(attempt, next.round, next.questions)
     return true
   }
 
-  database.change(rules.no_caller(), (archive, tx) => {
+  is_published = database.change(rules.no_caller(), (archive, tx) => {
+    if archive.answers.attempt(day) != attempt { return false }
     tx.allow_when_full()  // Nothing else would free the room that the answers take.
     archive.publish(day, list)
+    true
   }) catch e {
     Log.line("can't save the list for {day}: {e}")
-    open_round(day, list.rounds.size, [])  // After a restart, it would seem to be in round 1.
+    open_round(attempt, list.rounds.size, [])  // After a restart, it would seem to be in round 1.
     return false
   }
 
-  Log.line("the catch-up for {day} ended")
+  if is_published { Log.line("the catch-up for {day} ended") }
   true
 }
 
 fn try_to_start_again(plan: Plan, day: Date) -> Bool {
-  database.change(rules.no_caller(), (archive, _) => {
+  database.change(rules.no_caller(), (archive, tx) => {
+    tx.allow_when_full()
     archive.drop_outdated(day, plan.site_names, plan.size)
   }) catch e {
     Log.line("can't start the catch-up for {day} again: {e}")
@@ -222,8 +262,8 @@ fn try_to_start_again(plan: Plan, day: Date) -> Bool {
   true
 }
 
-fn open_round(day: Date, number: Int, addressed: [Addressed]) {
+fn open_round(attempt: Attempt, number: Int, addressed: [Addressed]) {
   questions = Map.of(addressed, item => (copy item.name, copy item))
   round = Frozen.of(Round { number, questions })
-  shared_state.change(CatchUps, (agenda, _) => agenda.rounds.put(day, round))
+  shared_state.change(CatchUps, (agenda, _) => agenda.rounds.put(attempt, round))
 }

@@ -741,3 +741,15 @@ test "whatever fails, a reset that the site was told of is kept, and none is hal
     play_calls(if has_started_again { 1 } else { 3 }, 4)
   })
 }
+
+test "a reset that can't be saved gets ERR down, and one that changes nothing needs no disk" {
+  with_provisional_day(() => {
+    play_call(1)
+    set_disk_fault(:full)
+    expect reset("lima", day) == "RESET {day}\n"
+    expect reset("oslo", day) == "ERR down\n"
+    set_disk_fault(:ok)
+    expect_open(1, ["lima"])
+    play_calls(2, 4)
+  })
+}

@@ -152,9 +152,13 @@ pub fn run_catch_up(edit connection: Connection, call: Call, plan: Plan) {
 
   held = sit(call)
   connection.idle_timeout = forever  // Each question has its own deadline.
-  while next_question(edit connection, held.seat, plan) is some(open) {
+
+  // A call keeps to one attempt, since its site may have sent answers in advance.
+  attempt = catch_up.latest_attempt(call.day)
+  while next_question(edit connection, held.seat, plan) is some(open) and open.attempt == attempt {
     put_open_question(edit connection, held.seat, open, plan) catch Refusal(refusal) {
-      if not is_final(call.day) { fail refusal }
+      if is_final(call.day) { break }
+      fail if catch_up.is_latest(attempt) { refusal } else { Refusal.late }
     }
   }
 
@@ -187,8 +191,10 @@ fn next_question(edit connection: Connection, seat: Seat, plan: Plan) -> OpenQue
 
 fn put_open_question(edit connection: Connection, seat: Seat, open: OpenQuestion, plan: Plan) {
   // An answer is only saved once it has passed the checks, and for the question that was sent.
-  claim before catch_up.save(_, slot, reply) {
-    slot == open.slot and open.site.objection(open.question, reply.answer) is none
+  claim before catch_up.save(_, attempt, slot, reply) {
+    attempt == open.attempt
+      and slot == open.slot
+      and open.site.objection(open.question, reply.answer) is none
   }
 
   claim if succeeds { catch_up.save returned true }
@@ -217,7 +223,7 @@ fn put_open_question(edit connection: Connection, seat: Seat, open: OpenQuestion
   if Clock.monotonic() >= deadline { fail Refusal.late }
 
   check_answer(seat, open.site, open.question, reply.answer)
-  is_accepted = catch_up.save(plan, open.slot, reply) catch e {
+  is_accepted = catch_up.save(plan, open.attempt, open.slot, reply) catch e {
     Log.line("can't save an answer from {seat.site} for {seat.day}: {e}")
     fail Refusal.down
   }
@@ -227,7 +233,32 @@ fn put_open_question(edit connection: Connection, seat: Seat, open: OpenQuestion
 
 // This connection can no longer answer the question.
 fn is_over(seat: Seat, open: OpenQuestion, deadline: MonotonicTime) -> Bool {
-  Clock.monotonic() >= deadline or has_to_end(seat) or database.state().answers.has(open.slot)
+  Clock.monotonic() >= deadline
+    or has_to_end(seat)
+    or not catch_up.is_latest(open.attempt)
+    or database.state().answers.has(open.slot)
+}
+
+// ## A call by RESET
+
+pub fn run_reset(edit connection: Connection, call: Call) {
+  claim before catch_up.save_reset(day, name) { day == call.day and name == call.name }
+  claim never uses Switchboard
+
+  if not database.state().has_list(call.day) {
+    return connection.send(protocol.format_none(call.day))
+  }
+
+  if is_final(call.day) { return connection.send(protocol.format_final(call.day)) }
+
+  is_provisional = catch_up.save_reset(call.day, call.name) catch e {
+    Log.line("can't save a reset from {call.name} for {call.day}: {e}")
+    fail Refusal.down
+  }
+
+  connection.send(
+    if is_provisional { protocol.format_reset(call.day) } else { protocol.format_final(call.day) }
+  )
 }
 
 // ## One question and its answer

@@ -30,6 +30,9 @@ claim never uses archive.Archive.accept except [catch_up.save]
 claim never uses catch_up.save except [interview.put_open_question]
 claim never uses interview.put_open_question except [interview.run_catch_up]
 claim never uses interview.run_catch_up except [talk.serve_request]
+claim never uses archive.Archive.reset except [catch_up.save_reset]
+claim never uses catch_up.save_reset except [interview.run_reset]
+claim never uses interview.run_reset except [talk.serve_request]
 claim never uses protocol.format_progress except [talk.look_up_progress]
 claim never uses talk.look_up_progress except [talk.serve_request]
 
@@ -48,7 +51,12 @@ claim never uses answers.SavedAnswers.add except [archive.Archive.accept]
 
 claim never uses answers.SavedAnswers.drop_day except [
   archive.Archive.publish,
+  answers.SavedAnswers.start_again,
+]
+
+claim never uses answers.SavedAnswers.start_again except [
   archive.Archive.drop_outdated,
+  archive.Archive.reset,
 ]
 
 // An answer is saved in one change, so only the protocol's limits should apply to it.

@@ -21,6 +21,7 @@ pub type Request =
   | site(token: Text, day: Date)
   | owed(token: Text)
   | catch_up(token: Text, day: Date)
+  | reset(token: Text, day: Date)
   | top(token: Text, day: Date?)
   | top_span(token: Text, span: Span, size: ListSize)
   | progress(token: Text, day: Date?)
@@ -41,6 +42,7 @@ pub fn parse_request(line: [u8]) -> Request? {
     ["SITE", token, day] => :site(token, try Date.parse(day))
     ["OWED", token] => :owed(token)
     ["CATCHUP", token, day] => :catch_up(token, try Date.parse(day))
+    ["RESET", token, day] => :reset(token, try Date.parse(day))
     ["TOP", token] => :top(token, none)
     ["TOP", token, day] => :top(token, try Date.parse(day))
     ["TOP", token, first, last, size] => :top_span(
@@ -106,6 +108,8 @@ pub fn format_refusal(refusal: Refusal) -> Text {
 pub fn format_none(day: Date) -> Text { "NONE {day}\n" }
 
 pub fn format_wait(day: Date) -> Text { "WAIT {day}\n" }
+
+pub fn format_reset(day: Date) -> Text { "RESET {day}\n" }
 
 pub fn format_final(day: Date) -> Text { "FINAL {day}\n" }
 

@@ -43,6 +43,12 @@ fn serve_request(edit connection: Connection, access: Access, plan: Plan) {
     }
   }
 
+  claim before interview.run_reset(_, call) {
+    any sign_in(_, _, tokens) returned name {
+      name == call.name and identical(tokens, access.sites)
+    }
+  }
+
   // Only a reader's token gets a list, or a day's progress.
   claim before look_up_progress(_, _) {
     any sign_in(_, _, tokens) returned _ { identical(tokens, access.readers) }
@@ -72,6 +78,11 @@ fn serve_request(edit connection: Connection, access: Access, plan: Plan) {
       name = sign_in(connection, token, access.sites)
       if day > yesterday() { fail Refusal.early }
       interview.run_catch_up(edit connection, Call { name, day }, plan)
+    }
+    :reset(token, day) => {
+      name = sign_in(connection, token, access.sites)
+      if day > yesterday() { fail Refusal.early }
+      interview.run_reset(edit connection, Call { name, day })
     }
     :top(token, day) => {
       _ = sign_in(connection, token, access.readers)
