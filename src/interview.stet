@@ -8,7 +8,7 @@ import server/listener { Connection }
 import ./archive { database }
 import ./catch_up { OpenQuestion }
 import ./coordinator { Plan }
-import ./protocol { Refusal, max_answer_bytes, max_answer_counts, max_line_size }
+import ./protocol { AnswerLimits, Refusal, max_line_size }
 import ./seats { Seat, Seats }
 import ./site { Answer, Counts, Question, Site }
 import ./switchboard { News, Reply, Request, Switchboard, Ticket }
@@ -119,6 +119,7 @@ fn put_question(edit connection: Connection, seat: Seat, request: Request) {
     edit connection,
     seat,
     question_bytes,
+    protocol.answer_limits(request.site, request.question),
     switchboard.news_of(seat.day),
     () => has_to_end(seat) or not is_awaited(seat, request.ticket),
   )
@@ -210,6 +211,7 @@ fn put_open_question(edit connection: Connection, seat: Seat, open: OpenQuestion
       edit connection,
       seat,
       question_bytes,
+      protocol.answer_limits(open.site, open.question),
       news,
       () => is_over(seat, open, deadline),
     ),
@@ -280,18 +282,19 @@ fn read_reply(
   edit connection: Connection,
   seat: Seat,
   question_bytes: Int,
+  limits: AnswerLimits,
   news: Notify,
   should_give_up: concurrent nonblocking fn() -> Bool,
 ) -> Reply {
   var bytes = 0, counts = Counts()
   first_line = read_line(edit connection, seat, edit bytes, news, should_give_up)
   head = protocol.parse_answer_head(first_line) else fail Refusal.syntax
-  if head.size > max_answer_counts { fail Refusal.too_large }
+  if head.size > limits.counts { fail Refusal.too_large }
 
   for _ in 0..head.size {
     line = read_line(edit connection, seat, edit bytes, news, should_give_up)
     (file, count) = protocol.parse_count(line) else fail Refusal.syntax
-    if bytes > max_answer_bytes { fail Refusal.too_large }
+    if bytes > limits.bytes { fail Refusal.too_large }
     if counts.has(file) { fail Refusal.untrue(:repeated) }
     counts[file] = count
   }

@@ -7,8 +7,8 @@ import ./span { Span, SpanList }
 
 pub const max_line_size = 4_096
 pub const max_name_size = 2_048
-pub const max_answer_counts = 2_000_000
-pub const max_answer_bytes = 256 << 20
+const max_answer_counts = 2_000_000
+const max_answer_bytes = 256 << 20
 
 // An answer has room for this many of the longest names, with 20 bytes for the rest of each line.
 pub const counts_sure_to_fit = max_answer_bytes / (max_name_size + 20)
@@ -54,6 +54,13 @@ pub fn parse_request(line: [u8]) -> Request? {
     ["PROGRESS", token, day] => :progress(token, try Date.parse(day))
     else => none
   }
+}
+
+// An answer with more than this is too large.
+pub data AnswerLimits { counts: Int, bytes: Int }
+
+pub fn answer_limits(_site: Site, _question: Question) -> AnswerLimits {
+  AnswerLimits { counts: max_answer_counts, bytes: max_answer_bytes }
 }
 
 // The first line of an answer, which is followed by `size` lines of counts.

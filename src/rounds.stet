@@ -5,7 +5,7 @@ import cores
 import tasks
 import ./bounds { excludes_unseen, lower, unseen_upper, upper }
 import ./obedience { is_in_step, is_ready, obeys }
-import ./protocol { counts_sure_to_fit }
+import ./protocol { AnswerLimits, answer_limits, counts_sure_to_fit }
 import ./ranking { Entry, ListSize, is_ahead, is_shut_out, is_top_list }
 import ./site { Answer, Counts, Question, Site, Threshold, count_in }
 
@@ -116,10 +116,19 @@ fn second_question(site: Site, threshold: Threshold) -> Question? {
 }
 
 fn third_question(site: Site, shortlist: Frozen<Set<Text>>) -> Question? {
+  // No answer that could be true is too large.
+  claim if result is some(question) {
+    every answer: Answer {
+      if site.objection(question, answer) is none {
+        always_fit(answer.counts.size, answer_limits(site, question))
+      }
+    }
+  }
+
   // A site is asked for more than the shortlist only if that can't make its answer too large.
   claim result is none
     or identical(result, some(Question.files(shortlist)))
-    or (site.files_held is some(held) and always_fit_in_an_answer(held - site.counts.size))
+    or (site.files_held is some(held) and always_fit(held - site.counts.size, usual_limits))
 
   if site.ceiling == 0 or shortlist.all(file => site.counts.has(file)) { return none }
 
@@ -228,11 +237,14 @@ fn hear(edit site: Site, question: Question?, answer: Frozen<Answer>?) {
 
 // ## The terms that the claims use
 
-// By README.md's limits, with the longest numbers, names and line endings.
-spec fn always_fit_in_an_answer(counts: Int) -> Bool {
-  head = "COUNTS 2000000 OF 1000000000000000\r\n".size
+// README.md's, for rounds 1 and 2.
+const usual_limits = AnswerLimits { counts: 2_000_000, bytes: 256 << 20 }
+
+// With README.md's longest numbers, names and line endings.
+spec fn always_fit(counts: Int, limits: AnswerLimits) -> Bool {
+  head = "COUNTS 1000000000000000 OF 1000000000000000\r\n".size
   line = "1000000000000000 \r\n".size + 2_048
-  counts <= 2_000_000 and head + counts * line <= (256 << 20)
+  counts <= limits.counts and head + counts * line <= limits.bytes
 }
 
 // `full` has a set of full counts for each site, and none contradicts what's known of that site.
