@@ -83,7 +83,7 @@ A site calls with `SITE token day`, once that day has ended, and keeps both dire
 | `FINAL day` | is done, and the connection closes |
 | `PROVISIONAL day` | should stay on the line. It gets `LEADERS` again if a silent site turns up, or `FINAL day` if the catch-up ends |
 
-Each answer is `COUNTS n OF total`, and then n lines of `count name` in any order. `total` is how many files the site has for that day. A count is from 1 to 10^15. A name is the rest of its line: up to 2,048 bytes, with no ASCII control characters. One answer may have 2,000,000 counts and 256 MiB.
+Each answer is `COUNTS n OF total`, and then n lines of `count name` in any order. `total` is how many files the site has for that day. A count is from 1 to 10^15. A name is the rest of its line: up to 2,048 bytes, with no ASCII control characters. One answer may have 2,000,000 counts and 256 MiB. An answer to `FILES` may have more, if it takes that to give every count that was asked for.
 
 A site whose connection breaks just calls again, and gets the question that's still open.
 

@@ -59,8 +59,13 @@ pub fn parse_request(line: [u8]) -> Request? {
 // An answer with more than this is too large.
 pub data AnswerLimits { counts: Int, bytes: Int }
 
-pub fn answer_limits(_site: Site, _question: Question) -> AnswerLimits {
-  AnswerLimits { counts: max_answer_counts, bytes: max_answer_bytes }
+// The site can't help how many files `FILES` names, so there's always room for a line about each.
+pub fn answer_limits(site: Site, question: Question) -> AnswerLimits {
+  named = if question is :files(names) { site.count_missing(names) } else { 0 }
+  AnswerLimits {
+    counts: max(max_answer_counts, named),
+    bytes: max(max_answer_bytes, (1 + named) * (max_line_size + "\r\n".size)),
+  }
 }
 
 // The first line of an answer, which is followed by `size` lines of counts.

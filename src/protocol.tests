@@ -90,6 +90,12 @@ test "a question leaves out what the site has sent" {
   expect question_text(:files(Frozen.of(Set.of(["/a", "/sent", "/b"])))) == "FILES 2\n/a\n/b\n"
 }
 
+test "only a long FILES question raises an answer's limits" {
+  usual = AnswerLimits { counts: 2_000_000, bytes: 256 << 20 }
+  question: Question = each(:leaders(1_000), :above(0), :files(Frozen.of(Set.of(["/a"]))))
+  expect answer_limits(Site.new(), question) == usual
+}
+
 test "a long question loses nothing between its pieces" {
   names: List<Text> = List.filled_by(9_000, at => "/{at}")
   expect question_text(:files(Frozen.of(Set.of(names)))) == "FILES 9000\n{names.join("\n")}\n"

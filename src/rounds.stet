@@ -138,6 +138,14 @@ fn third_question(site: Site, shortlist: Frozen<Set<Text>>) -> Question? {
     if unsent <= counts_sure_to_fit and unsent < site.count_missing(shortlist) { return :above(0) }
   }
 
+  prove every answer: Answer {
+    if site.objection(:files(shortlist), answer) is none {
+      answer.counts.size <= site.count_missing(shortlist)
+    }
+  } by {
+    answer_has_only_named_files(site, shortlist, answer)
+  }
+
   :files(shortlist)
 }
 

@@ -166,3 +166,11 @@ proof fn three_rounds_are_enough(
     counted_list_is_right(after, size, sites, full)
   }
 }
+
+proof fn answer_has_only_named_files(site: Site, names: Frozen<Set<Text>>, answer: Answer) {
+  require site.objection(:files(names), answer) is none
+  claim answer.counts.size <= site.count_missing(names)
+
+  sent = site.counts.keys().filter(file => names.has(file))
+  pigeonhole(answer.counts.keys() + sent, file => file, names.keys())
+}
