@@ -1,4 +1,4 @@
-// Plays sites that stay on the line, against a built server with room for only 80 connections.
+// Plays sites that stay on the line, against a built server with room for few connections.
 import exec
 import net
 import random
@@ -6,7 +6,6 @@ import settings
 import tasks
 import server/listener { Connection }
 
-const open_files = 128
 const reader_token = "token-of-the-reader"
 
 // It stays connected until it's dropped.
@@ -18,12 +17,14 @@ fn day_of(number: Int) -> Text { "2020-01-{number.zero_pad(2)}" }
 
 fn server_port() -> net.Port { settings.port("PORT") else panic("PORT isn't set") }
 
-fn start_server(name: Literal, site_count: Size) -> exec.Child {
+// 128 open files leave room for 80 connections.
+fn start_server(name: Str, site_count: Size, size: Int = 10, open_files: Int = 128) -> exec.Child {
   program = Env.get("PROGRAM") else panic("PROGRAM isn't set")
   site_tokens = List.filled_by(site_count, site => "{site}:{token_of(site)}").join(",")
   command = exec.any_program(program, [
     "--listen=127.0.0.1:{server_port()}",
     "--data={name}",
+    "--top={size}",
     "--call-window=4s",
   ])
   :started(server) = exec.start(command, exec.Start {
@@ -130,7 +131,67 @@ fn check_catch_up_calls() {
   stop_server(server)
 }
 
+// Site 0 has `names` names of 100 bytes with count 10, site 1 has `9 /q`, and site 2 has `12 /top`
+// and many files with count 1. This plays the day by SITE or CATCHUP, until site 2's open question
+// is about all the others' files.
+fn open_long_question(request: Str, names: Size) {
+  if request == "CATCHUP" {
+    var first = dial("SITE {token_of(0)} {day_of(6)}\nCOUNTS 0 OF 0\n")
+    first.hear("LEADERS 1")
+    first.hear("PROVISIONAL {day_of(6)}")
+  }
+
+  lines: List<Text> = List.filled_by(names, at => "10 /{at.zero_pad(99)}\n")
+  answer(request, 1, "LEADERS 1", "COUNTS 1 OF 1\n9 /q\n")
+  answer(request, 2, "LEADERS 1", "COUNTS 1 OF 90001\n12 /top\n")
+  answer(request, 0, "LEADERS 1", "COUNTS 1 OF {names}\n{lines[0]}")
+  answer(request, 0, "ABOVE 5 SKIP 1", "COUNTS {names - 1} OF {names}\n{lines[1..].join("")}")
+  answer(request, 2, "ABOVE 5 SKIP 1", "COUNTS 0 OF 90001\n")
+  _ = call_for(request, 2, "FILES {names + 1}")
+}
+
+// Calls until that's the site's open question, which it is once the earlier answers have been
+// taken.
+fn call_for(request: Str, site: Int, question: Str) -> Call {
+  for _ in 0..1_000 {
+    var call = dial("{request} {token_of(site)} {day_of(6)}\n")
+    if call.connection.read_line(4_096).utf8_lossy() == question { return call }
+    _ = tasks.sleep(20ms)
+  }
+
+  panic("site {site} was never asked {question}")
+}
+
+fn answer(request: Str, site: Int, question: Str, text: Str) {
+  var call = call_for(request, site, question)
+  call.connection.send(text)
+}
+
+// A reader gets this first line about the day, and site 0 can start the next.
+fn expect_room(status: Str) {
+  var reader = dial("TOP {reader_token} {day_of(6)}\n")
+  reader.hear("{status} {day_of(6)}")
+  var next_day = dial("SITE {token_of(0)} {day_of(7)}\n")
+  next_day.hear("LEADERS 1")
+}
+
+// The question is 6 MB, and the calls take 11 seconds.
+fn check_unread_questions() {
+  server = start_server("unread", 3, size: 1, open_files: 1_024)
+  open_long_question("CATCHUP", 60_000)
+  var held = List<Call>()
+  for _ in 0..1_050 {
+    held.push(dial("CATCHUP {token_of(2)} {day_of(6)}\n"))
+    _ = tasks.sleep(10ms)
+  }
+
+  expect_room("PROVISIONAL")
+  held.clear()
+  stop_server(server)
+}
+
 fn main() {
+  check_unread_questions()
   check_drawn_calls("two-sites", 2)
   check_drawn_calls("few-sites", 7)
   check_drawn_calls("many-sites", 39)
