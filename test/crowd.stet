@@ -190,7 +190,34 @@ fn check_unread_questions() {
   stop_server(server)
 }
 
+// However long the question is, and whatever the site sends in place of reading it, there's room
+// after every call.
+fn check_drawn_unread_calls(request: Str, names: Size, keeps_sending: Bool) {
+  server = start_server("unread-{request}-{names}-{keeps_sending}", 3, size: 1)
+  open_long_question(request, names)
+  var rng = random.new(names), held = List<Call>()
+  answers: List<Text> = ["", "nonsense\n", "COUNTS 1 OF 90001\n1 /", "COUNTS 0 OF 0\n"]
+  for _ in 0..200 {
+    held.push(dial("{request} {token_of(2)} {day_of(6)}\n{answers[rng.below(answers.size)]}"))
+    if keeps_sending {
+      for call in held { _ = Net.write_some(call.socket, "x") }
+    }
+
+    expect_room(if request == "CATCHUP" { "PROVISIONAL" } else { "NONE" })
+  }
+
+  held.clear()
+  stop_server(server)
+}
+
 fn main() {
+  // These questions fit in the site's buffer, in the server's, or in neither.
+  for names in [10, 5_000, 60_000] {
+    for request in ["CATCHUP", "SITE"] {
+      for keeps_sending in [false, true] { check_drawn_unread_calls(request, names, keeps_sending) }
+    }
+  }
+
   check_unread_questions()
   check_drawn_calls("two-sites", 2)
   check_drawn_calls("few-sites", 7)
