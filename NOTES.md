@@ -11,7 +11,7 @@
 5. Only a site itself can report its counts, and no count is added twice.
 6. Once a list is final, it's never changed or lost.
 7. A day's list takes three rounds at most, and says truthfully how much data it needed.
-8. The calls that sites leave open never keep out a reader or a new day.
+8. The calls that sites leave open, read or unread, never keep out a reader or a new day.
 9. If every site keeps calling and answering, a provisional day becomes final, even if no two are ever connected at once.
 10. An answer that a catch-up has accepted is never lost, counted twice or asked for again by it, even across a crash. The exceptions are when that catch-up starts again from nothing: at a restart that changes `--top` or the sites that the day needs, or at a `RESET` from a site that it has an answer from.
 11. Asking for a span changes nothing, and starts no run.
@@ -35,7 +35,9 @@
 - Lists are kept forever, and each stays in memory.
 - A site can have started runs for at most four days at once. It can still join a run that another site started. A run that follows straight after another, for a site that called late, counts as started by whoever started the first.
 - A quarter of the connections, or one for each site if that's more, is kept out of the sites' shares. A share is always at least one.
-- In round 3, a site that has fewer counts left than there are files to look up is asked for them all, with `ABOVE 0`, as long as they're sure to fit in one answer.
+- `OWED` and `RESET` never cost a site an open call. If its share is full, they're still answered, but an `OWED` reply that the network can't take at once (thousands of days) is cut off by a reset.
+- A call only counts toward a share once its first line has been read. So more new calls in one instant than the server has connections can get others `ERR busy` for that moment.
+- In round 3, a site that has fewer counts left than there are files to look up is asked for them all, with `ABOVE 0`, as long as they're sure to fit in the limits of rounds 1 and 2. That allows for the longest names and counts, but not for leading zeros on top of those.
 - A list is shorter than `--top` if fewer files were requested.
 - Names are compared as bytes, with no folding of case or URL escapes.
 - If an answer doesn't fit in memory, its connection is reset or gets `ERR busy`, and the site counts as silent unless it answers in time. If the sums don't fit, the run publishes nothing, and the sites get `ERR down`.
@@ -47,7 +49,7 @@
 - An answer is saved before the site hears anything more. The saved answers are dropped when the day becomes final, and a better provisional list leaves them alone.
 - A call that finds a round just ended waits until the next questions or the final list are ready, and only then gets a question, `WAIT` or `FINAL`.
 - A connection gets `ERR late` as soon as another has answered its question, or the catch-up starts again. A call that's between two questions at a `RESET` gets `WAIT day`, since it may have sent answers in advance.
-- A `RESET` that can't be saved gets `ERR down`, though it may turn out to be saved. It takes no place in a site's share.
+- A `RESET` that can't be saved gets `ERR down`, though it may turn out to be saved.
 - A catch-up that ends first stops any run for its day. That run's sites get `FINAL day` at once, even in the middle of a question.
 - If a step after the answers fails, as when the sums don't fit in memory or the list can't be saved, it's tried again after a second, and then at intervals that double up to a minute. Meanwhile no question is open, and the sites get `WAIT day`.
 - If the disk fails in the middle of a save, an answer that got `ERR down` may turn out to be saved. It then counts once, and isn't asked for again.

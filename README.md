@@ -87,7 +87,7 @@ Each answer is `COUNTS n OF total`, and then n lines of `count name` in any orde
 
 A site whose connection breaks just calls again, and gets the question that's still open.
 
-Each site has an equal share of the server's connections. If it makes one call too many, by `SITE` or `CATCHUP`, the one that matters least gets `ERR busy`, and that may be the new one. A day with no list yet matters most, then a later day, and then a later call.
+Each site has an equal share of the server's connections. If it makes one call too many, by `SITE` or `CATCHUP`, the one that matters least gets `ERR busy`, and that may be the new one. A day with no list yet matters most, then a later day, and then a later call. A call that has ended counts too until its connection closes, but matters least. If a call loses its place while the site is still to read a long question, or is still sending, its connection may just be reset.
 
 ### Catching up
 

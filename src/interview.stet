@@ -1,5 +1,5 @@
 // A site's call: it puts each question to the site, reads and checks the answer, and at the end
-// tells the site how the day's list came out.
+// returns the words that tell the site how the day's list came out.
 import shared_state
 import tasks { Notify }
 import time { Date }
@@ -23,7 +23,7 @@ pub data Call { name: Text, day: Date }
 unique type HeldSeat { seat: Seat } cleanup leave(seat)
 
 fn leave(seat: Seat) {
-  shared_state.change(Seats, (seating, _) => seating.leave(seat))
+  shared_state.change(Seats, (seating, _) => seating.leave(seat.site, seat.number))
 }
 
 fn sit(call: Call) -> HeldSeat {
@@ -37,18 +37,34 @@ fn sit(call: Call) -> HeldSeat {
   HeldSeat { seat }
 }
 
-fn is_seated(seat: Seat) -> Bool { shared_state.read(Seats, seating => seating.has(seat)) }
+fn is_seated(seat: Seat) -> Bool {
+  shared_state.read(Seats, seating => seating.has(seat.site, seat.number))
+}
 
 fn is_final(day: Date) -> Bool { database.state().is_final(day) }
 
 fn has_to_end(seat: Seat) -> Bool { not is_seated(seat) or is_final(seat.day) }
 
+// A site that isn't reading can only hold this up while the call has its seat.
+fn send(edit connection: Connection, seat: Seat, text: Str) {
+  tasks.cancel_when(
+    () => {
+      connection.send(text)
+      connection.flush()
+    },
+    () => {
+      _ = switchboard.news_of(seat.day).wait_until(forever, () => not is_seated(seat))
+    },
+  )
+}
+
 // ## A call by SITE
 
-pub fn run(edit connection: Connection, call: Call) {
+pub fn run(edit connection: Connection, call: Call) -> Text {
+  claim never uses Connection.send except [send]
   claim before put_question(_, seat, _) { seat.site == call.name and seat.day == call.day }
 
-  if is_final(call.day) { return connection.send(protocol.format_final(call.day)) }
+  if is_final(call.day) { return protocol.format_final(call.day) }
 
   held = sit(call)
   if not is_seated(held.seat) { fail Refusal.busy }
@@ -65,7 +81,7 @@ pub fn run(edit connection: Connection, call: Call) {
       }
       :ended(ending) => {
         if not ending.is_published { fail Refusal.down }
-        connection.send(protocol.format_provisional(call.day))
+        send(edit connection, held.seat, protocol.format_provisional(call.day))
 
         // The site stays on the line, to be asked again if a silent site turns up.
         endings_heard = ending.number
@@ -73,7 +89,7 @@ pub fn run(edit connection: Connection, call: Call) {
     }
   }
 
-  connection.send(protocol.format_final(call.day))
+  protocol.format_final(call.day)
 }
 
 // The catch-up made the day final before this question's round was over.
@@ -88,7 +104,6 @@ fn news_for(seat: Seat, endings_heard: Int) -> News? {
 
 // Returns none once the day is final.
 fn wait_for_news(edit connection: Connection, seat: Seat, endings_heard: Int) -> News? {
-  connection.flush()
   connection.mark_idle()
   loop {
     if is_final(seat.day) { return none }
@@ -114,7 +129,7 @@ fn put_question(edit connection: Connection, seat: Seat, request: Request) {
       and request.site.objection(request.question, reply.answer) is none
   }
 
-  question_bytes = send_question(edit connection, request.site, request.question)
+  question_bytes = send_question(edit connection, seat, request.site, request.question)
   reply = read_reply(
     edit connection,
     seat,
@@ -137,7 +152,8 @@ fn is_awaited(seat: Seat, ticket: Ticket) -> Bool {
 
 // ## A call by CATCHUP
 
-pub fn run_catch_up(edit connection: Connection, call: Call, plan: Plan) {
+pub fn run_catch_up(edit connection: Connection, call: Call, plan: Plan) -> Text {
+  claim never uses Connection.send except [send]
   claim before put_open_question(_, _, open, _) {
     open.slot.site == call.name and open.slot.day == call.day
   }
@@ -145,11 +161,8 @@ pub fn run_catch_up(edit connection: Connection, call: Call, plan: Plan) {
   // It never starts or joins a run.
   claim never uses Switchboard
 
-  if not database.state().has_list(call.day) {
-    return connection.send(protocol.format_none(call.day))
-  }
-
-  if is_final(call.day) { return connection.send(protocol.format_final(call.day)) }
+  if not database.state().has_list(call.day) { return protocol.format_none(call.day) }
+  if is_final(call.day) { return protocol.format_final(call.day) }
 
   held = sit(call)
   connection.idle_timeout = forever  // Each question has its own deadline.
@@ -163,18 +176,11 @@ pub fn run_catch_up(edit connection: Connection, call: Call, plan: Plan) {
     }
   }
 
-  connection.send(
-    if is_final(call.day) {
-      protocol.format_final(call.day)
-    } else {
-      protocol.format_wait(call.day)
-    }
-  )
+  if is_final(call.day) { protocol.format_final(call.day) } else { protocol.format_wait(call.day) }
 }
 
 // If a round has just ended, this waits to see what follows it.
 fn next_question(edit connection: Connection, seat: Seat, plan: Plan) -> OpenQuestion? {
-  connection.flush()
   connection.mark_idle()
   while is_seated(seat) and catch_up.is_moving_on(seat.day) {
     if listener.is_draining() { fail Refusal.down }
@@ -200,7 +206,7 @@ fn put_open_question(edit connection: Connection, seat: Seat, open: OpenQuestion
 
   claim if succeeds { catch_up.save returned true }
 
-  question_bytes = send_question(edit connection, open.site, open.question)
+  question_bytes = send_question(edit connection, seat, open.site, open.question)
   deadline = Clock.monotonic() + plan.round_timeout
 
   // The read waits on the site's own key, so that one site's answer doesn't wake all the others.
@@ -243,34 +249,29 @@ fn is_over(seat: Seat, open: OpenQuestion, deadline: MonotonicTime) -> Bool {
 
 // ## A call by RESET
 
-pub fn run_reset(edit connection: Connection, call: Call) {
+pub fn run_reset(call: Call) -> Text {
   claim before catch_up.save_reset(day, name) { day == call.day and name == call.name }
   claim never uses Switchboard
 
-  if not database.state().has_list(call.day) {
-    return connection.send(protocol.format_none(call.day))
-  }
-
-  if is_final(call.day) { return connection.send(protocol.format_final(call.day)) }
+  if not database.state().has_list(call.day) { return protocol.format_none(call.day) }
+  if is_final(call.day) { return protocol.format_final(call.day) }
 
   is_provisional = catch_up.save_reset(call.day, call.name) catch e {
     Log.line("can't save a reset from {call.name} for {call.day}: {e}")
     fail Refusal.down
   }
 
-  connection.send(
-    if is_provisional { protocol.format_reset(call.day) } else { protocol.format_final(call.day) }
-  )
+  if is_provisional { protocol.format_reset(call.day) } else { protocol.format_final(call.day) }
 }
 
 // ## One question and its answer
 
 // Returns how many bytes it took.
-fn send_question(edit connection: Connection, site: Site, question: Question) -> Int {
+fn send_question(edit connection: Connection, seat: Seat, site: Site, question: Question) -> Int {
   var bytes = 0
   protocol.write_question(site, question, piece => {
     bytes += piece.size
-    connection.send(piece)
+    send(edit connection, seat, piece)
   })
 
   connection.mark_idle()

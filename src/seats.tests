@@ -22,13 +22,25 @@ test "a site with one call too many loses the one that matters least" {
   var seating = Seating { per_site: 2 }, seats = List<Seat>()
   other = seating.call("lima", 10)
   for day in days { seats.push(seating.call("oslo", day)) }
-  for at, seat in seats { expect seating.has(seat) == (at != lost) }
-  expect seating.has(other)
+  for at, seat in seats { expect seating.has("oslo", seat.number) == (at != lost) }
+  expect seating.has("lima", other.number)
 }
 
 test "hanging up makes room" {
   var seating = Seating { per_site: 1 }
-  seating.leave(seating.call("oslo", 12))
+  seating.leave("oslo", seating.call("oslo", 12).number)
   older = seating.call("oslo", 11)
-  expect seating.has(older)
+  expect seating.has("oslo", older.number)
+}
+
+test "a call that's closing makes way for any other, and never ends an open one" {
+  var seating = Seating { per_site: 2 }, tx = Tx.for_test()
+  open = seating.call("oslo", 11)
+  closing = [seating.sit_to_close(edit tx, "oslo"), seating.sit_to_close(edit tx, "oslo")]
+  expect closing.map(number => seating.has("oslo", number)) == [false, true]
+
+  older = seating.call("oslo", 10)
+  unseated = seating.sit_to_close(edit tx, "oslo")
+  expect not seating.has("oslo", closing[1]) and not seating.has("oslo", unseated)
+  expect seating.has("oslo", open.number) and seating.has("oslo", older.number)
 }

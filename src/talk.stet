@@ -8,6 +8,7 @@ import server/listener { Connection }
 import server/saved_state
 import ./archive { database }
 import ./catch_up
+import ./closing { close_after }
 import ./coordinator { Plan }
 import ./interview { Call }
 import ./protocol { Refusal, max_line_size }
@@ -43,7 +44,7 @@ fn serve_request(edit connection: Connection, access: Access, plan: Plan) {
     }
   }
 
-  claim before interview.run_reset(_, call) {
+  claim before interview.run_reset(call) {
     any sign_in(_, _, tokens) returned name {
       name == call.name and identical(tokens, access.sites)
     }
@@ -67,22 +68,31 @@ fn serve_request(edit connection: Connection, access: Access, plan: Plan) {
   match request {
     :site(token, day) => {
       name = sign_in(connection, token, access.sites)
-      if day > yesterday() { fail Refusal.early }
-      interview.run(edit connection, Call { name, day })
+      close_after(
+        edit connection,
+        name,
+        (edit line) => interview.run(edit line, call_about(name, day)),
+      )
     }
     :owed(token) => {
       name = sign_in(connection, token, access.sites)
-      connection.send(protocol.format_owed(catch_up.days_owed(database.state(), plan, name)))
+      close_after(
+        edit connection,
+        name,
+        _ => protocol.format_owed(catch_up.days_owed(database.state(), plan, name)),
+      )
     }
     :catch_up(token, day) => {
       name = sign_in(connection, token, access.sites)
-      if day > yesterday() { fail Refusal.early }
-      interview.run_catch_up(edit connection, Call { name, day }, plan)
+      close_after(
+        edit connection,
+        name,
+        (edit line) => interview.run_catch_up(edit line, call_about(name, day), plan),
+      )
     }
     :reset(token, day) => {
       name = sign_in(connection, token, access.sites)
-      if day > yesterday() { fail Refusal.early }
-      interview.run_reset(edit connection, Call { name, day })
+      close_after(edit connection, name, _ => interview.run_reset(call_about(name, day)))
     }
     :top(token, day) => {
       _ = sign_in(connection, token, access.readers)
@@ -113,6 +123,11 @@ fn sign_in(connection: Connection, token: Str, tokens: Tokens) -> Text {
     :invalid => fail Refusal.denied
     :try_later => fail Refusal.busy
   }
+}
+
+fn call_about(name: Str, day: Date) -> Call {
+  if day > yesterday() { fail Refusal.early }
+  Call { name, day }
 }
 
 fn yesterday() -> Date { time.date(Clock.now() - 24h) }

@@ -18,14 +18,20 @@ fn day_of(number: Int) -> Text { "2020-01-{number.zero_pad(2)}" }
 fn server_port() -> net.Port { settings.port("PORT") else panic("PORT isn't set") }
 
 // 128 open files leave room for 80 connections.
-fn start_server(name: Str, site_count: Size, size: Int = 10, open_files: Int = 128) -> exec.Child {
+fn start_server(
+  name: Str,
+  site_count: Size,
+  size: Int = 10,
+  open_files: Int = 128,
+  call_window: Duration = 4s,
+) -> exec.Child {
   program = Env.get("PROGRAM") else panic("PROGRAM isn't set")
   site_tokens = List.filled_by(site_count, site => "{site}:{token_of(site)}").join(",")
   command = exec.any_program(program, [
     "--listen=127.0.0.1:{server_port()}",
     "--data={name}",
     "--top={size}",
-    "--call-window=4s",
+    "--call-window={call_window.ms()}ms",
   ])
   :started(server) = exec.start(command, exec.Start {
     output: :pipe,
@@ -131,16 +137,25 @@ fn check_catch_up_calls() {
   stop_server(server)
 }
 
+// Leaves the server's data with a provisional day.
+fn make_provisional(name: Str) {
+  server = start_server(name, 3, call_window: 10ms)
+  var call = dial("SITE {token_of(0)} {day_of(6)}\n")
+  while call.connection.read_line(4_096) != "ERR late".bytes {}
+  loop {
+    var reader = dial("TOP {reader_token} {day_of(6)}\n")
+    if reader.connection.read_line(4_096).starts_with("PROVISIONAL") { break }
+  }
+
+  stop_server(server)
+}
+
 // Site 0 has `names` names of 100 bytes with count 10, site 1 has `9 /q`, and site 2 has `12 /top`
 // and many files with count 1. This plays the day by SITE or CATCHUP, until site 2's open question
 // is about all the others' files.
-fn open_long_question(request: Str, names: Size) {
-  if request == "CATCHUP" {
-    var first = dial("SITE {token_of(0)} {day_of(6)}\nCOUNTS 0 OF 0\n")
-    first.hear("LEADERS 1")
-    first.hear("PROVISIONAL {day_of(6)}")
-  }
-
+fn start_with_long_question(name: Str, request: Str, names: Size, open_files: Int) -> exec.Child {
+  if request == "CATCHUP" { make_provisional(name) }
+  server = start_server(name, 3, size: 1, open_files: open_files, call_window: 10m)
   lines: List<Text> = List.filled_by(names, at => "10 /{at.zero_pad(99)}\n")
   answer(request, 1, "LEADERS 1", "COUNTS 1 OF 1\n9 /q\n")
   answer(request, 2, "LEADERS 1", "COUNTS 1 OF 90001\n12 /top\n")
@@ -148,6 +163,7 @@ fn open_long_question(request: Str, names: Size) {
   answer(request, 0, "ABOVE 5 SKIP 1", "COUNTS {names - 1} OF {names}\n{lines[1..].join("")}")
   answer(request, 2, "ABOVE 5 SKIP 1", "COUNTS 0 OF 90001\n")
   _ = call_for(request, 2, "FILES {names + 1}")
+  server
 }
 
 // Calls until that's the site's open question, which it is once the earlier answers have been
@@ -177,8 +193,7 @@ fn expect_room(status: Str) {
 
 // The question is 6 MB, and the calls take 11 seconds.
 fn check_unread_questions() {
-  server = start_server("unread", 3, size: 1, open_files: 1_024)
-  open_long_question("CATCHUP", 60_000)
+  server = start_with_long_question("unread", "CATCHUP", 60_000, 1_024)
   var held = List<Call>()
   for _ in 0..1_050 {
     held.push(dial("CATCHUP {token_of(2)} {day_of(6)}\n"))
@@ -193,8 +208,7 @@ fn check_unread_questions() {
 // However long the question is, and whatever the site sends in place of reading it, there's room
 // after every call.
 fn check_drawn_unread_calls(request: Str, names: Size, keeps_sending: Bool) {
-  server = start_server("unread-{request}-{names}-{keeps_sending}", 3, size: 1)
-  open_long_question(request, names)
+  server = start_with_long_question("unread-{request}-{names}-{keeps_sending}", request, names, 128)
   var rng = random.new(names), held = List<Call>()
   answers: List<Text> = ["", "nonsense\n", "COUNTS 1 OF 90001\n1 /", "COUNTS 0 OF 0\n"]
   for _ in 0..200 {

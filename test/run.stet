@@ -41,7 +41,10 @@ fn check_answer_limit() {
   // The server doesn't wait for the rest of an answer that's already too long.
   send_long_answer("COUNTS 2000000 OF 2000001\n", lines, limit + 1, "ERR too_large")
 
-  // Neither refusal added anything, and the site can still give an answer that just fits.
+  // A site that sends on past its refusal still gets to hear it.
+  send_long_answer("COUNTS 2000001 OF 2000002\n", 10_000, 16 << 20, "ERR too_large")
+
+  // No refusal added anything, and the site can still give an answer that just fits.
   send_long_answer(head, lines, limit, "FINAL {day}")
   round_2 = "ROUND 2 SITES 1 COUNTS {lines} BYTES {limit + "ABOVE 0 SKIP 1\n".size}"
   if not read_list(server_port()).has(round_2) { panic("the list doesn't say: {round_2}") }
