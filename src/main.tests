@@ -470,3 +470,17 @@ test "a bad setting stops the server at the start, and the log says why" {
     expect since.exit_codes() == [2] and since.was_logged(reason)
   })
 }
+
+test "a token with a space stops the server at the start, and isn't logged" {
+  (name, value) = each(
+    ("SITE_TOKENS", "oslo:token-of-site-oslo lima:token-of-site-lima"),
+    ("READER_TOKENS", "team:token-of-the reader"),
+  )
+  with_server(() => {
+    send_sigterm()
+    since = checkpoint()
+    start([listen_flag, "{name}={value}"])
+    expect since.exit_codes() == [2] and since.was_logged(name)
+    expect not since.output().contains("listening") and since.places_reached("token-of") == []
+  })
+}
