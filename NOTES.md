@@ -38,6 +38,7 @@
 - `OWED` and `RESET` never cost a site an open call. If its share is full, they're still answered, but an `OWED` reply that the network can't take at once (thousands of days) is cut off by a reset.
 - A call only counts toward a share once its first line has been read. So more new calls in one instant than the server has connections can get others `ERR busy` for that moment.
 - In round 3, a site that has fewer counts left than there are files to look up is asked for them all, with `ABOVE 0`, as long as they're sure to fit in the limits of rounds 1 and 2. That allows for the longest names and counts, but not for leading zeros on top of those.
+- A token is too long if `SITE token day`, or `TOP token` for a reader, would be over 4,096 bytes.
 - A list is shorter than `--top` if fewer files were requested.
 - Names are compared as bytes, with no folding of case or URL escapes.
 - If an answer doesn't fit in memory, its connection is reset or gets `ERR busy`, and the site counts as silent unless it answers in time. If the sums don't fit, the run publishes nothing, and the sites get `ERR down`.

@@ -65,7 +65,7 @@ END
 | `--round-timeout` | 1m | How long a run's rounds 2 and 3 each stay open, and how long a site has to answer once it's sent a catch-up's question |
 | `--data` | data | The folder for published lists, and for the catch-ups' answers |
 
-Make each token from 16 random bytes, written without spaces. Two tokens with the same name are one site. There's no TLS, so use a private network or a tunnel. A site holds a connection for each day that isn't final, so allow at least three open files for each site, and a hundred more.
+Make each token from 16 random bytes, written without spaces. The server refuses to start if a token could never sign in, because it has a space or a control character, or is too long for a line. Two tokens with the same name are one site. There's no TLS, so use a private network or a tunnel. A site holds a connection for each day that isn't final, so allow at least three open files for each site, and a hundred more.
 
 ## The protocol
 

@@ -1,9 +1,11 @@
 // A coordinator that finds each day's most requested files across many edge sites.
 import cli
+import json
 import net
+import settings
 import system
 import tasks
-import server/config
+import server/config { Tokens }
 import server/listener
 import server/saved_state
 import ./answers
@@ -72,9 +74,31 @@ data Options is cli.Cli {
   round_timeout: Duration = 1m,  // how long a site has to answer in rounds 2 and 3, or a catch-up
 } where call_window > 0s and round_timeout > 0s, "a time limit has to be more than zero"
 
+// The library refuses control characters, but a request can't carry every token that it takes. It
+// keeps only their hashes, so this looks at the setting itself.
+fn read_tokens(name: Literal, max_size: Int) -> Tokens {
+  tokens = config.tokens_from_env(name)
+  secret = settings.secret(name) else panic("the library refuses an empty setting")
+  listed = tokens_in(secret.expose()) else fail config.invalid(name, "it isn't valid JSON")
+  if listed.any(token => token.has(' ') or token.size > max_size) {
+    fail config.invalid(
+      name,
+      "a token with a space or over {max_size} bytes can't sign in. Is a comma missing?",
+    )
+  }
+
+  tokens
+}
+
+// The setting is name:token pairs, or a JSON object that has each token's name.
+fn tokens_in(setting: Str) -> List<Text>? {
+  if setting.trim().starts_with("\{") { return json.try_decode<Map<Text, Text>>(setting)?.keys() }
+  setting.split(',').filter_map(pair => pair.cut(':').1).map(token => copy token)
+}
+
 fn read_access() -> Access {
-  sites = config.tokens_from_env("SITE_TOKENS")
-  readers = config.tokens_from_env("READER_TOKENS")
+  sites = read_tokens("SITE_TOKENS", protocol.max_site_token_size)
+  readers = read_tokens("READER_TOKENS", protocol.max_reader_token_size)
   if not (1 <= sites.names().size <= max_sites) {
     fail config.exit_error(2, "SITE_TOKENS has to list from 1 to {max_sites} sites")
   }

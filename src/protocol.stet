@@ -13,6 +13,10 @@ const max_answer_bytes = 256 << 20
 // An answer has room for this many of the longest names, with 20 bytes for the rest of each line.
 pub const counts_sure_to_fit = max_answer_bytes / (max_name_size + 20)
 
+// A longer token leaves no room in a line for a site to report, or for a reader to ask.
+pub const max_site_token_size = max_line_size - "SITE  2025-01-06".size
+pub const max_reader_token_size = max_line_size - "TOP ".size
+
 // A longer question is sent in pieces, so that many sites needn't each have a copy of it all.
 const piece_size = 16 << 10
 
