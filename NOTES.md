@@ -25,7 +25,7 @@
 - A provisional list is the exact list for all the counts of the sites that answered, plus whatever the silent sites had sent. So its totals may be too low and never too high, and a file that's popular at a silent site may be missing.
 - A provisional day becomes final by a later run or by its catch-up, whichever first reaches a final list. They share no answers.
 - Removing a site leaves the days that need it provisional. To close one without its counts, keep the site's token, send `RESET` with it in case the site had begun the catch-up, and answer `COUNTS 0 OF 0` for it.
-- A day stays provisional for good if a site has over 2,000,000 counts or 256 MiB above the threshold, or has to send a name that the protocol doesn't allow. Escaping or shortening a name is the site's job.
+- A day stays provisional for good if a site has over 2,000,000 counts or 256 MiB above round 2's threshold, or has to send a name that the protocol doesn't allow. Escaping or shortening a name is the site's job.
 - A round ends as soon as every site that was asked has answered. In a run, hanging up doesn't make a site silent until the deadline.
 - A site that misses a deadline is asked nothing more in that run. If it calls again meanwhile, another run follows straight after.
 - Each run starts from nothing, so its list is only final if every site answers in it. A list's figures on data are for its own run or catch-up alone.

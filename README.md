@@ -210,7 +210,7 @@ The connection closes after an error, and a refused answer adds nothing.
 
 ## What's proved
 
-The proofs say that a list is right if there is one, and not that a day becomes final. They cover an answer once it has arrived in time, within the size limits and with memory to hold it. So even a true answer can be refused, and its site counted as silent. REVIEWS.md has cases.
+The proofs say that a list is right if there is one, and not that a day becomes final. They cover an answer once it has arrived in time, within the size limits and with memory to hold it. So even a true answer can be refused, and its site counted as silent. NOTES.md has the cases.
 
 **The rounds,** from the answers that they're given to the list that's saved:
 
@@ -218,13 +218,14 @@ The proofs say that a list is right if there is one, and not that a day becomes 
 - **A provisional list is exact for what was heard:** the full counts of the sites that answered, and what the silent ones had sent. If their answers followed the protocol, no total is too high.
 - **`SKIP n` leaves out just what the site has already sent,** if it follows the protocol. Its answers then never contradict what's known of it.
 - **A file is dismissed exactly when its upper bound can't qualify.** That includes files that no site has mentioned.
-- **There are at most three rounds.** The last asks a site about the files that weren't dismissed, or for all its unsent counts if those are sure to fit in one answer. An answer about the files that weren't dismissed may not fit.
+- **There are at most three rounds.** The last asks a site about the files that weren't dismissed, or for all its unsent counts if those are sure to fit in one answer.
+- **Round 3's limits have room for any answer that could be true,** with the longest names and counts, written without leading zeros. Applying those limits as an answer is read is only tested.
 - **A list is final exactly when every question was answered.** Otherwise it names exactly the sites that left one unanswered, in any round. Such a site is asked nothing more in that run.
 - **Each question is addressed to its site by name,** and only the reply under that name is taken as its answer.
 
 **Calls and saved lists,** for each step taken alone:
 
-- **Only a site itself can report its counts.** An answer is passed on or saved only under the name whose token the caller gave. Only a reader's token gets a list, or a catch-up's progress.
+- **Only a site itself can report its counts.** An answer is passed on, saved or taken back only under the name whose token the caller gave. Only a reader's token gets a list, or a catch-up's progress.
 - **A run takes each answer once.** It takes one exactly when its question is open, and for no other site or day. A question that's been answered or withdrawn never reopens, calling again changes no question or answer, and no answer carries over to a later round.
 - **A later run asks every site of the day's provisional list,** even if the settings have changed. A list from the earliest releases only records its silent sites, so only those are sure to be asked.
 - **No code can change or remove a final list.** Publishing replaces a provisional list exactly when the new one has fewer silent sites. This assumes that Stet's store works as documented.
@@ -232,9 +233,10 @@ The proofs say that a list is right if there is one, and not that a day becomes 
 **A catch-up,** for each step taken alone, if Stet's store works as documented:
 
 - **Its list is final and exact,** if each saved answer is what the protocol calls for. It comes from at most three rounds over every site that the day needs, and each answer is the one saved for that site, round and day.
-- **A question takes one answer.** One is accepted exactly when the day is provisional and the question has none yet, and for no other site, round or day. A question that has a saved answer is never open.
-- **An accepted answer reads back with the same counts.** It's only dropped when its day becomes final, or its catch-up starts again. That a catch-up starts again only after a change of `--top` or the sites is just tested.
-- **A `CATCHUP` call never starts or joins a run.**
+- **A question takes one answer.** One is accepted exactly when the day is provisional, the question has none yet and it's from the catch-up's latest start, and for no other site, round or day. A question that has a saved answer is never open.
+- **An accepted answer reads back with the same counts.** It's only dropped when its day becomes final, or its catch-up starts again. That a restart only does so after a change of `--top` or the sites is just tested.
+- **`RESET` starts a catch-up again exactly when it has that site's answer to round 1.** That drops all of the day's answers, and changes no list and no other day's answers. A list that was worked out before then is never published. That the questions in memory start again too is only tested.
+- **A `CATCHUP` or `RESET` call never starts or joins a run.**
 
 **A span's sums.** Passing them the request's days and n, and writing the reply, are only tested.
 
@@ -250,12 +252,14 @@ Two rules are checked on every call: an answer is learned from only if it passes
 - **The text of the protocol.** The proofs take a question to mean what src/obedience.stet says. Random sites that see only the text are compared with that, and with plain sums.
 - **How the steps above fit together** across tasks and connections, with deadlines, and with running the rounds again. src/drawn_sites.tests plays random sites against the whole server. They go silent, break their connections, answer twice and call late, and each list, its `SILENT` lines and its figures on data have to match what they saw and sent.
 - **That a catch-up ends** if the sites keep calling (REVIEWS.md has exceptions), and that a restart leads to the same questions, since only the answers are saved. src/drawn_sites.tests plays random sites one at a time, with power failures between their calls, and compares `OWED` and `PROGRESS` with what they're asked. src/catch_up.tests has the deadlines, full disks, changes of settings and races with a run.
+- **That nothing from before a `RESET` counts,** across tasks and connections. In src/drawn_sites.tests, random sites change their counts and take their answers back. src/catch_up.tests races a reset with answers, saves and crashes.
+- **The job above,** as it's printed here. test/job.stet runs it with overlapping copies, odd names and line ends, bad files and a full disk.
 - **That a span is final whenever its lists allow.** src/span.tests tries the highest counts that random lists could have left out. src/span_scenes.tests has the replies' text, and readers who ask while a day becomes final.
 - **That a run ends,** and in time. The proofs are about the runs that do.
-- **The figures on data,** the limit of four days at once, and the checking of a token itself.
-- **That open calls leave room** for readers and new days, through the built server in test/crowd.stet. Calls that don't read a long question can still fill the server (REVIEWS.md).
+- **The figures on data,** the limit of four days at once, the checking of a token itself, and that the server starts only if every token can sign in.
+- **That open calls leave room** for readers and new days, through the built server in test/crowd.stet. That includes calls that never read their question, or keep sending after they've ended.
 - **That a list or a catch-up's answer survives a crash,** and is saved before any site hears of it.
-- **The largest sizes,** through the built server in test/run.stet. That includes an answer of exactly 256 MiB, and one that's a byte over. test/spans.stet has a year of the longest lists, and a total over 2^63.
+- **The largest sizes,** through the built server in test/run.stet. That includes an answer of exactly 256 MiB, and one that's a byte over. test/last_round.stet has larger ones in round 3. test/spans.stet has a year of the longest lists, and a total over 2^63.
 
 No test covers running short of memory, or the `ERR busy` that's sent by a full listener or after many wrong tokens.
 
@@ -270,4 +274,4 @@ Sites are trusted. One that hides a file or invents a count, without contradicti
 | obedience, proofs/ | Only for proofs: what it means for a site to do as it's asked and for a span to be right, and the lemmas |
 | coordinator, switchboard, archive | Running a day's rounds against the clock, carrying questions and answers, and the saved lists |
 | catch_up, replay, answers | Each catch-up's open questions and next step, playing the rounds with its answers, and saving those |
-| main, talk, seats, interview, protocol | Settings, sign-in, each site's share of the connections, a site's call, and the text of each message |
+| main, talk, seats, interview, closing, protocol | Settings, sign-in, each site's share of the connections, a site's call, its end, and the text of each message |

@@ -1,5 +1,7 @@
 # Reviews
 
+Each review describes the program at its commit. Since then, the first review's bugs and the second's bugs 1 to 3 have been fixed. The first's gap 2 and the second's gaps 1 and 7 are settled.
+
 ## 2027-01-08, at 8d5bb87
 
 Two bugs, and neither loses data or makes a final list wrong.
