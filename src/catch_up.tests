@@ -1,4 +1,5 @@
 // These tests run the real main on a simulated network, disk and clock.
+import sim
 import tasks
 import time
 import server/scenarios {
@@ -706,7 +707,15 @@ test "of a last answer and a reset at once, the reset's reply says which won" {
     play_calls(1, 3)
     expect catch_up("lima") == "FILES 1\n/map.js\n"
     simulate(only: [], () => {
-      (heard, reply) = tasks.all(() => send_last("lima", lima_files), () => reset("oslo", day))
+      delay = Duration.from_ms(Sim.below(2) * Sim.below(100))
+      (heard, reply) = tasks.all(
+        () => send_last("lima", lima_files),
+        () => {
+          wait(delay)
+          reset("oslo", day)
+        },
+      )
+
       if reply == "FINAL {day}\n" {
         expect heard == reply and read_list() == final_list
       } else {
@@ -714,6 +723,19 @@ test "of a last answer and a reset at once, the reset's reply says which won" {
         expect_open(1, ["lima", "oslo"])
       }
     })
+  })
+}
+
+test "a reset that arrives while the final list is being saved is too late" {
+  with_provisional_day(() => {
+    play_calls(1, 3)
+    expect catch_up("lima") == "FILES 1\n/map.js\n"
+    set_disk_fault(:slow(3s))
+    expect send("lima", lima_files) == ""
+    wait(3s)
+    expect send("reset", "RESET {token_of("oslo")} {day}\n") == ""
+    wait(9s)
+    expect send_last("reset", "") == "FINAL {day}\n" and read_list() == final_list
   })
 }
 
