@@ -1,66 +1,15 @@
 // Plays sites that stay on the line, against a built server with room for few connections.
 import exec
-import net
 import random
-import settings
 import tasks
-import server/listener { Connection }
+import ./helpers/built_server { reader_token, start_server, stop_server, token_of }
+import ./helpers/calls { Call, day_of, dial, make_provisional }
 
-const reader_token = "token-of-the-reader"
+// These leave room for 80 connections.
+const few_files = 128
 
-// It stays connected until it's dropped.
-type Call { socket: net.Conn, connection: Connection }
-
-fn token_of(site: Int) -> Text { "site-token-{site.zero_pad(5)}" }
-
-fn day_of(number: Int) -> Text { "2020-01-{number.zero_pad(2)}" }
-
-fn server_port() -> net.Port { settings.port("PORT") else panic("PORT isn't set") }
-
-// 128 open files leave room for 80 connections.
-fn start_server(
-  name: Str,
-  site_count: Size,
-  size: Int = 10,
-  open_files: Int = 128,
-  call_window: Duration = 4s,
-) -> exec.Child {
-  program = Env.get("PROGRAM") else panic("PROGRAM isn't set")
-  site_tokens = List.filled_by(site_count, site => "{site}:{token_of(site)}").join(",")
-  command = exec.any_program(program, [
-    "--listen=127.0.0.1:{server_port()}",
-    "--data={name}",
-    "--top={size}",
-    "--call-window={call_window.ms()}ms",
-  ])
-  :started(server) = exec.start(command, exec.Start {
-    output: :pipe,
-    error: :inherit,
-    env: [
-      exec.Variable { name: "SITE_TOKENS", value: site_tokens },
-      exec.Variable { name: "READER_TOKENS", value: "team:{reader_token}" },
-    ],
-    limits: [exec.ResourceLimit { resource: :files, soft: open_files, hard: open_files }],
-  }) else panic("the server didn't start")
-
-  if Exec.stream(server, :output)?.next() is none { panic("the server didn't start") }
-  server
-}
-
-fn stop_server(server: exec.Child) {
-  if exec.stop(server, :term, 10s) is not :exited(0) { panic("the server didn't stop cleanly") }
-}
-
-fn dial(request: Str) -> Call {
-  socket = net.connect("127.0.0.1", server_port())
-  var connection = listener.wrap_outgoing(socket.id(), 30s)
-  connection.send(request)
-  Call { socket, connection }
-}
-
-fn Call.hear(edit self, expected: Str) {
-  line = @connection.read_line(4_096).utf8_lossy()
-  if line != expected { panic("expected {expected}, but heard {line}") }
+fn start_small_server(name: Str, site_count: Size) -> exec.Child {
+  start_server(name, site_count, call_window: 4s, open_files: few_files)
 }
 
 // The site has just one file, so round 1 is all that it's asked.
@@ -81,7 +30,7 @@ fn play_day(callers: Size, day: Str, status: Str) -> List<Call> {
 
 // One site is down for days, and the other twenty stay on the line for each, as they should.
 fn check_long_silence() {
-  server = start_server("long-silence", 21)
+  server = start_small_server("long-silence", 21)
   var held = List<Call>()
   for number in 1..=5 { held.append(play_day(20, day_of(number), "PROVISIONAL")) }
 
@@ -89,7 +38,7 @@ fn check_long_silence() {
   var latest = held.split_off(held.size - 20), returned = report(20, day_of(5))
   for edit call in latest {
     call.hear("LEADERS 10")
-    call.connection.send("COUNTS 1 OF 1\n1 /a\n")
+    call.send("COUNTS 1 OF 1\n1 /a\n")
   }
 
   returned.hear("FINAL {day_of(5)}")
@@ -103,7 +52,7 @@ fn check_long_silence() {
 
 // Whatever calls the sites leave open, a reader gets in, and a new day gets its final list.
 fn check_drawn_calls(name: Literal, site_count: Size) {
-  server = start_server(name, site_count)
+  server = start_small_server(name, site_count)
   var rng = random.new(site_count), held = List<Call>()
   answers: List<Text> = ["", "COUNTS 1 OF 1\n1 /", "COUNTS 1 OF 1\n1 /a\n"]
   for _ in 0..300 {
@@ -121,7 +70,7 @@ fn check_drawn_calls(name: Literal, site_count: Size) {
 
 // With this many sites, each has a share of one connection.
 fn check_catch_up_calls() {
-  server = start_server("catch-up", 39)
+  server = start_small_server("catch-up", 39)
   var held = play_day(38, day_of(1), "PROVISIONAL")
   for _ in 0..3 {
     for site in 0..held.size {
@@ -137,25 +86,17 @@ fn check_catch_up_calls() {
   stop_server(server)
 }
 
-// Leaves the server's data with a provisional day.
-fn make_provisional(name: Str) {
-  server = start_server(name, 3, call_window: 10ms)
-  var call = dial("SITE {token_of(0)} {day_of(6)}\n")
-  while call.connection.read_line(4_096) != "ERR late".bytes {}
-  loop {
-    var reader = dial("TOP {reader_token} {day_of(6)}\n")
-    if reader.connection.read_line(4_096).starts_with("PROVISIONAL") { break }
-  }
-
-  stop_server(server)
-}
-
 // Site 0 has `names` names of 100 bytes with count 10, site 1 has `9 /q`, and site 2 has `12 /top`
 // and many files with count 1. This plays the day by SITE or CATCHUP, until site 2's open question
 // is about all the others' files.
 fn start_with_long_question(name: Str, request: Str, names: Size, open_files: Int) -> exec.Child {
-  if request == "CATCHUP" { make_provisional(name) }
-  server = start_server(name, 3, size: 1, open_files: open_files, call_window: 10m)
+  if request == "CATCHUP" {
+    impatient = start_server(name, 3, call_window: 10ms, open_files: few_files)
+    make_provisional(day_of(6))
+    stop_server(impatient)
+  }
+
+  server = start_server(name, 3, size: 1, call_window: 10m, open_files: open_files)
   lines: List<Text> = List.filled_by(names, at => "10 /{at.zero_pad(99)}\n")
   answer(request, 1, "LEADERS 1", "COUNTS 1 OF 1\n9 /q\n")
   answer(request, 2, "LEADERS 1", "COUNTS 1 OF 90001\n12 /top\n")
@@ -171,7 +112,7 @@ fn start_with_long_question(name: Str, request: Str, names: Size, open_files: In
 fn call_for(request: Str, site: Int, question: Str) -> Call {
   for _ in 0..1_000 {
     var call = dial("{request} {token_of(site)} {day_of(6)}\n")
-    if call.connection.read_line(4_096).utf8_lossy() == question { return call }
+    if call.read_line() == question { return call }
     _ = tasks.sleep(20ms)
   }
 
@@ -180,7 +121,7 @@ fn call_for(request: Str, site: Int, question: Str) -> Call {
 
 fn answer(request: Str, site: Int, question: Str, text: Str) {
   var call = call_for(request, site, question)
-  call.connection.send(text)
+  call.send(text)
 }
 
 // A reader gets this first line about the day, and site 0 can start the next.
@@ -208,7 +149,8 @@ fn check_unread_questions() {
 // However long the question is, and whatever the site sends in place of reading it, there's room
 // after every call.
 fn check_drawn_unread_calls(request: Str, names: Size, keeps_sending: Bool) {
-  server = start_with_long_question("unread-{request}-{names}-{keeps_sending}", request, names, 128)
+  name = "unread-{request}-{names}-{keeps_sending}"
+  server = start_with_long_question(name, request, names, few_files)
   var rng = random.new(names), held = List<Call>()
   answers: List<Text> = ["", "nonsense\n", "COUNTS 1 OF 90001\n1 /", "COUNTS 0 OF 0\n"]
   for _ in 0..200 {

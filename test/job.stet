@@ -1,77 +1,32 @@
 // Runs README.md's catch-up job, as it's printed there, against the built server.
 import exec
 import io
-import net
 import random
-import settings
 import tasks
-import server/listener
+import ./helpers/built_server { reader_token, server_port, start_server, stop_server, token_of }
+import ./helpers/calls { ask, day_of, make_provisional, read_list }
+import ./helpers/logs { Entry, Log, expected_ranks, in_order, plain_text }
 
 const readme: Str = embed "../README.md"
-const reader_token = "token-of-the-reader"
-const sites: List<Text> = ["lima", "oslo"]
 
-data Entry { file: Text, count: Int }
+// The server knows each site by its number.
+const lima = 0
+const oslo = 1
+const sites: List<Int> = [lima, oslo]
 
 // A server, and a folder for each of its sites.
 type Trial { name: Text, size: Int, server: exec.Child }
 
-fn token_of(site: Str) -> Text { "token-of-site-{site}" }
-
-fn day_of(number: Int) -> Text { "2025-01-{number.zero_pad(2)}" }
-
-fn server_port() -> net.Port { settings.port("PORT") else panic("PORT isn't set") }
-
-fn ask(request: Str) -> List<Text> {
-  socket = net.connect("127.0.0.1", server_port())
-  var connection = listener.wrap_outgoing(socket.id(), 1m), lines = List<Text>()
-  connection.send("{request}\n")
-  loop {
-    line = connection.read_line(4_096).utf8_lossy()
-    if line == "END" or line.starts_with("ERR ") { return lines }
-    lines.push(line)
-  }
-}
-
-fn read_list(day: Str) -> List<Text> { ask("TOP {reader_token} {day}") }
-
 // The days from 1 to `days` begin as provisional.
-fn start(name: Str, size: Int, days: Int) -> Trial {
-  program = Env.get("PROGRAM") else panic("PROGRAM isn't set")
-  site_tokens = sites.map(site => "{site}:{token_of(site)}").join(",")
-  command = exec.any_program(program, [
-    "--listen=127.0.0.1:{server_port()}",
-    "--top={size}",
-    "--data={name}-data",
-    "--call-window=10ms",
-    "--round-timeout=10s",
-  ])
-  :started(server) = exec.start(command, exec.Start {
-    output: :pipe,
-    error: :discard,
-    env: [
-      exec.Variable { name: "SITE_TOKENS", value: site_tokens },
-      exec.Variable { name: "READER_TOKENS", value: "team:{reader_token}" },
-    ],
-  }) else panic("the server didn't start")
-
-  if Exec.stream(server, :output)?.next() is none { panic("the server didn't start") }
+fn Trial.new(name: Str, size: Int, days: Int) -> Trial {
+  server =
+    start_server(name, sites.size, size, call_window: 10ms, round_timeout: 10s, is_quiet: true)
   for number in 1..=days { make_provisional(day_of(number)) }
   for site in sites { io.make_folders("trials/{name}/{site}/counts") }
   Trial { name, size, server }
 }
 
-fn make_provisional(day: Str) {
-  socket = net.connect("127.0.0.1", server_port())
-  _ = Net.write(socket, "SITE {token_of(sites[0])} {day}\n")
-  while read_list(day)[0] == "NONE {day}" and tasks.sleep(10ms) is :woke {}
-}
-
-fn Trial.stop(self) {
-  if exec.stop(@server, :term, 10s) is not :exited(0) { panic("the server didn't stop cleanly") }
-}
-
-fn Trial.write_counts(self, site: Str, day: Str, contents: [u8]) {
+fn Trial.write_counts(self, site: Int, day: Str, contents: [u8]) {
   io.save("trials/{@name}/{site}/counts/{day}", contents, durable: false)
 }
 
@@ -82,7 +37,7 @@ fn job_text() -> Text {
 }
 
 // Returns what the job said. `setup` is a command to run before it.
-fn Trial.run_job(self, site: Str, setup: Str = "") -> Text {
+fn Trial.run_job(self, site: Int, setup: Str = "") -> Text {
   script = "cd trials/{@name}/{site} || exit\nTOKEN={token_of(site)}\n{setup}\n{job_text()}"
   exec.run(exec.any_program("bash", ["-c", script]), timeout: 5m).error.utf8_lossy()
 }
@@ -94,7 +49,7 @@ fn Trial.run_jobs_in_turn(self, times: Int) {
 }
 
 // Each copy of the job starts after its own delay.
-fn Trial.run_jobs_at_once(self, copies: [(Text, Duration)]) {
+fn Trial.run_jobs_at_once(self, copies: [(Int, Duration)]) {
   _ = tasks.map(copies, ((site, delay)) => {
     _ = tasks.sleep(delay)
     @run_job(site)
@@ -108,37 +63,13 @@ fn Trial.expect_ranks(self, day: Str, ranks: [Text]) {
   }
 }
 
-fn in_order(take entries: List<Entry>) -> List<Entry> {
-  entries.sort_by(entry => (-entry.count, entry.file[..]))
-  entries
-}
-
-fn plain_text(entries: [Entry]) -> Text {
-  entries.map(entry => "{entry.count} {entry.file}\n").join("")
-}
-
 // Writes each site's file, and returns the ranks that adding them up gives.
-fn Trial.write_day(
-  self,
-  day: Str,
-  logs: [List<Entry>],
-  text_of: fn([Entry]) -> Text,
-) -> List<Text> {
-  var totals = Map<Text, Int>(), ranks = List<Text>()
-  for at, log in logs {
-    @write_counts(sites[at], day, text_of(in_order(log)))
-    for entry in log { totals.get_or_insert(entry.file, 0) += entry.count }
-  }
-
-  ranking = in_order(totals.map((file, count) => Entry { file, count }))
-  for at, entry in ranking.first_items(@size) {
-    ranks.push("RANK {at + 1} {entry.count} {entry.file}")
-  }
-
-  ranks
+fn Trial.write_day(self, day: Str, logs: [Log], text_of: fn([Entry]) -> Text) -> List<Text> {
+  for site, log in logs { @write_counts(site, day, text_of(in_order(log))) }
+  expected_ranks(logs, @size)
 }
 
-fn long_tailed_log(edit rng: random.Rng, files: Size) -> List<Entry> {
+fn long_tailed_log(edit rng: random.Rng, files: Size) -> Log {
   List.filled_by(files, at => {
     Entry { file: "/f{at}", count: 1 + (1 + rng.below(100_000)) / (1 + at / 10) }
   })
@@ -147,25 +78,25 @@ fn long_tailed_log(edit rng: random.Rng, files: Size) -> List<Entry> {
 // ## Copies that overlap
 
 fn check_two_copies() {
-  trial = start("two-copies", 10, 20)
+  trial = Trial("two-copies", size: 10, days: 20)
   var rng = random.new(1)
   expected = List.filled_by(20, at => {
     trial.write_day(day_of(at + 1), sites.map(_ => long_tailed_log(edit rng, 100_000)), plain_text)
   })
 
   for _ in 0..3 {
-    trial.run_jobs_at_once([("lima", 0ms), ("lima", 50ms)])
-    _ = trial.run_job("oslo")
+    trial.run_jobs_at_once([(lima, 0ms), (lima, 50ms)])
+    _ = trial.run_job(oslo)
   }
 
   trial.run_jobs_in_turn(6)
   for at, ranks in expected { trial.expect_ranks(day_of(at + 1), ranks) }
-  trial.stop()
+  stop_server(trial.server)
 }
 
 // However many copies run at each site, and whenever they start, the lists are the full sums.
 fn check_drawn_copies() {
-  trial = start("drawn-copies", 5, 30)
+  trial = Trial("drawn-copies", size: 5, days: 30)
   var rng = random.new(2)
   expected = List.filled_by(30, at => {
     logs = sites.map(_ => long_tailed_log(edit rng, rng.below(2_000)))
@@ -180,29 +111,29 @@ fn check_drawn_copies() {
   // A file in the site's folder would be shared with the other copies.
   for site in sites {
     names = io.list_names("trials/{trial.name}/{site}")
-    if names != ["counts"] { panic("the job left files in {site}'s folder: {names}") }
+    if names != ["counts"] { panic("the job left files in site {site}'s folder: {names}") }
   }
 
   trial.run_jobs_in_turn(3)
   for at, ranks in expected { trial.expect_ranks(day_of(at + 1), ranks) }
-  trial.stop()
+  stop_server(trial.server)
 }
 
 // ## Count files
 
 fn check_line_ends(name: Str, lima_text: Str, oslo_text: Str) {
-  (trial, day) = (start(name, 1, 1), day_of(1))
-  trial.write_counts("lima", day, lima_text)
-  trial.write_counts("oslo", day, oslo_text)
+  (trial, day) = (Trial(name, size: 1, days: 1), day_of(1))
+  trial.write_counts(lima, day, lima_text)
+  trial.write_counts(oslo, day, oslo_text)
   trial.run_jobs_in_turn(3)
   trial.expect_ranks(day, ["RANK 1 13 /x"])
-  trial.stop()
+  stop_server(trial.server)
 }
 
 // `said` is what oslo's job said.
 fn Trial.expect_no_answer_from_oslo(self, day: Str, said: Str) {
-  progress = ask("PROGRESS {reader_token} {day}")
-  if progress != ["PROVISIONAL {day}", "OPEN 1", "WAITING oslo"] {
+  progress = ask("PROGRESS {reader_token} {day}\n")
+  if progress != ["PROVISIONAL {day}", "OPEN 1", "WAITING {oslo}"] {
     panic("{@name}: oslo's file for {day} was used: {progress}")
   }
 
@@ -211,18 +142,18 @@ fn Trial.expect_no_answer_from_oslo(self, day: Str, said: Str) {
 
 // Oslo's file is out of order on the first day, missing on the second, and good on the third.
 fn check_unusable_files() {
-  trial = start("unusable", 1, 3)
+  trial = Trial("unusable", size: 1, days: 3)
   for number in 1..=3 {
-    trial.write_counts("lima", day_of(number), "10 /a\n9 /x\n1 /t\n")
+    trial.write_counts(lima, day_of(number), "10 /a\n9 /x\n1 /t\n")
   }
 
-  trial.write_counts("oslo", day_of(1), "1 /u\n10 /b\n4 /x\n")
-  trial.write_counts("oslo", day_of(3), "10 /b\n4 /x\n1 /u\n")
+  trial.write_counts(oslo, day_of(1), "1 /u\n10 /b\n4 /x\n")
+  trial.write_counts(oslo, day_of(3), "10 /b\n4 /x\n1 /u\n")
   trial.run_jobs_in_turn(3)
-  said = trial.run_job("oslo")
+  said = trial.run_job(oslo)
   for number in 1..=2 { trial.expect_no_answer_from_oslo(day_of(number), said) }
   trial.expect_ranks(day_of(3), ["RANK 1 13 /x"])
-  trial.stop()
+  stop_server(trial.server)
 }
 
 // Names that a shell or awk might split, trim, expand or take for numbers.
@@ -245,7 +176,7 @@ const odd_names: List<Text> = [
 ]
 
 // Few names and close counts, so that sites overlap and totals tie.
-fn odd_log(edit rng: random.Rng, highest: Int) -> List<Entry> {
+fn odd_log(edit rng: random.Rng, highest: Int) -> Log {
   var names = copy odd_names
   rng.shuffle(edit names)
   names[..rng.below(names.size)].map(file => Entry { file, count: highest - rng.below(12) })
@@ -267,7 +198,7 @@ fn odd_text(edit rng: random.Rng, take entries: List<Entry>) -> Text {
 }
 
 fn check_drawn_files() {
-  trial = start("drawn-files", 3, 31)
+  trial = Trial("drawn-files", size: 3, days: 31)
   var rng = random.new(3)
   expected = List.filled_by(31, at => {
     highest = if at % 3 == 0 { 1_000_000_000_000_000 } else { 12 }
@@ -277,7 +208,7 @@ fn check_drawn_files() {
 
   trial.run_jobs_in_turn(3)
   for at, ranks in expected { trial.expect_ranks(day_of(at + 1), ranks) }
-  trial.stop()
+  stop_server(trial.server)
 }
 
 // None of these may be in a file whose other lines are `5 /f0`, `5 /f1` and so on.
@@ -320,41 +251,41 @@ fn check_drawn_faults() {
 
   files.push(concat(["1000000000000001 /x\n", good.join("")]))
   files.push(concat([good.join(""), "0 /x\n"]))
-  trial = start("drawn-faults", 1, files.size)
+  trial = Trial("drawn-faults", size: 1, days: files.size)
   for at, contents in files {
-    trial.write_counts("lima", day_of(at + 1), "9 /a\n6 /f7\n")
-    trial.write_counts("oslo", day_of(at + 1), contents)
+    trial.write_counts(lima, day_of(at + 1), "9 /a\n6 /f7\n")
+    trial.write_counts(oslo, day_of(at + 1), contents)
   }
 
-  _ = trial.run_job("lima")
-  said = trial.run_job("oslo")
+  _ = trial.run_job(lima)
+  said = trial.run_job(oslo)
   for at in 0..files.size {
     trial.expect_no_answer_from_oslo(day_of(at + 1), said)
-    trial.write_counts("oslo", day_of(at + 1), good.join(""))
+    trial.write_counts(oslo, day_of(at + 1), good.join(""))
   }
 
   trial.run_jobs_in_turn(3)
   for at in 0..files.size { trial.expect_ranks(day_of(at + 1), ["RANK 1 11 /f7"]) }
-  trial.stop()
+  stop_server(trial.server)
 }
 
 // Oslo's disk has room for the first KiB of a file, which is 64 whole lines of its second answer.
 fn check_full_disk() {
-  (trial, day) = (start("full-disk", 1, 1), day_of(1))
+  (trial, day) = (Trial("full-disk", size: 1, days: 1), day_of(1))
   tail = List.filled_by(100, at => Entry { file: "/{at.zero_pad(12)}", count: 9 })
-  logs: List<List<Entry>> = [
+  logs: List<Log> = [
     [Entry { file: "/a", count: 10 }, Entry { file: tail[99].file, count: 4 }],
     [Entry { file: "/b", count: 10 }] + tail,
   ]
   ranks = trial.write_day(day, logs, plain_text)
   for _ in 0..3 {
-    _ = trial.run_job("lima")
-    _ = trial.run_job("oslo", setup: "trap '' XFSZ; ulimit -f 1")
+    _ = trial.run_job(lima)
+    _ = trial.run_job(oslo, setup: "trap '' XFSZ; ulimit -f 1")
   }
 
   trial.run_jobs_in_turn(3)
   trial.expect_ranks(day, ranks)
-  trial.stop()
+  stop_server(trial.server)
 }
 
 fn main() {

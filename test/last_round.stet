@@ -1,5 +1,6 @@
 // Plays days whose round 3 needs a larger answer than the earlier rounds allow.
-import ./edges { Entry, Log, check_catch_up, check_day }
+import ./helpers/honest_sites { check_catch_up, check_day }
+import ./helpers/logs { Entry, Log }
 
 // Two sites each have `files` of their own with count 10, and the third has all of those with count
 // 1. So round 3 asks it about them all, though it's the one that has the winner.

@@ -1,40 +1,36 @@
 // Plays the most sites, the longest lists and the largest answers against the built server.
-import net
 import random
-import server/listener
-import ./edges {
-  Entry, Log, check_catch_up, check_day, day, in_order, read_line, read_list, server_port,
-  start_server, stop_server, token_of,
-}
+import ./helpers/built_server { start_server, stop_server, token_of }
+import ./helpers/calls { dial, read_list, usual_day }
+import ./helpers/honest_sites { check_catch_up, check_day }
+import ./helpers/logs { Entry, Log, in_order }
 
 // Calls as the only site, sends `head` and `lines` counts that come to `bytes` in all, and expects
 // this reply. Its question is round 2's, and it answers round 1 first if that's still open.
 fn send_long_answer(head: Str, lines: Int, bytes: Int, reply: Str) {
-  socket = net.connect("127.0.0.1", server_port())
-  var connection = listener.wrap_outgoing(socket.id(), 1m)
-  connection.send("SITE {token_of(0)} {day}\n")
-  var question = read_line(edit connection)
+  var call = dial("SITE {token_of(0)} {usual_day}\n", patience: 1m)
+  var question = call.read_line()
   if question == "LEADERS 1" {
-    connection.send("COUNTS 1 OF {lines + 1}\n1 /\n")
-    question = read_line(edit connection)
+    call.send("COUNTS 1 OF {lines + 1}\n1 /\n")
+    question = call.read_line()
   }
 
   if question != "ABOVE 0 SKIP 1" { panic("the site was told: {question}") }
-  connection.send(head)
+  call.send(head)
   var left = bytes - head.size
   for at in 0..lines {
     line_size = left / (lines - at)
-    connection.send("1 /{at.zero_pad(6).pad_end(line_size - 4, 'x')}\n")
+    call.send("1 /{at.zero_pad(6).pad_end(line_size - 4, 'x')}\n")
     left -= line_size
   }
 
-  heard = read_line(edit connection)
+  heard = call.read_line()
   if heard != reply { panic("an answer of {bytes} bytes got: {heard}") }
 }
 
 fn check_answer_limit() {
   (limit, lines) = (256 << 20, 140_000)
-  server = start_server("answer-limit", 1, 1)
+  server = start_server("answer-limit", site_count: 1, size: 1, round_timeout: 5m)
   head = "COUNTS {lines} OF {lines + 1}\n"
   send_long_answer(head, lines, limit + 1, "ERR too_large")
 
@@ -45,9 +41,9 @@ fn check_answer_limit() {
   send_long_answer("COUNTS 2000001 OF 2000002\n", 10_000, 16 << 20, "ERR too_large")
 
   // No refusal added anything, and the site can still give an answer that just fits.
-  send_long_answer(head, lines, limit, "FINAL {day}")
+  send_long_answer(head, lines, limit, "FINAL {usual_day}")
   round_2 = "ROUND 2 SITES 1 COUNTS {lines} BYTES {limit + "ABOVE 0 SKIP 1\n".size}"
-  if not read_list(server_port()).has(round_2) { panic("the list doesn't say: {round_2}") }
+  if not read_list(usual_day).has(round_2) { panic("the list doesn't say: {round_2}") }
   stop_server(server)
 }
 
