@@ -5,10 +5,9 @@ import time
 import server/scenarios {
   checkpoint, close, kill, power_loss, send_sigterm, set_disk_fault, start, stored_rows, wait,
 }
-import ./model
 import ./scenes {
-  call, day, listen_flag, read_list, reader_token, receive, send, send_last, sites, token_of,
-  with_server,
+  Setup, answer_all, call, catch_up, day, owed, progress, read_list, reader_token, receive, reset,
+  restart, send, send_last, sites, token_of, with_server,
 }
 import ./site { Count, Counts }
 
@@ -53,10 +52,6 @@ fn with_provisional_day(scenario: fn()) {
   })
 }
 
-fn owed(site: Str) -> Text { send_last("owed", "OWED {token_of(site)}\n") }
-
-fn progress(date: Str) -> Text { send_last("reader", "PROGRESS {reader_token} {date}\n") }
-
 fn expect_open(round: Int, waiting: [Text]) {
   lines = waiting.map(site => "WAITING {site}\n").join("")
   expect progress(day) == "PROVISIONAL {day}\nOPEN {round}\n{lines}END\n"
@@ -64,9 +59,6 @@ fn expect_open(round: Int, waiting: [Text]) {
     expect owed(site) == if waiting.has(site) { "DAY {day}\nEND\n" } else { "END\n" }
   }
 }
-
-// The connection is named for the site.
-fn catch_up(site: Str) -> Text { send(site, "CATCHUP {token_of(site)} {day}\n") }
 
 // For a call that has no question to get.
 fn catch_up_in_vain(site: Str, date: Str) -> Text {
@@ -289,18 +281,6 @@ test "a shutdown doesn't wait for an answer" {
 
 // ## Restarts
 
-fn restart(size: Int, names: [Text]) {
-  kill()
-  site_tokens = names.map(name => "{name}:{token_of(name)}").join(",")
-  start([
-    listen_flag,
-    "--top={size}",
-    "--call-window=30s",
-    "--round-timeout=10s",
-    "SITE_TOKENS={site_tokens}",
-  ])
-}
-
 fn count_saved_rows() -> Int {
   ["terms", "heads", "pieces"].sum(table_name => stored_rows("answers.{table_name}").size)
 }
@@ -324,7 +304,7 @@ test "after a crash, a catch-up goes on where it was" {
 test "after a restart, an answer is still checked against the site's earlier ones" {
   with_provisional_day(() => {
     play_calls(1, 2)
-    restart(2, sites)
+    restart(kill, Setup {})
     expect catch_up("oslo") == "ABOVE 41 SKIP 2\n"
     expect send_last("oslo", "COUNTS 1 OF 9\n65 /app.css\n") == "ERR untrue changed\n"
     play_calls(3, 4)
@@ -344,7 +324,7 @@ test "a crash between the last answer and the list needs no further call" {
 test "a catch-up whose list still can't be saved after a restart stays in its last round" {
   with_provisional_day(() => {
     save_all_but_the_list()
-    restart(2, sites)
+    restart(kill, Setup {})
     expect_open(3, [])
     set_disk_fault(:ok)
     wait(1m)
@@ -381,7 +361,7 @@ test "whatever fails, an answer that the site was told of is kept, and none coun
 test "another size starts a catch-up again" {
   with_provisional_day(() => {
     play_calls(1, 2)
-    restart(1, sites)
+    restart(kill, Setup { top: 1 })
     expect_open(1, ["lima", "oslo"])
     expect catch_up("oslo") == "LEADERS 1\n"
     expect send_last("oslo", "COUNTS 1 OF 4\n84 /map.js\n") == "WAIT {day}\n"
@@ -398,8 +378,8 @@ test "another size starts a catch-up again" {
 test "changing the settings back doesn't bring the old answers back" {
   with_provisional_day(() => {
     play_calls(1, 2)
-    if each(false, true) { restart(1, sites) } else { restart(2, ["lima", "oslo", "perth"]) }
-    restart(2, sites)
+    restart(kill, each(Setup { top: 1 }, Setup { site_names: ["lima", "oslo", "perth"] }))
+    restart(kill, Setup {})
     expect count_saved_rows() == 0
     play_calls(1, 4)
   })
@@ -408,7 +388,7 @@ test "changing the settings back doesn't bring the old answers back" {
 test "a new site starts a catch-up again, and is waited for in byte order" {
   with_provisional_day(() => {
     play_calls(1, 2)
-    restart(2, ["oslo", "Perth"])
+    restart(kill, Setup { site_names: ["oslo", "Perth"] })
     expect progress(day)
       == "PROVISIONAL {day}\nOPEN 1\nWAITING Perth\nWAITING lima\nWAITING oslo\nEND\n"
   })
@@ -417,12 +397,12 @@ test "a new site starts a catch-up again, and is waited for in byte order" {
 test "a removed site is still waited for, and keeps its answers" {
   with_provisional_day(() => {
     play_call(1)
-    restart(2, ["lima"])
+    restart(kill, Setup { site_names: ["lima"] })
     play_call(2)
     expect progress(day) == "PROVISIONAL {day}\nOPEN 2\nWAITING oslo\nEND\n"
-    restart(2, ["oslo"])
+    restart(kill, Setup { site_names: ["oslo"] })
     play_call(3)
-    restart(2, ["lima"])
+    restart(kill, Setup { site_names: ["lima"] })
     play_call(4)
   })
 }
@@ -431,7 +411,7 @@ test "a full disk doesn't keep the server from starting with another size" {
   with_provisional_day(() => {
     play_calls(1, 2)
     set_disk_fault(:full)
-    restart(1, sites)
+    restart(kill, Setup { top: 1 })
 
     // No question is asked until the old answers are gone.
     expect_open(1, [])
@@ -507,7 +487,7 @@ test "when a run and a catch-up end together, one settles the day and every site
 
     list = read_list()
     expect list == final_list or list[..2] == ["FINAL {day}", "THRESHOLD 0"]
-    restart(2, sites)
+    restart(kill, Setup {})
     expect read_list() == list and count_saved_rows() == 0
   })
 }
@@ -520,7 +500,7 @@ test "a better provisional list doesn't disturb a catch-up" {
     expect read_list().has("SILENT lima")
     make_provisional(day)
     expect not read_list().has("SILENT lima")
-    if each(false, true) { restart(2, sites) }
+    if each(false, true) { restart(kill, Setup {}) }
     play_calls(3, 4)
   })
 }
@@ -533,8 +513,6 @@ const oslo_first = "COUNTS 2 OF 4\n9 /x\n8 /y\n"
 const lima_second = "COUNTS 0 OF 3\n"
 const oslo_second = "COUNTS 1 OF 4\n7 /z\n"
 
-fn reset(site: Str, date: Str) -> Text { send_last("reset", "RESET {token_of(site)} {date}\n") }
-
 fn answer_first(site: Str, answer: Str) -> Text {
   expect catch_up(site) == "LEADERS 2\n"
   send(site, answer)
@@ -544,14 +522,7 @@ fn answer_first(site: Str, answer: Str) -> Text {
 fn finish_with(at_oslo: [(Text, Count)]) {
   full: List<Counts> = [Map.of_pairs([("/p", 10), ("/x", 5), ("/q", 4)]), Map.of_pairs(at_oslo)]
   for _ in 1..=3 {
-    for at, site in sites {
-      var message = catch_up(site)
-      while not message.ends_with(" {day}\n") {
-        message = send(site, model.answer_text(full[at], model.files_to_send(full[at], message)))
-      }
-
-      close(site)
-    }
+    for at, site in sites { _ = answer_all("CATCHUP", site, day, full[at]) }
   }
 }
 

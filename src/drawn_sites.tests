@@ -5,14 +5,13 @@ import tasks
 import server/scenarios {
   becomes_true, checkpoint, close, power_loss, start, wait, write_bytes, write_bytes_until,
 }
-import ./main
 import ./model { number }
 import ./ranking { Entry }
+import ./scenes { Setup, day, owed, progress, read_list, reset, token_of, with_server }
 import ./site { Counts }
 
 with scenarios
 
-const day = "2020-01-06"
 const site_names: List<Text> = ["cairo", "lima", "oslo", "perth"]
 
 // What a site does with one question.
@@ -67,7 +66,7 @@ fn Edge.send(edit self, text: Str) {
 fn Edge.call(edit self) {
   @calls_made += 1
   (@connection, @unread) = ("{@name}-{@calls_made}", "")
-  @send("{@request} token-of-the-site-{@name} {day}\n")
+  @send("{@request} {token_of(@name)} {day}\n")
 }
 
 fn Edge.hang_up(edit self) {
@@ -112,7 +111,7 @@ fn Edge.answer_twice(edit self, question: Str, answer: Str) {
   first = @line()
   @call_for(question)
   lines = [first, @line()]
-  replies = tasks.map(lines, line => write_bytes(line, answer, 1s).bytes().utf8_lossy())
+  replies = tasks.map(lines, line => scenes.send(line, answer))
   expect replies.count(reply => reply == "ERR late\n") == 1
   kept = if replies[0] == "ERR late\n" { 1 } else { 0 }
   close(lines[1 - kept])
@@ -270,14 +269,6 @@ fn expected_list(edges: [Edge], size: Size) -> List<Text> {
 
 fn count_silent(list: [Text]) -> Int { list.count(line => line.starts_with("SILENT ")) }
 
-fn read_list() -> List<Text> { ask("TOP token-of-the-reader {day}\n") }
-
-fn ask(request: Str) -> List<Text> {
-  reply = write_bytes("reader", request, 1s)
-  close("reader")
-  reply.bytes().utf8_lossy().lines().map(line => copy line)
-}
-
 // Up to two runs in which sites may be silent, and then one in which they all answer.
 fn play_day(edit edges: List<Edge>, size: Size) {
   var published = List<Text>()
@@ -302,16 +293,8 @@ fn play_day(edit edges: List<Edge>, size: Size) {
 fn with_drawn_sites(size: Size, scenario: fn(edit List<Edge>)) {
   full = model.draw_sites()
   var edges = List.filled_by(full.size, at => Edge { name: site_names[at], full: full[at] })
-  site_tokens = edges.map(edge => "{edge.name}:token-of-the-site-{edge.name}").join(",")
-  settings = [
-    "--listen=127.0.0.1:8090",
-    "--top={size}",
-    "--call-window=30s",
-    "--round-timeout=10s",
-    "SITE_TOKENS={site_tokens}",
-    "READER_TOKENS=team:token-of-the-reader",
-  ]
-  scenarios.run(main.main, settings: settings, () => scenario(edit edges))
+  setup = Setup { top: size, site_names: site_names[..edges.size] }
+  with_server(setup, () => scenario(edit edges))
 }
 
 type ShortList = Int where 1 <= it <= 4
@@ -349,8 +332,8 @@ fn Edge.catch_up(edit self, habits: [Habit]) -> Bool {
 
 // One site calls, and then the power may fail. Returns whether the day is final.
 fn take_turn(edit edge: Edge, habits: [Habit]) -> Bool {
-  is_owed = ask("OWED token-of-the-site-{edge.name}\n").has("DAY {day}")
-  expect ask("PROGRESS token-of-the-reader {day}\n").has("WAITING {edge.name}") == is_owed
+  is_owed = owed(edge.name).lines().has("DAY {day}")
+  expect progress(day).lines().has("WAITING {edge.name}") == is_owed
   expect edge.catch_up(habits) == is_owed
   if Sim.below(4) == 0 {
     power_loss()
@@ -377,7 +360,8 @@ fn play_catch_up(edit edges: List<Edge>) {
   panic("the day is still provisional")
 }
 
-fn make_provisional(edit edges: List<Edge>) {
+// A run in which every site is silent leaves the day provisional.
+fn begin_catch_up(edit edges: List<Edge>) {
   edges[0].call()
   wait(31s)
   edges[0].hang_up()
@@ -386,7 +370,7 @@ fn make_provisional(edit edges: List<Edge>) {
 
 test "drawn sites that are never connected at once get the exact list" (size: ShortList) {
   with_drawn_sites(size, (edit edges) => {
-    make_provisional(edit edges)
+    begin_catch_up(edit edges)
     play_catch_up(edit edges)
 
     // This also checks that no site had to answer twice in a round.
@@ -407,12 +391,12 @@ fn Edge.wait_with_question(edit self) -> Text? {
 
 // One site's counts change and it says so, while the sites are on the line with their questions.
 fn change_counts(edit edges: List<Edge>, changed: Int) {
-  (provisional, progress) = (read_list(), ask("PROGRESS token-of-the-reader {day}\n"))
+  (provisional, before) = (read_list(), progress(day))
   var questions = List<Text?>()
   for edit edge in edges { questions.push(edge.wait_with_question()) }
 
   starts_again = not edges[changed].exchanges.is_empty()
-  expect ask("RESET token-of-the-site-{edges[changed].name} {day}\n") == ["RESET {day}"]
+  expect reset(edges[changed].name, day) == "RESET {day}\n"
   for at, question in questions {
     edit edge = edges[at]
     if starts_again { edge.exchanges = [] }
@@ -426,10 +410,9 @@ fn change_counts(edit edges: List<Edge>, changed: Int) {
   }
 
   edges[changed].full = model.draw_sites()[0]
-  waiting: List<Text> = edges.map(edge => "WAITING {edge.name}")
-  from_nothing: List<Text> = ["PROVISIONAL {day}", "OPEN 1"] + waiting + ["END"]
-  expect ask("PROGRESS token-of-the-reader {day}\n")
-    == if starts_again { from_nothing } else { progress }
+  waiting = edges.map(edge => "WAITING {edge.name}\n").join("")
+  from_nothing = "PROVISIONAL {day}\nOPEN 1\n{waiting}END\n"
+  expect progress(day) == if starts_again { from_nothing } else { before }
   expect read_list() == provisional
 }
 
@@ -447,7 +430,7 @@ fn play_with_changes(edit edges: List<Edge>) {
 
 test "whenever sites take their answers back, only the later ones count" (size: ShortList) {
   with_drawn_sites(size, (edit edges) => {
-    make_provisional(edit edges)
+    begin_catch_up(edit edges)
     play_with_changes(edit edges)
     expect read_list() == expected_list(edges, size)
   })

@@ -9,8 +9,8 @@ import server/scenarios {
 }
 import ./model
 import ./scenes {
-  call, day, listen_flag, read_list, reader_token, receive, send, send_last, sites, token_of,
-  with_server,
+  Setup, call, day, listen_flag, read_list, reader_token, receive, restart, send, send_last, sites,
+  token_of, with_server,
 }
 
 with scenarios
@@ -342,12 +342,6 @@ test "a run that hears from no more sites leaves the provisional list as it was"
 
 // ## Changing the sites
 
-fn restart_with(names: [Text]) {
-  send_sigterm()
-  site_tokens = names.map(name => "{name}:{token_of(name)}").join(",")
-  start([listen_flag, "--call-window=2s", "SITE_TOKENS={site_tokens}"])
-}
-
 // The site has just one file, so round 1 is all that it's asked.
 fn report(site: Str, count: Int) {
   _ = send(site, "SITE {token_of(site)} {day}\nCOUNTS 1 OF 1\n{count} /a\n")
@@ -359,7 +353,7 @@ test "removing a site doesn't make a provisional list final without its counts" 
   with_server(() => {
     report("lima", 100)
     wait(30s)
-    restart_with([kept])
+    restart(send_sigterm, Setup { top: 10, site_names: [kept], call_window: 2s })
     report(kept, count)
     wait(2s)
     expect read_list()[..3] == ["PROVISIONAL {day}", "SILENT oslo", "RANK 1 100 /a"]
@@ -381,7 +375,7 @@ test "however the sites change, a list counts or names each one that it had" (re
     for _ in 0..restarts {
       listed = some_of(bits.keys())
       callers = some_of(listed)
-      restart_with(listed)
+      restart(send_sigterm, Setup { top: 10, site_names: listed, call_window: 2s })
       _ = tasks.map(callers, name => report(name, bits[name]))
       wait(2s)
 
@@ -415,8 +409,7 @@ test "a final list outlasts a change of sites and size" {
     play_round_1()
     play_round_2()
     play_round_3()
-    send_sigterm()
-    start([listen_flag, "--top=1", "SITE_TOKENS=perth:{token_of("perth")}"])
+    restart(send_sigterm, Setup { top: 1, site_names: ["perth"] })
     expect call("perth") == "FINAL {day}\n"
     expect read_list() == final_list
   })

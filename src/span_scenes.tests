@@ -1,9 +1,8 @@
 // These tests ask the real main for spans, on a simulated network, disk and clock.
 import tasks
 import time
-import server/scenarios { close, count_writes_containing, power_loss, send_sigterm, start, wait }
-import ./model
-import ./scenes { listen_flag, reader_token, send, send_last, token_of, with_server }
+import server/scenarios { count_writes_containing, power_loss, send_sigterm, start, wait }
+import ./scenes { Setup, answer_all, reader_token, restart, send_last, token_of, top, with_server }
 import ./site { Count, Counts }
 
 with scenarios
@@ -33,27 +32,14 @@ fn counts_at(site: Str, day: Str) -> Counts {
   Map.of_pairs(if site == "lima" { lima } else { oslo })
 }
 
-// Calls by SITE or CATCHUP, answers each question, and returns the word that the call ends with.
+// Returns the word that the call ends with.
 fn play(request: Str, site: Str, day: Str) -> Text {
-  counts = counts_at(site, day)
-  var heard = send(site, "{request} {token_of(site)} {day}\n")
-  while not heard.ends_with(" {day}\n") {
-    if heard.is_empty() {
-      heard = send(site, "")
-    } else {
-      heard = send(site, model.answer_text(counts, model.files_to_send(counts, heard)))
-    }
-  }
-
-  close(site)
-  heard.cut(' ').0
+  answer_all(request, site, day, counts_at(site, day))
 }
 
 // These days are final, and 2025-01-09 is provisional.
 fn with_final_days(days: [Str], scenario: fn()) {
-  with_server(() => {
-    send_sigterm()
-    start([listen_flag, "--top=3", "--call-window=3s"])
+  with_server(Setup { top: 3, call_window: 3s }, () => {
     for day in days {
       expect tasks.map(scenes.sites, site => play("SITE", site, day)) == ["FINAL", "FINAL"]
     }
@@ -70,10 +56,6 @@ fn with_four_days(scenario: fn()) {
 fn catch_up_last_day() {
   expect play("CATCHUP", "lima", "2025-01-09") == "WAIT"
   expect play("CATCHUP", "oslo", "2025-01-09") == "FINAL"
-}
-
-fn top(words: Str) -> List<Text> {
-  send_last("reader", "TOP {reader_token} {words}\n").lines().map(line => copy line)
 }
 
 test "a span of final days has the sums of their lists" {
@@ -154,8 +136,7 @@ test "readers who ask while a day becomes final get its old list or its new one"
 test "a span of final days isn't final if --top cut off a file that belongs in it" {
   with_four_days(() => {
     // A new --top says nothing about the lists that are already saved.
-    send_sigterm()
-    start([listen_flag, "--top={each(1, 3, 10)}"])
+    restart(send_sigterm, Setup { top: each(1, 3, 10) })
 
     // /logo.png should be fourth.
     expect top("2025-01-06 2025-01-07 4") == [
