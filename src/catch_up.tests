@@ -5,49 +5,33 @@ import time
 import server/scenarios {
   checkpoint, close, kill, power_loss, send_sigterm, set_disk_fault, start, stored_rows, wait,
 }
+import ./example {
+  final_list, lima_above, lima_counts, lima_files, lima_leaders, oslo_above, oslo_counts,
+  oslo_leaders,
+}
 import ./scenes {
   Setup, answer_all, call, catch_up, day, owed, progress, read_list, reader_token, receive, reset,
   restart, send, send_last, sites, token_of, with_server,
 }
-import ./site { Count, Counts }
+import ./site { Counts }
 
 with scenarios
-
-// lima has 90 /intro.mp4, 60 /logo.png, 55 /app.css, 38 /map.js and 1 /a.txt.
-// oslo has 84 /map.js, 70 /intro.mp4, 65 /app.css and 1 /b.txt.
-const lima_leaders = "COUNTS 2 OF 5\n90 /intro.mp4\n60 /logo.png\n"
-const oslo_leaders = "COUNTS 2 OF 4\n84 /map.js\n70 /intro.mp4\n"
-const lima_above = "COUNTS 1 OF 5\n55 /app.css\n"
-const oslo_above = "COUNTS 1 OF 4\n65 /app.css\n"
-const lima_files = "COUNTS 1 OF 5\n38 /map.js\n"
-
-const final_list: List<Text> = [
-  "FINAL {day}",
-  "RANK 1 160 /intro.mp4",
-  "RANK 2 122 /map.js",
-  "THRESHOLD 41",
-  "ROUND 1 SITES 2 COUNTS 4 BYTES 100",
-  "ROUND 2 SITES 2 COUNTS 2 BYTES 84",
-  "ROUND 3 SITES 1 COUNTS 1 BYTES 41",
-  "NEEDED 7 OF 9",
-  "END",
-]
 
 // Only lima calls. It's left on the line, on the connection "held".
 fn run_without_oslo(date: Str) {
   expect send("held", "SITE {token_of("lima")} {date}\n{lima_leaders}") == "LEADERS 2\n"
   wait(30s)
-  expect send("held", "COUNTS 0 OF 5\n") == "ABOVE 59 SKIP 2\nPROVISIONAL {date}\n"
+  expect send("held", "COUNTS 0 OF 1000\n") == "ABOVE 59 SKIP 2\nPROVISIONAL {date}\n"
 }
 
-fn make_provisional(date: Str) {
+fn leave_provisional(date: Str) {
   run_without_oslo(date)
   close("held")
 }
 
 fn with_provisional_day(scenario: fn()) {
   with_server(() => {
-    make_provisional(day)
+    leave_provisional(day)
     scenario()
   })
 }
@@ -65,23 +49,25 @@ fn catch_up_in_vain(site: Str, date: Str) -> Text {
   send_last("extra", "CATCHUP {token_of(site)} {date}\n")
 }
 
-// Plays one of the four calls that finish the day.
-fn play_call(number: Int) {
-  match number {
-    1 => {
+// The example's catch-up takes these four calls, in this order.
+type Turn = oslo_round_1 | lima_rounds_1_and_2 | oslo_round_2 | lima_round_3
+
+fn play(turn: Turn) {
+  match turn {
+    :oslo_round_1 => {
       expect catch_up("oslo") == "LEADERS 2\n"
       expect send_last("oslo", oslo_leaders) == "WAIT {day}\n"
     }
-    2 => {
+    :lima_rounds_1_and_2 => {
       expect catch_up("lima") == "LEADERS 2\n"
       expect send("lima", lima_leaders) == "ABOVE 41 SKIP 2\n"
       expect send_last("lima", lima_above) == "WAIT {day}\n"
     }
-    3 => {
+    :oslo_round_2 => {
       expect catch_up("oslo") == "ABOVE 41 SKIP 2\n"
       expect send_last("oslo", oslo_above) == "WAIT {day}\n"
     }
-    else => {
+    :lima_round_3 => {
       expect catch_up("lima") == "FILES 1\n/map.js\n"
       expect send_last("lima", lima_files) == "FINAL {day}\n"
       expect read_list() == final_list
@@ -89,8 +75,12 @@ fn play_call(number: Int) {
   }
 }
 
-fn play_calls(first: Int, last: Int) {
-  for number in first..=last { play_call(number) }
+fn play_all_before(next: Turn) {
+  for turn in Turn.all[..Int(next)] { play(turn) }
+}
+
+fn finish_from(next: Turn) {
+  for turn in Turn.all[Int(next)..] { play(turn) }
 }
 
 // ## One at a time
@@ -98,17 +88,17 @@ fn play_calls(first: Int, last: Int) {
 test "sites that call one at a time finish the day, and each step shows who is waited for" {
   with_provisional_day(() => {
     provisional = read_list()
-    play_call(1)
+    play(:oslo_round_1)
     expect_open(1, ["lima"])
     expect catch_up_in_vain("oslo", day) == "WAIT {day}\n"
     expect_open(1, ["lima"])
-    play_call(2)
+    play(:lima_rounds_1_and_2)
     expect_open(2, ["oslo"])
-    play_call(3)
+    play(:oslo_round_2)
     expect_open(3, ["lima"])
     expect read_list() == provisional
 
-    play_call(4)
+    play(:lima_round_3)
     expect progress(day) == "FINAL {day}\nEND\n"
     for site in sites {
       expect owed(site) == "END\n" and catch_up_in_vain(site, day) == "FINAL {day}\n"
@@ -118,9 +108,9 @@ test "sites that call one at a time finish the day, and each step shows who is w
 
 test "a catch-up starts no run for a day with no list, or one that hasn't ended" {
   with_provisional_day(() => {
-    expect catch_up_in_vain("oslo", "2020-01-05") == "NONE 2020-01-05\n"
+    expect catch_up_in_vain("oslo", "2025-01-05") == "NONE 2025-01-05\n"
     wait(1m)
-    expect progress("2020-01-05") == "NONE 2020-01-05\nEND\n"
+    expect progress("2025-01-05") == "NONE 2025-01-05\nEND\n"
     expect catch_up_in_vain("oslo", "{time.date(Clock.now())}") == "ERR early\n"
   })
 }
@@ -133,10 +123,10 @@ test "a catch-up starts from nothing, so it also waits for a site that answered 
 
 test "a site is told the days that it owes, oldest first" {
   with_provisional_day(() => {
-    make_provisional("2020-01-04")
-    expect owed("oslo") == "DAY 2020-01-04\nDAY {day}\nEND\n"
-    make_provisional("1969-12-31")
-    expect owed("oslo") == "DAY 1969-12-31\nDAY 2020-01-04\nDAY {day}\nEND\n"
+    leave_provisional("2025-01-04")
+    expect owed("oslo") == "DAY 2025-01-04\nDAY {day}\nEND\n"
+    leave_provisional("1969-12-31")
+    expect owed("oslo") == "DAY 1969-12-31\nDAY 2025-01-04\nDAY {day}\nEND\n"
   })
 }
 
@@ -172,22 +162,22 @@ test "a question stays open after a late answer, a refused one or a broken conne
     expect send_last("oslo", "") == "ERR late\n"
 
     expect catch_up("oslo") == "LEADERS 2\n"
-    expect send_last("oslo", "COUNTS 1 OF 4\n84 /map.js\n") == "ERR untrue miscount\n"
+    expect send_last("oslo", "COUNTS 1 OF 1000\n84 /map.js\n") == "ERR untrue miscount\n"
     expect catch_up("oslo") == "LEADERS 2\n"
-    expect send_last("oslo", "COUNTS 2000001 OF 4\n") == "ERR too_large\n"
+    expect send_last("oslo", "COUNTS 2000001 OF 1000\n") == "ERR too_large\n"
     expect catch_up("oslo") == "LEADERS 2\n"
-    expect send("oslo", "COUNTS 2 OF 4\n99 /wrong\n") == ""
+    expect send("oslo", "COUNTS 2 OF 1000\n99 /wrong\n") == ""
     close("oslo")
 
     expect_open(1, ["lima", "oslo"])
-    play_calls(1, 4)
+    finish_from(:oslo_round_1)
   })
 }
 
 test "sending an answer bit by bit doesn't put off its deadline" {
   with_provisional_day(() => {
     expect catch_up("oslo") == "LEADERS 2\n"
-    for piece in ["COUNTS 2 OF 4\n", "84 /map.js\n", "70 /in"] {
+    for piece in ["COUNTS 2 OF 1000\n", "84 /map.js\n", "70 /in"] {
       expect send("oslo", piece) == ""
       wait(2.5s)
     }
@@ -198,23 +188,23 @@ test "sending an answer bit by bit doesn't put off its deadline" {
 
 test "each question has the whole time limit, and a round has none" {
   with_provisional_day(() => {
-    play_call(1)
+    play(:oslo_round_1)
     wait(48h)
     expect catch_up("lima") == "LEADERS 2\n"
     wait(9s)
     expect send("lima", lima_leaders) == "ABOVE 41 SKIP 2\n"
     wait(9s)
     expect send_last("lima", lima_above) == "WAIT {day}\n"
-    play_calls(3, 4)
+    finish_from(:oslo_round_2)
   })
 }
 
 test "a connection is told at once when another has answered its question" {
   with_provisional_day(() => {
     expect send("twin", "CATCHUP {token_of("oslo")} {day}\n") == "LEADERS 2\n"
-    play_call(1)
+    play(:oslo_round_1)
     expect send_last("twin", "") == "ERR late\n"
-    play_calls(2, 4)
+    finish_from(:lima_rounds_1_and_2)
   })
 }
 
@@ -244,13 +234,13 @@ test "an answer that can't be saved gets ERR down, and its question stays open" 
     expect send_last("oslo", oslo_leaders) == "ERR down\n"
     expect_open(1, ["lima", "oslo"])
     set_disk_fault(:ok)
-    play_calls(1, 4)
+    finish_from(:oslo_round_1)
   })
 }
 
 // The disk fills up between the last answer and the list.
 fn save_all_but_the_list() {
-  play_calls(1, 3)
+  play_all_before(:lima_round_3)
   expect catch_up("lima") == "FILES 1\n/map.js\n"
   set_disk_fault(:slow(2s))
   expect send("lima", lima_files) == ""
@@ -289,12 +279,13 @@ test "after a crash, a catch-up goes on where it was" {
   loses_power = each(false, true)
   with_provisional_day(() => {
     waiting: List<List<Text>> = [["lima"], ["oslo"], ["lima"]]
-    for number in 1..=4 {
-      play_call(number)
+    for at, turn in Turn.all {
+      play(turn)
       if loses_power { power_loss() } else { kill() }
       start([])
-      expect (count_saved_rows() > 0) == (number < 4)
-      if number < 4 { expect_open(number, waiting[number - 1]) }
+      is_open = turn is not :lima_round_3
+      expect (count_saved_rows() > 0) == is_open
+      if is_open { expect_open(at + 1, waiting[at]) }
     }
 
     expect read_list() == final_list
@@ -303,11 +294,11 @@ test "after a crash, a catch-up goes on where it was" {
 
 test "after a restart, an answer is still checked against the site's earlier ones" {
   with_provisional_day(() => {
-    play_calls(1, 2)
+    play_all_before(:oslo_round_2)
     restart(kill, Setup {})
     expect catch_up("oslo") == "ABOVE 41 SKIP 2\n"
     expect send_last("oslo", "COUNTS 1 OF 9\n65 /app.css\n") == "ERR untrue changed\n"
-    play_calls(3, 4)
+    finish_from(:oslo_round_2)
   })
 }
 
@@ -334,7 +325,7 @@ test "a catch-up whose list still can't be saved after a restart stays in its la
 
 test "whatever fails, an answer that the site was told of is kept, and none counts twice" {
   with_provisional_day(() => {
-    play_call(1)
+    play(:oslo_round_1)
     request = "CATCHUP {token_of("lima")} {day}\n"
     reply = simulate(() => send("lima", request + lima_leaders + lima_above))
     close("lima")
@@ -354,40 +345,40 @@ test "whatever fails, an answer that the site was told of is kept, and none coun
 
     expect question == "WAIT {day}\n"
     close("lima")
-    play_calls(3, 4)
+    finish_from(:oslo_round_2)
   })
 }
 
 test "another size starts a catch-up again" {
   with_provisional_day(() => {
-    play_calls(1, 2)
+    play_all_before(:oslo_round_2)
     restart(kill, Setup { top: 1 })
     expect_open(1, ["lima", "oslo"])
     expect catch_up("oslo") == "LEADERS 1\n"
-    expect send_last("oslo", "COUNTS 1 OF 4\n84 /map.js\n") == "WAIT {day}\n"
+    expect send_last("oslo", "COUNTS 1 OF 1000\n84 /map.js\n") == "WAIT {day}\n"
     expect catch_up("lima") == "LEADERS 1\n"
-    expect send("lima", "COUNTS 1 OF 5\n90 /intro.mp4\n") == "ABOVE 44 SKIP 1\n"
-    expect send_last("lima", "COUNTS 2 OF 5\n60 /logo.png\n55 /app.css\n") == "WAIT {day}\n"
+    expect send("lima", "COUNTS 1 OF 1000\n90 /intro.mp4\n") == "ABOVE 44 SKIP 1\n"
+    expect send_last("lima", "COUNTS 2 OF 1000\n60 /logo.png\n55 /app.css\n") == "WAIT {day}\n"
     expect catch_up("oslo") == "ABOVE 44 SKIP 1\n"
-    expect send_last("oslo", "COUNTS 2 OF 4\n70 /intro.mp4\n65 /app.css\n") == "FINAL {day}\n"
+    expect send_last("oslo", "COUNTS 2 OF 1000\n70 /intro.mp4\n65 /app.css\n") == "FINAL {day}\n"
     list = read_list()
-    expect list[1..3] == ["RANK 1 160 /intro.mp4", "THRESHOLD 44"] and list.has("NEEDED 6 OF 9")
+    expect list[1..3] == ["RANK 1 160 /intro.mp4", "THRESHOLD 44"] and list.has("NEEDED 6 OF 2000")
   })
 }
 
 test "changing the settings back doesn't bring the old answers back" {
   with_provisional_day(() => {
-    play_calls(1, 2)
+    play_all_before(:oslo_round_2)
     restart(kill, each(Setup { top: 1 }, Setup { site_names: ["lima", "oslo", "perth"] }))
     restart(kill, Setup {})
     expect count_saved_rows() == 0
-    play_calls(1, 4)
+    finish_from(:oslo_round_1)
   })
 }
 
 test "a new site starts a catch-up again, and is waited for in byte order" {
   with_provisional_day(() => {
-    play_calls(1, 2)
+    play_all_before(:oslo_round_2)
     restart(kill, Setup { site_names: ["oslo", "Perth"] })
     expect progress(day)
       == "PROVISIONAL {day}\nOPEN 1\nWAITING Perth\nWAITING lima\nWAITING oslo\nEND\n"
@@ -396,20 +387,20 @@ test "a new site starts a catch-up again, and is waited for in byte order" {
 
 test "a removed site is still waited for, and keeps its answers" {
   with_provisional_day(() => {
-    play_call(1)
+    play(:oslo_round_1)
     restart(kill, Setup { site_names: ["lima"] })
-    play_call(2)
+    play(:lima_rounds_1_and_2)
     expect progress(day) == "PROVISIONAL {day}\nOPEN 2\nWAITING oslo\nEND\n"
     restart(kill, Setup { site_names: ["oslo"] })
-    play_call(3)
+    play(:oslo_round_2)
     restart(kill, Setup { site_names: ["lima"] })
-    play_call(4)
+    play(:lima_round_3)
   })
 }
 
 test "a full disk doesn't keep the server from starting with another size" {
   with_provisional_day(() => {
-    play_calls(1, 2)
+    play_all_before(:oslo_round_2)
     set_disk_fault(:full)
     restart(kill, Setup { top: 1 })
 
@@ -428,18 +419,18 @@ test "a full disk doesn't keep the server from starting with another size" {
 test "a site that stayed on its SITE call hears only that the day is final" {
   with_server(() => {
     run_without_oslo(day)
-    play_calls(1, 3)
+    play_all_before(:lima_round_3)
     expect receive("held") == ""
-    play_call(4)
+    play(:lima_round_3)
     expect send_last("held", "") == "FINAL {day}\n"
   })
 }
 
 test "a run shares no answers with the catch-up, and settles the day if it ends first" {
   with_provisional_day(() => {
-    play_calls(1, 2)
+    play_all_before(:oslo_round_2)
     expect send("midway", "CATCHUP {token_of("oslo")} {day}\n") == "ABOVE 41 SKIP 2\n"
-    expect send("midway", each("", "COUNTS 1 OF 4\n65 /ap")) == ""
+    expect send("midway", each("", "COUNTS 1 OF 1000\n65 /ap")) == ""
 
     for site in sites { expect call(site) == "LEADERS 2\n" }
     expect send("lima", lima_leaders + lima_above + lima_files) == ""
@@ -455,13 +446,13 @@ test "a run shares no answers with the catch-up, and settles the day if it ends 
 
 test "a catch-up that ends first ends the run, which no longer counts toward its starter's four" {
   with_provisional_day(() => {
-    play_calls(1, 3)
+    play_all_before(:lima_round_3)
     expect send("held", "SITE {token_of("oslo")} {day}\n") == "LEADERS 2\n"
     expect send("held", each("", "COUNTS 1 OF 1\n5", "COUNTS 1 OF 1\n500 /other\n")) == ""
-    play_call(4)
+    play(:lima_round_3)
     expect send_last("held", "") == "FINAL {day}\n"
     for number in 1..=4 {
-      expect send("{number}", "SITE {token_of("oslo")} 2020-02-0{number}\n") == "LEADERS 2\n"
+      expect send("{number}", "SITE {token_of("oslo")} 2025-02-0{number}\n") == "LEADERS 2\n"
     }
 
     wait(1m)
@@ -471,7 +462,7 @@ test "a catch-up that ends first ends the run, which no longer counts toward its
 
 test "when a run and a catch-up end together, one settles the day and every site hears of it" {
   with_provisional_day(() => {
-    play_calls(1, 3)
+    play_all_before(:lima_round_3)
     expect catch_up("lima") == "FILES 1\n/map.js\n"
     expect send("held", "SITE {token_of("lima")} {day}\nCOUNTS 0 OF 0\n") == "LEADERS 2\n"
     expect call("oslo") == "LEADERS 2\n"
@@ -496,46 +487,38 @@ test "a better provisional list doesn't disturb a catch-up" {
   with_server(() => {
     expect send("silent", "SITE {token_of("lima")} {day}\n") == "LEADERS 2\n"
     wait(30s)
-    play_calls(1, 2)
+    play_all_before(:oslo_round_2)
     expect read_list().has("SILENT lima")
-    make_provisional(day)
+    leave_provisional(day)
     expect not read_list().has("SILENT lima")
     if each(false, true) { restart(kill, Setup {}) }
-    play_calls(3, 4)
+    finish_from(:oslo_round_2)
   })
 }
 
 // ## Starting again
-
-// Here lima has 10 /p, 5 /x and 4 /q, and oslo has 9 /x, 8 /y, 7 /z and 1 /w.
-const lima_first = "COUNTS 2 OF 3\n10 /p\n5 /x\n"
-const oslo_first = "COUNTS 2 OF 4\n9 /x\n8 /y\n"
-const lima_second = "COUNTS 0 OF 3\n"
-const oslo_second = "COUNTS 1 OF 4\n7 /z\n"
 
 fn answer_first(site: Str, answer: Str) -> Text {
   expect catch_up(site) == "LEADERS 2\n"
   send(site, answer)
 }
 
-// Each site in turn answers all that it's asked, from these counts.
-fn finish_with(at_oslo: [(Text, Count)]) {
-  full: List<Counts> = [Map.of_pairs([("/p", 10), ("/x", 5), ("/q", 4)]), Map.of_pairs(at_oslo)]
+// Each site in turn answers all that it's asked.
+fn finish_with(at_oslo: Counts) {
   for _ in 1..=3 {
-    for at, site in sites { _ = answer_all("CATCHUP", site, day, full[at]) }
+    _ = answer_all("CATCHUP", "lima", day, lima_counts)
+    _ = answer_all("CATCHUP", "oslo", day, at_oslo)
   }
 }
-
-const oslo_counts: List<(Text, Count)> = [("/x", 9), ("/y", 8), ("/z", 7), ("/w", 1)]
 
 test "a day can be closed without a site that answered and was then gone" {
   with_provisional_day(() => {
     provisional = read_list()
-    expect answer_first("oslo", oslo_first) == "WAIT {day}\n"
+    expect answer_first("oslo", oslo_leaders) == "WAIT {day}\n"
     close("oslo")
-    expect answer_first("lima", lima_first) == "ABOVE 4 SKIP 2\n"
-    expect send_last("lima", lima_second) == "WAIT {day}\n"
-    expect catch_up("oslo") == "ABOVE 4 SKIP 2\n"
+    expect answer_first("lima", lima_leaders) == "ABOVE 41 SKIP 2\n"
+    expect send_last("lima", lima_above) == "WAIT {day}\n"
+    expect catch_up("oslo") == "ABOVE 41 SKIP 2\n"
     expect send_last("oslo", "COUNTS 0 OF 0\n") == "ERR untrue changed\n"
 
     expect reset("oslo", day) == "RESET {day}\n"
@@ -549,59 +532,63 @@ test "a day can be closed without a site that answered and was then gone" {
 
     expect answer_first("oslo", "COUNTS 0 OF 0\n") == "WAIT {day}\n"
     close("oslo")
-    finish_with([])
-    expect read_list()[..3] == ["FINAL {day}", "RANK 1 10 /p", "RANK 2 5 /x"]
+    finish_with(Counts())
+    expect read_list()[..3] == ["FINAL {day}", "RANK 1 90 /intro.mp4", "RANK 2 60 /logo.png"]
   })
 }
 
 // Lima's call on the connection "old" has round 2's question when oslo starts the day again. Then
 // lima answers round 1 on a new connection.
 fn reset_during_round_2() {
-  expect answer_first("oslo", oslo_first) == "WAIT {day}\n"
+  expect answer_first("oslo", oslo_leaders) == "WAIT {day}\n"
   close("oslo")
-  expect send("old", "CATCHUP {token_of("lima")} {day}\n{lima_first}")
-    == "LEADERS 2\nABOVE 4 SKIP 2\n"
+  expect send("old", "CATCHUP {token_of("lima")} {day}\n{lima_leaders}")
+    == "LEADERS 2\nABOVE 41 SKIP 2\n"
 
   expect reset("oslo", day) == "RESET {day}\n"
-  expect answer_first("lima", lima_first) == "WAIT {day}\n"
+  expect answer_first("lima", lima_leaders) == "WAIT {day}\n"
   close("lima")
 }
 
 test "a site with a late count starts the day again, and an earlier question is then late" {
+  var changed = copy oslo_counts
+  changed["/rare/9"] = 200
+  changed["/map.js"] = 130
   with_provisional_day(() => {
     reset_during_round_2()
-    expect answer_first("oslo", "COUNTS 2 OF 4\n20 /w\n9 /x\n") == "ABOVE 6 SKIP 2\n"
+    expect answer_first("oslo", "COUNTS 2 OF 1000\n200 /rare/9\n130 /map.js\n")
+      == "ABOVE 64 SKIP 2\n"
     close("oslo")
 
-    // Lima has nothing left that's over 6, so this round 2 doesn't ask it.
-    expect send_last("old", lima_second) == "ERR late\n"
+    // Lima has nothing left that's over 64, so this round 2 doesn't ask it.
+    expect send_last("old", lima_above) == "ERR late\n"
     expect_open(2, ["oslo"])
-    finish_with([("/x", 9), ("/y", 8), ("/z", 7), ("/w", 20)])
-    expect read_list()[..3] == ["FINAL {day}", "RANK 1 20 /w", "RANK 2 14 /x"]
+    finish_with(changed)
+    expect read_list()[..3] == ["FINAL {day}", "RANK 1 201 /rare/9", "RANK 2 168 /map.js"]
   })
 }
 
 test "an earlier question is late even if the very same one is open again" {
   with_provisional_day(() => {
     reset_during_round_2()
-    expect answer_first("oslo", oslo_first) == "ABOVE 4 SKIP 2\n"
-    expect send_last("oslo", oslo_second) == "WAIT {day}\n"
-    expect send_last("old", lima_second) == "ERR late\n"
+    expect answer_first("oslo", oslo_leaders) == "ABOVE 41 SKIP 2\n"
+    expect send_last("oslo", oslo_above) == "WAIT {day}\n"
+    expect send_last("old", lima_above) == "ERR late\n"
     expect_open(2, ["lima"])
   })
 }
 
 test "a reset changes nothing if the site has no answer to take back" {
   with_provisional_day(() => {
-    expect answer_first("lima", lima_first) == "WAIT {day}\n"
+    expect answer_first("lima", lima_leaders) == "WAIT {day}\n"
     close("lima")
     expect reset("oslo", day) == "RESET {day}\n"
     expect_open(1, ["oslo"])
 
     finish_with(oslo_counts)
     expect reset("oslo", day) == "FINAL {day}\n"
-    expect read_list()[..3] == ["FINAL {day}", "RANK 1 14 /x", "RANK 2 10 /p"]
-    expect reset("oslo", "2020-01-05") == "NONE 2020-01-05\n"
+    expect read_list() == final_list
+    expect reset("oslo", "2025-01-05") == "NONE 2025-01-05\n"
     expect reset("oslo", "2999-01-01") == "ERR early\n"
     expect reset("oslo", "2020-02-30") == "ERR syntax\n"
     expect send_last("stranger", "RESET {reader_token} {day}\n") == "ERR denied\n"
@@ -610,15 +597,15 @@ test "a reset changes nothing if the site has no answer to take back" {
 
 test "a reset leaves the day's run, and other days' catch-ups, as they were" {
   with_provisional_day(() => {
-    make_provisional("2020-01-04")
-    expect send_last("other", "CATCHUP {token_of("oslo")} 2020-01-04\n{oslo_leaders}")
-      == "LEADERS 2\nWAIT 2020-01-04\n"
-    play_calls(1, 2)
+    leave_provisional("2025-01-04")
+    expect send_last("other", "CATCHUP {token_of("oslo")} 2025-01-04\n{oslo_leaders}")
+      == "LEADERS 2\nWAIT 2025-01-04\n"
+    play_all_before(:oslo_round_2)
     for site in sites { expect call(site) == "LEADERS 2\n" }
     expect send("oslo", oslo_leaders + oslo_above) == ""
 
     expect reset("oslo", day) == "RESET {day}\n"
-    expect progress("2020-01-04") == "PROVISIONAL 2020-01-04\nOPEN 1\nWAITING lima\nEND\n"
+    expect progress("2025-01-04") == "PROVISIONAL 2025-01-04\nOPEN 1\nWAITING lima\nEND\n"
     expect send_last("lima", lima_leaders + lima_above + lima_files).ends_with("FINAL {day}\n")
     expect read_list() == final_list
   })
@@ -628,7 +615,7 @@ test "round 1's question is late too, though it's the same after every reset" {
   with_provisional_day(() => {
     for _ in 0..2 {
       expect catch_up("lima") == "LEADERS 2\n"
-      play_call(1)
+      play(:oslo_round_1)
       expect reset("oslo", day) == "RESET {day}\n"
       expect send_last("lima", lima_leaders) == "ERR late\n"
       expect_open(1, ["lima", "oslo"])
@@ -638,7 +625,7 @@ test "round 1's question is late too, though it's the same after every reset" {
 
 test "an answer that arrives while a reset is being saved is late" {
   with_provisional_day(() => {
-    play_call(1)
+    play(:oslo_round_1)
     expect catch_up("lima") == "LEADERS 2\n"
     set_disk_fault(:slow(3s))
     expect send("reset", "RESET {token_of("oslo")} {day}\n") == ""
@@ -652,11 +639,14 @@ test "an answer that arrives while a reset is being saved is late" {
 }
 
 test "a reset that's saved just after a round's last answer undoes what would have followed" {
-  (calls_before, site, answer) =
-    each((1, "lima", lima_leaders + lima_leaders), (2, "oslo", oslo_above), (3, "lima", lima_files))
+  (turn, site, answer) = each(
+    (Turn.lima_rounds_1_and_2, "lima", lima_leaders + lima_leaders),
+    (Turn.oslo_round_2, "oslo", oslo_above),
+    (Turn.lima_round_3, "lima", lima_files),
+  )
   with_provisional_day(() => {
     provisional = read_list()
-    play_calls(1, calls_before)
+    play_all_before(turn)
     _ = catch_up(site)
     set_disk_fault(:slow(3s))
     expect send(site, answer) == ""
@@ -669,13 +659,13 @@ test "a reset that's saved just after a round's last answer undoes what would ha
     wait(1m)
     expect read_list() == provisional
     expect_open(1, ["lima", "oslo"])
-    play_calls(1, 4)
+    finish_from(:oslo_round_1)
   })
 }
 
 test "of a last answer and a reset at once, the reset's reply says which won" {
   with_provisional_day(() => {
-    play_calls(1, 3)
+    play_all_before(:lima_round_3)
     expect catch_up("lima") == "FILES 1\n/map.js\n"
     simulate(only: [], () => {
       delay = Duration.from_ms(Sim.below(2) * Sim.below(100))
@@ -690,7 +680,7 @@ test "of a last answer and a reset at once, the reset's reply says which won" {
       if reply == "FINAL {day}\n" {
         expect heard == reply and read_list() == final_list
       } else {
-        expect reply == "RESET {day}\n" and heard is "ERR late\n" | "WAIT 2020-01-06\n"
+        expect reply == "RESET {day}\n" and heard is "ERR late\n" | "WAIT 2025-01-06\n"
         expect_open(1, ["lima", "oslo"])
       }
     })
@@ -699,7 +689,7 @@ test "of a last answer and a reset at once, the reset's reply says which won" {
 
 test "a reset that arrives while the final list is being saved is too late" {
   with_provisional_day(() => {
-    play_calls(1, 3)
+    play_all_before(:lima_round_3)
     expect catch_up("lima") == "FILES 1\n/map.js\n"
     set_disk_fault(:slow(3s))
     expect send("lima", lima_files) == ""
@@ -718,31 +708,31 @@ test "a reset opens round 1 at once, even if the list was waiting to be saved ag
     expect reset("oslo", day) == "RESET {day}\n"
     expect_open(1, ["lima", "oslo"])
     wait(2m)
-    play_calls(1, 4)
+    finish_from(:oslo_round_1)
   })
 }
 
 test "whatever fails, a reset that the site was told of is kept, and none is half done" {
   with_provisional_day(() => {
-    play_calls(1, 2)
+    play_all_before(:oslo_round_2)
     reply = simulate(() => send("reset", "RESET {token_of("oslo")} {day}\n"))
     close("reset")
     power_loss()
     start([])
     has_started_again = progress(day).contains("OPEN 1")
     expect has_started_again or reply != "RESET {day}\n"
-    play_calls(if has_started_again { 1 } else { 3 }, 4)
+    finish_from(if has_started_again { :oslo_round_1 } else { :oslo_round_2 })
   })
 }
 
 test "a reset that can't be saved gets ERR down, and one that changes nothing needs no disk" {
   with_provisional_day(() => {
-    play_call(1)
+    play(:oslo_round_1)
     set_disk_fault(:full)
     expect reset("lima", day) == "RESET {day}\n"
     expect reset("oslo", day) == "ERR down\n"
     set_disk_fault(:ok)
     expect_open(1, ["lima"])
-    play_calls(2, 4)
+    finish_from(:lima_rounds_1_and_2)
   })
 }

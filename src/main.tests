@@ -7,6 +7,7 @@ import server/scenarios {
   checkpoint, close, count_writes_containing, power_loss, send_sigterm, set_disk_fault, start, wait,
   write_bytes, write_bytes_until,
 }
+import ./example { final_list, lima_above, lima_files, lima_leaders, oslo_above, oslo_leaders }
 import ./model
 import ./scenes {
   Setup, call, day, listen_flag, read_list, reader_token, receive, restart, send, send_last, sites,
@@ -14,13 +15,6 @@ import ./scenes {
 }
 
 with scenarios
-
-// These are the two sites' answers in README.md's example. Each has 1,000 files.
-const lima_leaders = "COUNTS 2 OF 1000\n90 /intro.mp4\n60 /logo.png\n"
-const oslo_leaders = "COUNTS 2 OF 1000\n84 /map.js\n70 /intro.mp4\n"
-const lima_above = "COUNTS 1 OF 1000\n55 /app.css\n"
-const oslo_above = "COUNTS 1 OF 1000\n65 /app.css\n"
-const lima_files = "COUNTS 1 OF 1000\n38 /map.js\n"
 
 fn play_round_1() {
   for site in sites { expect call(site) == "LEADERS 2\n" }
@@ -40,18 +34,6 @@ fn play_round_3() {
   expect send_last("lima", lima_files) == "FINAL {day}\n"
   expect send_last("oslo", "") == "FINAL {day}\n"
 }
-
-const final_list: List<Text> = [
-  "FINAL {day}",
-  "RANK 1 160 /intro.mp4",
-  "RANK 2 122 /map.js",
-  "THRESHOLD 41",
-  "ROUND 1 SITES 2 COUNTS 4 BYTES 106",
-  "ROUND 2 SITES 2 COUNTS 2 BYTES 90",
-  "ROUND 3 SITES 1 COUNTS 1 BYTES 44",
-  "NEEDED 7 OF 2000",
-  "END",
-]
 
 test "three rounds give a final list, which a later call doesn't reopen" {
   with_server(() => {
@@ -243,13 +225,13 @@ test "days that are reported at once don't mix" {
     simulate(only: [], () => {
       replies = tasks.map_index(4, at => {
         (site, number) = (sites[at % 2], 1 + at / 2)
-        text = "SITE {token_of(site)} 2020-01-0{number}\nCOUNTS 1 OF 1\n{number} /a\n"
+        text = "SITE {token_of(site)} 2025-01-0{number}\nCOUNTS 1 OF 1\n{number} /a\n"
         write_bytes_until("{at}", text, 1s, reply => reply.is_closed()).bytes().utf8_lossy()
       })
 
-      for at, reply in replies { expect reply == "LEADERS 2\nFINAL 2020-01-0{1 + at / 2}\n" }
+      for at, reply in replies { expect reply == "LEADERS 2\nFINAL 2025-01-0{1 + at / 2}\n" }
       for number in 1..=2 {
-        list = send_last("reader", "TOP {reader_token} 2020-01-0{number}\n")
+        list = send_last("reader", "TOP {reader_token} 2025-01-0{number}\n")
         expect list.lines()[1] == "RANK 1 {2 * number} /a"
       }
     })
@@ -259,7 +241,7 @@ test "days that are reported at once don't mix" {
 test "one site can't start the rounds for more than four days at once" {
   with_server(() => {
     for number in 1..=4 {
-      expect send("{number}", "SITE {token_of("oslo")} 2020-01-0{number}\n") == "LEADERS 2\n"
+      expect send("{number}", "SITE {token_of("oslo")} 2025-01-0{number}\n") == "LEADERS 2\n"
     }
 
     expect call("oslo") == "ERR busy\n"
@@ -312,7 +294,7 @@ test "coming late doesn't let a site start the rounds for a fifth day" {
   with_server(() => {
     play_round_1_without_oslo()
     for number in 1..=4 {
-      expect send("{number}", "SITE {token_of("oslo")} 2020-01-0{number}\n") == "LEADERS 2\n"
+      expect send("{number}", "SITE {token_of("oslo")} 2025-01-0{number}\n") == "LEADERS 2\n"
     }
 
     expect call("oslo") == ""
@@ -320,7 +302,7 @@ test "coming late doesn't let a site start the rounds for a fifth day" {
 
     // Every day that lima may still start gets its question at once.
     for number in 1..=4 {
-      reply = send("lima-{number}", "SITE {token_of("lima")} 2020-02-0{number}\n")
+      reply = send("lima-{number}", "SITE {token_of("lima")} 2025-02-0{number}\n")
       expect reply == if number < 4 { "LEADERS 2\n" } else { "ERR busy\n" }
     }
   })

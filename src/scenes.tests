@@ -7,7 +7,7 @@ import ./site { Counts }
 
 pub const reader_token = "token-of-the-reader"
 pub const listen_flag = "--listen=127.0.0.1:8090"  // A start with any flag has to repeat it.
-pub const day = "2020-01-06"
+pub const day = "2025-01-06"
 pub const sites: List<Text> = ["lima", "oslo"]
 
 pub fn token_of(site: Str) -> Text { "token-of-the-site-{site}" }
