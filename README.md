@@ -250,11 +250,11 @@ Two rules are checked on every call: an answer is learned from only if it passes
 ## What's only tested
 
 - **The text of the protocol.** The proofs take a question to mean what src/obedience.stet says. Random sites that see only the text are compared with that, and with plain sums.
-- **How the steps above fit together** across tasks and connections, with deadlines, and with running the rounds again. src/drawn_sites.tests plays random sites against the whole server. They go silent, break their connections, answer twice and call late, and each list, its `SILENT` lines and its figures on data have to match what they saw and sent.
-- **That a catch-up ends** if the sites keep calling (REVIEWS.md has exceptions), and that a restart leads to the same questions, since only the answers are saved. src/drawn_sites.tests plays random sites one at a time, with power failures between their calls, and compares `OWED` and `PROGRESS` with what they're asked. src/catch_up.tests has the deadlines, full disks, changes of settings and races with a run.
-- **That nothing from before a `RESET` counts,** across tasks and connections. In src/drawn_sites.tests, random sites change their counts and take their answers back. src/catch_up.tests races a reset with answers, saves and crashes.
+- **How the steps above fit together** across tasks and connections, with deadlines, and with running the rounds again. src/scenes/drawn_sites.tests plays random sites against the whole server. They go silent, break their connections, answer twice and call late, and each list, its `SILENT` lines and its figures on data have to match what they saw and sent.
+- **That a catch-up ends** if the sites keep calling (REVIEWS.md has exceptions), and that a restart leads to the same questions, since only the answers are saved. src/scenes/drawn_sites.tests plays random sites one at a time, with power failures between their calls, and compares `OWED` and `PROGRESS` with what they're asked. src/scenes/catch_ups.tests has the deadlines, full disks, changes of settings and races with a run.
+- **That nothing from before a `RESET` counts,** across tasks and connections. In src/scenes/drawn_sites.tests, random sites change their counts and take their answers back. src/scenes/catch_ups.tests races a reset with answers, saves and crashes.
 - **The job above,** as it's printed here. test/job.stet runs it with overlapping copies, odd names and line ends, bad files and a full disk.
-- **That a span is final whenever its lists allow.** src/span.tests tries the highest counts that random lists could have left out. src/span_scenes.tests has the replies' text, and readers who ask while a day becomes final.
+- **That a span is final whenever its lists allow.** src/span.tests tries the highest counts that random lists could have left out. src/scenes/spans.tests has the replies' text, and readers who ask while a day becomes final.
 - **That a run ends,** and in time. The proofs are about the runs that do.
 - **The figures on data,** the limit of four days at once, the checking of a token itself, and that the server starts only if every token can sign in.
 - **That open calls leave room** for readers and new days, through the built server in test/crowd.stet. That includes calls that never read their question, or keep sending after they've ended.

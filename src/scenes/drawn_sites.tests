@@ -5,10 +5,10 @@ import tasks
 import server/scenarios {
   becomes_true, checkpoint, close, power_loss, start, wait, write_bytes, write_bytes_until,
 }
-import ./model { number }
-import ./ranking { Entry }
-import ./scenes { Setup, day, owed, progress, read_list, reset, token_of, with_server }
-import ./site { Counts }
+import /src/model { number }
+import /src/ranking { Entry }
+import /src/site { Counts }
+import ./steps { Setup, day, owed, progress, read_list, reset, token_of, with_server }
 
 with scenarios
 
@@ -111,7 +111,7 @@ fn Edge.answer_twice(edit self, question: Str, answer: Str) {
   first = @line()
   @call_for(question)
   lines = [first, @line()]
-  replies = tasks.map(lines, line => scenes.send(line, answer))
+  replies = tasks.map(lines, line => steps.send(line, answer))
   expect replies.count(reply => reply == "ERR late\n") == 1
   kept = if replies[0] == "ERR late\n" { 1 } else { 0 }
   close(lines[1 - kept])

@@ -1,4 +1,4 @@
-// These tests run the real main on a simulated network, disk and clock.
+// Scenes of the calls by SITE, and the runs that they start.
 import json
 import sim
 import tasks
@@ -7,9 +7,9 @@ import server/scenarios {
   checkpoint, close, count_writes_containing, power_loss, send_sigterm, set_disk_fault, start, wait,
   write_bytes, write_bytes_until,
 }
+import /src/model
 import ./example { final_list, lima_above, lima_files, lima_leaders, oslo_above, oslo_leaders }
-import ./model
-import ./scenes {
+import ./steps {
   Setup, call, day, listen_flag, read_list, reader_token, receive, restart, send, send_last, sites,
   token_of, with_server,
 }

@@ -1,19 +1,19 @@
-// These tests run the real main on a simulated network, disk and clock.
+// Scenes of catch-ups, alone and beside runs.
 import sim
 import tasks
 import time
 import server/scenarios {
   checkpoint, close, kill, power_loss, send_sigterm, set_disk_fault, start, stored_rows, wait,
 }
+import /src/site { Counts }
 import ./example {
   final_list, lima_above, lima_counts, lima_files, lima_leaders, oslo_above, oslo_counts,
   oslo_leaders,
 }
-import ./scenes {
+import ./steps {
   Setup, answer_all, call, catch_up, day, owed, progress, read_list, reader_token, receive, reset,
   restart, send, send_last, sites, token_of, with_server,
 }
-import ./site { Counts }
 
 with scenarios
 

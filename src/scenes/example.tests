@@ -1,6 +1,6 @@
 // The day in README.md's example, which most scenes play.
-import ./scenes { day }
-import ./site { Count, Counts }
+import /src/site { Count, Counts }
+import ./steps { day }
 
 // Each site has 1,000 files, and the rest were requested once.
 fn with_tail(popular: [(Text, Count)]) -> Counts {

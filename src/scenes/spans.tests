@@ -1,9 +1,9 @@
-// These tests ask the real main for spans, on a simulated network, disk and clock.
+// Scenes of readers who ask for a span of days.
 import tasks
 import time
 import server/scenarios { count_writes_containing, power_loss, send_sigterm, start, wait }
-import ./scenes { Setup, answer_all, reader_token, restart, send_last, token_of, top, with_server }
-import ./site { Count, Counts }
+import /src/site { Count, Counts }
+import ./steps { Setup, answer_all, reader_token, restart, send_last, token_of, top, with_server }
 
 with scenarios
 
@@ -41,7 +41,7 @@ fn play(request: Str, site: Str, day: Str) -> Text {
 fn with_final_days(days: [Str], scenario: fn()) {
   with_server(Setup { top: 3, call_window: 3s }, () => {
     for day in days {
-      expect tasks.map(scenes.sites, site => play("SITE", site, day)) == ["FINAL", "FINAL"]
+      expect tasks.map(steps.sites, site => play("SITE", site, day)) == ["FINAL", "FINAL"]
     }
 
     expect play("SITE", "lima", "2025-01-09") == "PROVISIONAL"

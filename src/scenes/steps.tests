@@ -1,9 +1,9 @@
 // A scene runs the real main on a simulated network, disk and clock. These are the steps that all
 // of them share.
 import server/scenarios { close, start, write_bytes }
-import ./main
-import ./model
-import ./site { Counts }
+import /src/main
+import /src/model
+import /src/site { Counts }
 
 pub const reader_token = "token-of-the-reader"
 pub const listen_flag = "--listen=127.0.0.1:8090"  // A start with any flag has to repeat it.
