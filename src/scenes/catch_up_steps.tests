@@ -2,7 +2,8 @@
 import server/scenarios { close, set_disk_fault, stored_rows, wait }
 import ./example { final_list, lima_above, lima_files, lima_leaders, oslo_above, oslo_leaders }
 import ./steps {
-  catch_up, day, owed, progress, read_list, send, send_last, sites, token_of, with_server,
+  call, catch_up, day, owed, progress, read_list, receive, send, send_last, sites, token_of,
+  with_server,
 }
 
 // Only lima calls. It's left on the line, on the connection "held".
@@ -20,6 +21,20 @@ pub fn leave_provisional(date: Str) {
 pub fn with_provisional_day(scenario: fn()) {
   with_server(() => {
     leave_provisional(day)
+    scenario()
+  })
+}
+
+pub const one_file = "COUNTS 1 OF 1\n5 /a\n"
+
+// In place of the example, the day's only run has `one_file` from lima, and silence from oslo.
+pub fn with_provisional_day_of_one_file(scenario: fn()) {
+  with_server(() => {
+    expect call("lima") == "LEADERS 2\n"
+    expect send("lima", one_file) == ""
+    wait(30s)
+    expect receive("lima") == "PROVISIONAL {day}\n"
+    close("lima")
     scenario()
   })
 }

@@ -4,7 +4,7 @@ import time
 import server/scenarios { close, kill, wait }
 import ./catch_up_steps {
   catch_up_in_vain, count_saved_rows, expect_open, finish_from, leave_provisional, play,
-  play_all_before, run_without_oslo, with_provisional_day,
+  play_all_before, run_without_oslo, with_provisional_day, with_provisional_day_of_one_file,
 }
 import ./example { final_list, lima_above, lima_files, lima_leaders, oslo_above, oslo_leaders }
 import ./steps {
@@ -102,6 +102,14 @@ test "a question stays open after a late answer, a refused one or a broken conne
 
     expect_open(1, ["lima", "oslo"])
     finish_from(:oslo_round_1)
+  })
+}
+
+test "a line that's too long ends a call by CATCHUP, and its question stays open" {
+  with_provisional_day_of_one_file(() => {
+    expect catch_up("oslo") == "LEADERS 2\n"
+    expect send_last("oslo", "COUNTS 1 OF 1\n5 {"x".repeat(5_000)}\n") == "ERR syntax\n"
+    expect catch_up("oslo") == "LEADERS 2\n"
   })
 }
 

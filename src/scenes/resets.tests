@@ -4,8 +4,8 @@ import tasks
 import server/scenarios { close, power_loss, set_disk_fault, start, wait }
 import /src/site { Counts }
 import ./catch_up_steps {
-  Turn, expect_open, finish_from, leave_provisional, play, play_all_before, save_all_but_the_list,
-  with_provisional_day,
+  Turn, expect_open, finish_from, leave_provisional, one_file, play, play_all_before,
+  save_all_but_the_list, with_provisional_day, with_provisional_day_of_one_file,
 }
 import ./example {
   final_list, lima_above, lima_counts, lima_files, lima_leaders, oslo_above, oslo_counts,
@@ -13,7 +13,7 @@ import ./example {
 }
 import ./steps {
   answer_all, call, catch_up, day, progress, read_list, reader_token, reset, send, send_last, sites,
-  token_of,
+  token_of, top,
 }
 
 with scenarios
@@ -112,6 +112,36 @@ test "a reset changes nothing if the site has no answer to take back" {
     expect reset("oslo", "2999-01-01") == "ERR early\n"
     expect reset("oslo", "2020-02-30") == "ERR syntax\n"
     expect send_last("stranger", "RESET {reader_token} {day}\n") == "ERR denied\n"
+  })
+}
+
+test "two tokens with one name are one site" {
+  second = "second-token-of-lima"
+  with_provisional_day_of_one_file(() => {
+    start(["SITE_TOKENS=lima:{token_of("lima")},lima:{second},oslo:{token_of("oslo")}"])
+    expect_open(1, ["lima", "oslo"])
+    expect answer_first("lima", one_file) == "WAIT {day}\n"
+
+    expect send_last("second", "OWED {second}\n") == "END\n"
+    expect send_last("second", "CATCHUP {second} {day}\n") == "WAIT {day}\n"
+    expect send_last("second", "RESET {second} {day}\n") == "RESET {day}\n"
+    expect_open(1, ["lima", "oslo"])
+  })
+}
+
+test "a repeated reset takes nothing more back, and a span only has the answers that stood" {
+  with_provisional_day_of_one_file(() => {
+    expect answer_first("oslo", "COUNTS 1 OF 1\n9 /b\n") == "WAIT {day}\n"
+    close("oslo")
+    expect reset("oslo", day) == "RESET {day}\n"
+    expect answer_first("lima", one_file) == "WAIT {day}\n"
+    expect reset("oslo", day) == "RESET {day}\n"
+    expect_open(1, ["oslo"])
+    expect top("{day} {day} 2")
+      == ["PROVISIONAL {day} {day}", "PENDING {day}", "RANK 1 5 /a", "END"]
+
+    expect answer_first("oslo", "COUNTS 1 OF 1\n4 /b\n") == "FINAL {day}\n"
+    expect top("{day} {day} 2") == ["FINAL {day} {day}", "RANK 1 5 /a", "RANK 2 4 /b", "END"]
   })
 }
 

@@ -104,6 +104,34 @@ test "a stranger is refused" {
   })
 }
 
+test "a bad day is refused before a wrong token, and that before a day that hasn't ended" {
+  with_server(() => {
+    for request in ["SITE", "CATCHUP", "RESET"] {
+      expect send_last("stranger", "{request} wrong 2025-02-30\n") == "ERR syntax\n"
+      expect send_last("stranger", "{request} wrong 2999-01-01\n") == "ERR denied\n"
+      expect send_last("lima", "{request} {token_of("lima")} 2999-01-01\n") == "ERR early\n"
+    }
+  })
+}
+
+test "an answer's numbers may have leading zeros" {
+  with_server(Setup { site_names: ["lima"] }, () => {
+    expect call("lima") == "LEADERS 2\n"
+    expect send_last("lima", "COUNTS 02 OF 002\n007 /a\n10 /b\n") == "FINAL {day}\n"
+    expect read_list() == [
+      "FINAL {day}",
+      "RANK 1 10 /b",
+      "RANK 2 7 /a",
+      "THRESHOLD 0",
+      "ROUND 1 SITES 1 COUNTS 2 BYTES 40",
+      "ROUND 2 SITES 0 COUNTS 0 BYTES 0",
+      "ROUND 3 SITES 0 COUNTS 0 BYTES 0",
+      "NEEDED 2 OF 2",
+      "END",
+    ]
+  })
+}
+
 test "a shutdown doesn't wait for an idle client" {
   with_server(() => {
     expect send("idle", "") == ""
@@ -204,6 +232,14 @@ test "a refused answer adds nothing, and the site can put it right" {
     play_round_2()
     play_round_3()
     expect read_list() == final_list
+  })
+}
+
+test "a line that's too long ends a call by SITE, and its question stays open" {
+  with_server(() => {
+    expect call("oslo") == "LEADERS 2\n"
+    expect send_last("oslo", "COUNTS 1 OF 1\n5 {"x".repeat(5_000)}\n") == "ERR syntax\n"
+    expect call("oslo") == "LEADERS 2\n"
   })
 }
 

@@ -76,6 +76,27 @@ test "a tie goes by name, even at the last place" {
   })
 }
 
+test "a day and a span put their ties in the same order" {
+  with_server(Setup { top: 5, site_names: ["lima"] }, () => {
+    for (day, count) in [("2025-01-06", 3), ("2025-01-07", 4)] {
+      counts = ["/é", "/b", "/a%20b", "/a b", "/B"].map(file => "{count} {file}\n").join("")
+      expect send_last("lima", "SITE {token_of("lima")} {day}\nCOUNTS 5 OF 5\n{counts}")
+        == "LEADERS 5\nFINAL {day}\n"
+    }
+
+    expect top("2025-01-06")[1..6]
+      == ["RANK 1 3 /B", "RANK 2 3 /a b", "RANK 3 3 /a%20b", "RANK 4 3 /b", "RANK 5 3 /é"]
+    expect top("2025-01-06 2025-01-07 4") == [
+      "FINAL 2025-01-06 2025-01-07",
+      "RANK 1 7 /B",
+      "RANK 2 7 /a b",
+      "RANK 3 7 /a%20b",
+      "RANK 4 7 /b",
+      "END",
+    ]
+  })
+}
+
 test "a span names the days that aren't final, and adds what they have" {
   with_four_days(() => {
     expect top("2025-01-08 2025-01-10 5") == [
