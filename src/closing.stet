@@ -1,24 +1,13 @@
 // Ends a site's call. Its last words may have to wait for the site to read, or to stop sending, so
 // that happens in one of the site's seats. The listener would wait too, but outside any share.
-import shared_state
 import tasks
 import server/listener { Connection, EndReason }
 import ./protocol { Refusal }
-import ./seats { Seats }
+import ./seats
 
 // A close loses the last words if input is unread, so input is read until it pauses for this long.
 const quiet_time = 2s
 const max_reading_time = 8s
-
-unique type ClosingSeat { site: Text, number: Int } cleanup leave(site, number)
-
-fn leave(site: Str, number: Int) {
-  shared_state.change(Seats, (seating, _) => seating.leave(site, number))
-}
-
-fn ClosingSeat.is_lost(self) -> Bool {
-  not shared_state.read(Seats, seating => seating.has(@site, @number))
-}
 
 // Sends the last words that `serve` returns, or its refusal, and closes the connection.
 pub fn close_after(
@@ -35,16 +24,13 @@ pub fn close_after(
     }
   }
 
-  number = shared_state.change(Seats, (seating, tx) => seating.sit_to_close(edit tx, site))
-  seat = ClosingSeat { site, number }
+  seat = seats.sit(site, :closing)
 
   // A call that gets no seat is only sent what can go at once.
   if Net.write_some(connection.socket, last_words) is :sent(size) {
     tasks.cancel_when(
       () => see_off(edit connection, last_words.bytes[size..]) catch EndReason(_) {},
-      () => {
-        _ = seats.lost_by(site).wait_until(forever, () => seat.is_lost())
-      },
+      () => seat.wait_until_lost(),
     )
   }
 

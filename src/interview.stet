@@ -9,7 +9,7 @@ import ./archive { database }
 import ./catch_up { OpenQuestion }
 import ./coordinator { Plan }
 import ./protocol { AnswerLimits, Refusal, max_line_size }
-import ./seats { Seat, Seats }
+import ./seats { Seat }
 import ./site { Answer, Counts, Question, Site }
 import ./switchboard { News, Reply, Request, Switchboard, Ticket }
 
@@ -19,31 +19,9 @@ const shutdown_poll = 1s
 // Which site is calling, and about which day.
 pub data Call { name: Text, day: Date }
 
-// However the call ends, this gives its seat back.
-unique type HeldSeat { seat: Seat } cleanup leave(seat)
-
-fn leave(seat: Seat) {
-  shared_state.change(Seats, (seating, _) => seating.leave(seat.site, seat.number))
-}
-
-fn sit(call: Call) -> HeldSeat {
-  claim result.seat.site == call.name and result.seat.day == call.day
-
-  lists = database.state()
-  seat = shared_state.change(
-    Seats,
-    (seating, tx) => seating.sit(edit tx, call.name, call.day, day => lists.has_list(day)),
-  )
-  HeldSeat { seat }
-}
-
-fn is_seated(seat: Seat) -> Bool {
-  shared_state.read(Seats, seating => seating.has(seat.site, seat.number))
-}
-
 fn is_final(day: Date) -> Bool { database.state().is_final(day) }
 
-fn has_to_end(seat: Seat) -> Bool { not is_seated(seat) or is_final(seat.day) }
+fn has_to_end(call: Call, seat: Seat) -> Bool { seat.is_lost() or is_final(call.day) }
 
 // A site that isn't reading can only hold this up while the call has its seat.
 fn send(edit connection: Connection, seat: Seat, text: Str) {
@@ -52,9 +30,7 @@ fn send(edit connection: Connection, seat: Seat, text: Str) {
       connection.send(text)
       connection.flush()
     },
-    () => {
-      _ = switchboard.news_of(seat.day).wait_until(forever, () => not is_seated(seat))
-    },
+    () => seat.wait_until_lost(),
   )
 }
 
@@ -62,26 +38,26 @@ fn send(edit connection: Connection, seat: Seat, text: Str) {
 
 pub fn run(edit connection: Connection, call: Call) -> Text {
   claim never uses Connection.send except [send]
-  claim before put_question(_, seat, _) { seat.site == call.name and seat.day == call.day }
+  claim before put_question(_, answering, _, _) { answering == call }
 
   if is_final(call.day) { return protocol.format_final(call.day) }
 
-  held = sit(call)
-  if not is_seated(held.seat) { fail Refusal.busy }
+  seat = seats.sit(call.name, :open(call.day))
+  if seat.is_lost() { fail Refusal.busy }
   var endings_heard = shared_state.change(
     Switchboard,
     (board, tx) => board.call(edit tx, call.day, call.name),
   ) else fail Refusal.busy
 
   connection.idle_timeout = forever  // Each round has its own deadline.
-  while wait_for_news(edit connection, held.seat, endings_heard) is some(news) {
+  while wait_for_news(edit connection, call, seat, endings_heard) is some(news) {
     match news {
-      :asked(request) => put_question(edit connection, held.seat, request) catch Refusal(refusal) {
-        if not is_run_overtaken(held.seat, request.ticket, endings_heard) { fail refusal }
+      :asked(request) => put_question(edit connection, call, seat, request) catch Refusal(refusal) {
+        if not is_run_overtaken(call, request.ticket, endings_heard) { fail refusal }
       }
       :ended(ending) => {
         if not ending.is_published { fail Refusal.down }
-        send(edit connection, held.seat, protocol.format_provisional(call.day))
+        send(edit connection, seat, protocol.format_provisional(call.day))
 
         // The site stays on the line, to be asked again if a silent site turns up.
         endings_heard = ending.number
@@ -93,38 +69,38 @@ pub fn run(edit connection: Connection, call: Call) -> Text {
 }
 
 // The catch-up made the day final before this question's round was over.
-fn is_run_overtaken(seat: Seat, ticket: Ticket, endings_heard: Int) -> Bool {
-  was_stopped = news_for(seat, endings_heard) is some(:ended(ending)) and not ending.is_published
-  is_final(seat.day) and (was_stopped or is_awaited(seat, ticket))
+fn is_run_overtaken(call: Call, ticket: Ticket, endings_heard: Int) -> Bool {
+  was_stopped = news_for(call, endings_heard) is some(:ended(ending)) and not ending.is_published
+  is_final(call.day) and (was_stopped or is_awaited(call, ticket))
 }
 
-fn news_for(seat: Seat, endings_heard: Int) -> News? {
-  shared_state.read(Switchboard, board => board.news(seat.day, seat.site, endings_heard))
+fn news_for(call: Call, endings_heard: Int) -> News? {
+  shared_state.read(Switchboard, board => board.news(call.day, call.name, endings_heard))
 }
 
 // Returns none once the day is final.
-fn wait_for_news(edit connection: Connection, seat: Seat, endings_heard: Int) -> News? {
+fn wait_for_news(edit connection: Connection, call: Call, seat: Seat, endings_heard: Int) -> News? {
   connection.mark_idle()
   loop {
-    if is_final(seat.day) { return none }
-    if not is_seated(seat) { fail Refusal.busy }
-    if news_for(seat, endings_heard) is some(news) { return news }
+    if is_final(call.day) { return none }
+    if seat.is_lost() { fail Refusal.busy }
+    if news_for(call, endings_heard) is some(news) { return news }
     if listener.is_draining() { fail Refusal.down }
     woken_by = connection.wait_for(
-      switchboard.news_of(seat.day),
+      switchboard.news_of(call.day),
       shutdown_poll,
-      () => news_for(seat, endings_heard) is not none or has_to_end(seat),
+      () => news_for(call, endings_heard) is not none or has_to_end(call, seat),
     )
     if woken_by is :peer_closed { fail listener.EndReason.closed }
   }
 }
 
-fn put_question(edit connection: Connection, seat: Seat, request: Request) {
+fn put_question(edit connection: Connection, call: Call, seat: Seat, request: Request) {
   // An answer only goes to the switchboard once it has passed the checks, and under the caller's
   // name and the ticket of the question that it was sent.
   claim before switchboard.Board.deliver(_, _, day, name, ticket, reply) {
-    day == seat.day
-      and name == seat.site
+    day == call.day
+      and name == call.name
       and ticket == request.ticket
       and request.site.objection(request.question, reply.answer) is none
   }
@@ -135,26 +111,26 @@ fn put_question(edit connection: Connection, seat: Seat, request: Request) {
     seat,
     question_bytes,
     protocol.answer_limits(request.site, request.question),
-    switchboard.news_of(seat.day),
-    () => has_to_end(seat) or not is_awaited(seat, request.ticket),
+    switchboard.news_of(call.day),
+    () => has_to_end(call, seat) or not is_awaited(call, request.ticket),
   )
-  check_answer(seat, request.site, request.question, reply.answer)
+  check_answer(call, request.site, request.question, reply.answer)
   is_taken = shared_state.change(
     Switchboard,
-    (board, tx) => board.deliver(edit tx, seat.day, seat.site, request.ticket, reply),
+    (board, tx) => board.deliver(edit tx, call.day, call.name, request.ticket, reply),
   )
   if not is_taken { fail Refusal.late }
 }
 
-fn is_awaited(seat: Seat, ticket: Ticket) -> Bool {
-  shared_state.read(Switchboard, board => board.awaits(seat.day, seat.site, ticket))
+fn is_awaited(call: Call, ticket: Ticket) -> Bool {
+  shared_state.read(Switchboard, board => board.awaits(call.day, call.name, ticket))
 }
 
 // ## A call by CATCHUP
 
 pub fn run_catch_up(edit connection: Connection, call: Call, plan: Plan) -> Text {
   claim never uses Connection.send except [send]
-  claim before put_open_question(_, _, open, _) {
+  claim before put_open_question(_, _, _, open, _) {
     open.slot.site == call.name and open.slot.day == call.day
   }
 
@@ -164,13 +140,13 @@ pub fn run_catch_up(edit connection: Connection, call: Call, plan: Plan) -> Text
   if not database.state().has_list(call.day) { return protocol.format_none(call.day) }
   if is_final(call.day) { return protocol.format_final(call.day) }
 
-  held = sit(call)
+  seat = seats.sit(call.name, :open(call.day))
   connection.idle_timeout = forever  // Each question has its own deadline.
 
   // A call keeps to one attempt, since its site may have sent answers in advance.
   attempt = catch_up.latest_attempt(call.day)
-  while next_question(edit connection, held.seat, plan) is some(open) and open.attempt == attempt {
-    put_open_question(edit connection, held.seat, open, plan) catch Refusal(refusal) {
+  while next_question(edit connection, call, seat, plan) is some(open) and open.attempt == attempt {
+    put_open_question(edit connection, call, seat, open, plan) catch Refusal(refusal) {
       if is_final(call.day) { break }
       fail if catch_up.is_latest(attempt) { refusal } else { Refusal.late }
     }
@@ -180,23 +156,29 @@ pub fn run_catch_up(edit connection: Connection, call: Call, plan: Plan) -> Text
 }
 
 // If a round has just ended, this waits to see what follows it.
-fn next_question(edit connection: Connection, seat: Seat, plan: Plan) -> OpenQuestion? {
+fn next_question(edit connection: Connection, call: Call, seat: Seat, plan: Plan) -> OpenQuestion? {
   connection.mark_idle()
-  while is_seated(seat) and catch_up.is_moving_on(seat.day) {
+  while not seat.is_lost() and catch_up.is_moving_on(call.day) {
     if listener.is_draining() { fail Refusal.down }
     _ = connection.wait_for(
-      switchboard.news_of(seat.day),
+      switchboard.news_of(call.day),
       shutdown_poll,
-      () => not is_seated(seat) or not catch_up.is_moving_on(seat.day),
+      () => seat.is_lost() or not catch_up.is_moving_on(call.day),
     )
   }
 
-  if is_final(seat.day) { return none }
-  if not is_seated(seat) { fail Refusal.busy }
-  catch_up.open_question(database.state(), plan, seat.day, seat.site)
+  if is_final(call.day) { return none }
+  if seat.is_lost() { fail Refusal.busy }
+  catch_up.open_question(database.state(), plan, call.day, call.name)
 }
 
-fn put_open_question(edit connection: Connection, seat: Seat, open: OpenQuestion, plan: Plan) {
+fn put_open_question(
+  edit connection: Connection,
+  call: Call,
+  seat: Seat,
+  open: OpenQuestion,
+  plan: Plan,
+) {
   // An answer is only saved once it has passed the checks, and for the question that was sent.
   claim before catch_up.save(_, attempt, slot, reply) {
     attempt == open.attempt
@@ -211,7 +193,7 @@ fn put_open_question(edit connection: Connection, seat: Seat, open: OpenQuestion
 
   // The read waits on the site's own key, so that one site's answer doesn't wake all the others.
   // A second task passes on the day's news and the deadline.
-  news = catch_up.answers_from(seat.site)
+  news = catch_up.answers_from(call.name)
   reply = tasks.cancel_when(
     () => read_reply(
       edit connection,
@@ -219,20 +201,20 @@ fn put_open_question(edit connection: Connection, seat: Seat, open: OpenQuestion
       question_bytes,
       protocol.answer_limits(open.site, open.question),
       news,
-      () => is_over(seat, open, deadline),
+      () => is_over(call, seat, open, deadline),
     ),
     () => {
-      _ = switchboard.news_of(seat.day)
-        .wait_until(plan.round_timeout, () => is_over(seat, open, deadline))
+      _ = switchboard.news_of(call.day)
+        .wait_until(plan.round_timeout, () => is_over(call, seat, open, deadline))
       news.wake_all()
       _ = tasks.sleep(forever)  // Returning would cancel the read, and lose its `ERR`.
     },
   )
   if Clock.monotonic() >= deadline { fail Refusal.late }
 
-  check_answer(seat, open.site, open.question, reply.answer)
+  check_answer(call, open.site, open.question, reply.answer)
   is_accepted = catch_up.save(plan, open.attempt, open.slot, reply) catch e {
-    Log.line("can't save an answer from {seat.site} for {seat.day}: {e}")
+    Log.line("can't save an answer from {call.name} for {call.day}: {e}")
     fail Refusal.down
   }
 
@@ -240,9 +222,9 @@ fn put_open_question(edit connection: Connection, seat: Seat, open: OpenQuestion
 }
 
 // This connection can no longer answer the question.
-fn is_over(seat: Seat, open: OpenQuestion, deadline: MonotonicTime) -> Bool {
+fn is_over(call: Call, seat: Seat, open: OpenQuestion, deadline: MonotonicTime) -> Bool {
   Clock.monotonic() >= deadline
-    or has_to_end(seat)
+    or has_to_end(call, seat)
     or not catch_up.is_latest(open.attempt)
     or database.state().answers.has(open.slot)
 }
@@ -313,15 +295,15 @@ fn read_line(
   should_give_up: concurrent nonblocking fn() -> Bool,
 ) -> List<u8> {
   line = connection.read_line_or(max_line_size, news, should_give_up)
-    else fail if is_seated(seat) { Refusal.late } else { Refusal.busy }
+    else fail if seat.is_lost() { Refusal.busy } else { Refusal.late }
 
   bytes += line.size + if connection.had_crlf { 2 } else { 1 }
   line
 }
 
-fn check_answer(seat: Seat, site: Site, question: Question, answer: Answer) {
+fn check_answer(call: Call, site: Site, question: Question, answer: Answer) {
   if site.objection(question, answer) is some(objection) {
-    Log.line("refused an answer from {seat.site} for {seat.day}: {objection.name}")
+    Log.line("refused an answer from {call.name} for {call.day}: {objection.name}")
     fail Refusal.untrue(objection)
   }
 

@@ -3,29 +3,64 @@
 import shared_state { SharedState, Table, Tx, Visitor }
 import tasks { Notify }
 import time { Date }
+import ./archive { database }
 import ./switchboard
+
+// What a call needs its seat for.
+pub type Purpose = open(day: Date) | closing
+
+// ## One call's seat
+
+// However the call ends, this gives its seat back. A later seat has a higher number.
+pub unique type Seat { site: Text, purpose: Purpose, number: Int } cleanup leave(site, number)
+
+// If that's one too many for the site, it loses the seat that matters least, which may be this one.
+pub fn sit(site: Str, purpose: Purpose) -> Seat {
+  claim result.site == site and result.purpose == purpose
+
+  lists = database.state()
+  number = shared_state.change(
+    Seats,
+    (seating, tx) => seating.add(edit tx, site, purpose, day => lists.has_list(day)),
+  )
+  Seat { site, purpose, number }
+}
+
+fn leave(site: Str, number: Int) {
+  shared_state.change(Seats, (seating, _) => seating.remove(site, number))
+}
+
+pub fn Seat.is_lost(self) -> Bool {
+  not shared_state.read(Seats, seating => seating.has(@site, @number))
+}
+
+pub fn Seat.wait_until_lost(self) {
+  _ = news_of_loss(@site, @purpose).wait_until(forever, () => @is_lost())
+}
 
 const closing_seat_lost = Notify.new()
 
-// A call that's closing learns here that it has lost its seat. An open one has its day's news.
-pub fn lost_by(site: Str) -> Notify { closing_seat_lost.derive_from_text(site) }
-
-// One open call. A later call has a higher number.
-pub data Seat { site: Text, day: Date, number: Int }
-
-// A call that's closing has no day.
-pub type Seating {
-  per_site: Int,
-  days: Table<Text, Table<Int, Date?>> = Table(),  // By site, and then by the seat's number.
-  seats_issued: Int = 0,
+// An open call is already waiting on its day's news, so it learns of a lost seat there too.
+fn news_of_loss(site: Str, purpose: Purpose) -> Notify {
+  match purpose {
+    :open(day) => switchboard.news_of(day)
+    :closing => closing_seat_lost.derive_from_text(site)
+  }
 }
+
+// ## Every site's share
+
+// One site's seats, by number.
+type Share = Table<Int, Purpose>
+
+pub type Seating { per_site: Int, shares: Table<Text, Share> = Table(), seats_issued: Int = 0 }
 
 pub shared port Seats = SharedState<Seating>
 
-fn visit_site(edit days: Table<Int, Date?>, edit visitor: Visitor) { days.visit(edit visitor) }
+fn visit_share(edit share: Share, edit visitor: Visitor) { share.visit(edit visitor) }
 
 fn Seating.visit_tables(edit self, edit visitor: Visitor) {
-  @days.visit_with_rows(edit visitor, visit_site)
+  @shares.visit_with_rows(edit visitor, visit_share)
 }
 
 pub fn new(connections: Size, sites: Size) -> SharedState<Seating> {
@@ -43,45 +78,40 @@ fn fair_share(connections: Size, sites: Size) -> Int {
   max(1, (connections - spare) / sites)
 }
 
-// If that's one too many for the site, it loses the seat that matters least, which may be the new
-// one. A day with no list yet matters most, then a later day, and then a later call. A call that's
-// closing matters least.
-pub fn Seating.sit(
+// Returns the new seat's number.
+fn Seating.add(
   edit self,
   edit tx: Tx,
   site: Str,
-  day: Date,
+  purpose: Purpose,
   has_list: fn(Date) -> Bool,
-) -> Seat {
-  claim result.site == site and result.day == day
-
-  Seat { site, day, number: @issue(edit tx, site, day, has_list) }
-}
-
-// Returns the seat's number. It never costs the site an open call.
-pub fn Seating.sit_to_close(edit self, edit tx: Tx, site: Str) -> Int {
-  @issue(edit tx, site, none, _ => true)
-}
-
-fn Seating.issue(edit self, edit tx: Tx, site: Str, day: Date?, has_list: fn(Date) -> Bool) -> Int {
+) -> Int {
   @seats_issued += 1
-  edit days = @days.get_or_insert(site, Table())
-  days.put(@seats_issued, day)
-  if days.size() > @per_site {
-    lost = days.keys().min_by(number => match days.at(number) {
-      none => (0, 0, number)
-      some(open) => (if has_list(open) { 1 } else { 2 }, open.day_number(), number)
-    }) else panic("the site has just been given a seat")
-
-    tx.wake_all(if days.at(lost) is some(open) { switchboard.news_of(open) } else { lost_by(site) })
-    days.remove(lost)
+  edit share = @shares.get_or_insert(site, Table())
+  share.put(@seats_issued, purpose)
+  if share.size() > @per_site {
+    lost = least_needed(share, has_list) else panic("the site has just been given a seat")
+    tx.wake_all(news_of_loss(site, share.at(lost)))
+    share.remove(lost)
   }
 
   @seats_issued
 }
 
-pub fn Seating.has(self, site: Str, number: Int) -> Bool {
-  @days.get(site) is some(days) and days.has(number)
+// A call that's closing matters least, so it never costs the site an open one. Of the open calls, a
+// day with no list yet matters most, then a later day, and then a later call.
+fn least_needed(share: Share, has_list: fn(Date) -> Bool) -> Int? {
+  var closing = List<Int>(), open = List<(Date, Int)>()
+  share.each((number, purpose) => match purpose {
+    :open(day) => open.push((day, number))
+    :closing => closing.push(number)
+  })
+
+  closing.min() else open.min_by(((day, number)) => (not has_list(day), day, number))?.1
 }
 
-pub fn Seating.leave(edit self, site: Str, number: Int) { @days.at_to_edit(site).remove(number) }
+fn Seating.has(self, site: Str, number: Int) -> Bool {
+  @shares.get(site) is some(share) and share.has(number)
+}
+
+fn Seating.remove(edit self, site: Str, number: Int) { @shares.at_to_edit(site).remove(number) }
