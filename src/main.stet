@@ -11,30 +11,32 @@ import server/saved_state
 import ./answers
 import ./archive { database }
 import ./catch_up { CatchUps }
+import ./catch_up_call
 import ./coordinator { Plan }
-import ./interview
 import ./protocol
 import ./ranking { ListSize }
+import ./reset_call
 import ./seats { Seats }
 import ./site { max_sites }
+import ./site_call
 import ./switchboard { Switchboard }
 import ./talk { Access }
 
 // No other code reports a site's counts or shows a list, so the claims on these cover every way in.
-claim never uses switchboard.Board.deliver except [interview.put_question]
-claim never uses interview.put_question except [interview.run]
-claim never uses interview.run except [talk.serve_request]
+claim never uses switchboard.Board.deliver except [site_call.put_question]
+claim never uses site_call.put_question except [site_call.serve]
+claim never uses site_call.serve except [talk.serve_request]
 claim never uses protocol.format_list except [talk.look_up]
 claim never uses talk.look_up except [talk.serve_request]
 claim never uses protocol.format_span_list except [talk.look_up_span]
 claim never uses talk.look_up_span except [talk.serve_request]
 claim never uses archive.Archive.accept except [catch_up.save]
-claim never uses catch_up.save except [interview.put_open_question]
-claim never uses interview.put_open_question except [interview.run_catch_up]
-claim never uses interview.run_catch_up except [talk.serve_request]
+claim never uses catch_up.save except [catch_up_call.put_open_question]
+claim never uses catch_up_call.put_open_question except [catch_up_call.serve]
+claim never uses catch_up_call.serve except [talk.serve_request]
 claim never uses archive.Archive.reset except [catch_up.save_reset]
-claim never uses catch_up.save_reset except [interview.run_reset]
-claim never uses interview.run_reset except [talk.serve_request]
+claim never uses catch_up.save_reset except [reset_call.serve]
+claim never uses reset_call.serve except [talk.serve_request]
 claim never uses protocol.format_progress except [talk.look_up_progress]
 claim never uses talk.look_up_progress except [talk.serve_request]
 

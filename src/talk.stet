@@ -8,11 +8,14 @@ import server/listener { Connection }
 import server/saved_state
 import ./archive { database }
 import ./catch_up
+import ./catch_up_call
 import ./closing { close_after }
 import ./coordinator { Plan }
 import ./interview { Call }
 import ./protocol { Refusal, max_line_size }
 import ./ranking { ListSize }
+import ./reset_call
+import ./site_call
 import ./span { Span, find_list, memory_needed }
 import ./switchboard { Switchboard }
 
@@ -32,19 +35,19 @@ pub fn handle_connection(edit connection: Connection, access: Access, plan: Plan
 
 fn serve_request(edit connection: Connection, access: Access, plan: Plan) {
   // A caller only reports as the site whose token it gave.
-  claim before interview.run(_, call) {
+  claim before site_call.serve(_, call) {
     any sign_in(_, _, tokens) returned name {
       name == call.name and identical(tokens, access.sites)
     }
   }
 
-  claim before interview.run_catch_up(_, call, _) {
+  claim before catch_up_call.serve(_, call, _) {
     any sign_in(_, _, tokens) returned name {
       name == call.name and identical(tokens, access.sites)
     }
   }
 
-  claim before interview.run_reset(call) {
+  claim before reset_call.serve(call) {
     any sign_in(_, _, tokens) returned name {
       name == call.name and identical(tokens, access.sites)
     }
@@ -71,7 +74,7 @@ fn serve_request(edit connection: Connection, access: Access, plan: Plan) {
       close_after(
         edit connection,
         name,
-        (edit line) => interview.run(edit line, call_about(name, day)),
+        (edit line) => site_call.serve(edit line, call_about(name, day)),
       )
     }
     :owed(token) => {
@@ -87,12 +90,12 @@ fn serve_request(edit connection: Connection, access: Access, plan: Plan) {
       close_after(
         edit connection,
         name,
-        (edit line) => interview.run_catch_up(edit line, call_about(name, day), plan),
+        (edit line) => catch_up_call.serve(edit line, call_about(name, day), plan),
       )
     }
     :reset(token, day) => {
       name = sign_in(connection, token, access.sites)
-      close_after(edit connection, name, _ => interview.run_reset(call_about(name, day)))
+      close_after(edit connection, name, _ => reset_call.serve(call_about(name, day)))
     }
     :top(token, day) => {
       _ = sign_in(connection, token, access.readers)
