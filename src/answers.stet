@@ -1,9 +1,9 @@
 // The answers that each day's catch-up has accepted. They're saved, as part of the archive.
 import time { Date }
 import server/store
+import ./exchange { Reply }
 import ./ranking { ListSize }
 import ./site { Answer, Count, CountOrZero, Counts }
-import ./switchboard { Reply }
 
 // An answer can be far larger than one of the store's rows, so its counts are saved in pieces.
 const counts_per_piece = 1_000

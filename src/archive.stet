@@ -4,8 +4,8 @@ import time { Date }
 import server/saved_state
 import server/store
 import ./answers { Attempt, SavedAnswers, Slot, Terms }
+import ./exchange { Reply }
 import ./ranking { Entry, ListSize }
-import ./switchboard { Reply }
 
 // What one round cost. The bytes are those of the accepted answers and of their questions.
 pub data Traffic { sites_asked: Int = 0, counts: Int = 0, bytes: Int = 0 }

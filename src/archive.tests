@@ -1,3 +1,4 @@
+import ./exchange { Reply }
 import ./site { Answer, Counts }
 
 // `publish` is proved never to break the store's rule, so these break it on purpose.

@@ -8,10 +8,11 @@ import server/rules
 import server/saved_state
 import ./answers { Attempt, Slot }
 import ./archive { Archive, database }
-import ./coordinator { Plan }
+import ./day_news
+import ./exchange { Addressed, Reply }
+import ./plan { Plan }
 import ./replay { Unfinished }
 import ./site { Question, Site }
-import ./switchboard { Addressed, Reply }
 
 // A save can take effect without its caller learning of it, so the rounds are also polled.
 const poll_interval = 1s
@@ -121,13 +122,14 @@ pub fn save_reset(day: Date, name: Str) -> Bool {
 
   if has_started_again {
     Log.line("the catch-up for {day} starts again, since {name} has taken its answers back")
-    switchboard.news_of(day).wake_all()
+    day_news.for_calls(day).wake_all()
   }
 
   not is_final
 }
 
-// The next round's questions, or the final list, are about to come. `news_of` tells when they have.
+// The next round's questions, or the final list, are about to come. The day's calls are woken when
+// they have.
 pub fn is_moving_on(day: Date) -> Bool {
   is_round_over(day) and retry_for(latest_attempt(day)) is none
 }
@@ -197,8 +199,8 @@ fn move_on(plan: Plan, day: Date) {
   }
 
   // If the day is now final, that also ends its calls by SITE, and any run.
-  switchboard.news_of(day).wake_all()
-  switchboard.answers_for(day).wake_all()
+  day_news.for_calls(day).wake_all()
+  day_news.for_run(day).wake_all()
 }
 
 // Opens the next round that has any questions, or else publishes the final list.

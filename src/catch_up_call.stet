@@ -3,10 +3,11 @@ import tasks
 import server/listener { Connection }
 import ./archive { database }
 import ./catch_up { OpenQuestion }
-import ./coordinator { Plan }
+import ./day_news
 import ./interview {
   Call, check_answer, has_to_end, is_final, read_reply, send, send_question, shutdown_poll,
 }
+import ./plan { Plan }
 import ./protocol { Refusal }
 import ./seats { Seat }
 import ./switchboard { Switchboard }
@@ -45,7 +46,7 @@ fn next_question(edit connection: Connection, call: Call, seat: Seat, plan: Plan
   while not seat.is_lost() and catch_up.is_moving_on(call.day) {
     if listener.is_draining() { fail Refusal.down }
     _ = connection.wait_for(
-      switchboard.news_of(call.day),
+      day_news.for_calls(call.day),
       shutdown_poll,
       () => seat.is_lost() or not catch_up.is_moving_on(call.day),
     )
@@ -88,7 +89,7 @@ fn put_open_question(
       () => is_over(call, seat, open, deadline),
     ),
     () => {
-      _ = switchboard.news_of(call.day)
+      _ = day_news.for_calls(call.day)
         .wait_until(plan.round_timeout, () => is_over(call, seat, open, deadline))
       news.wake_all()
       _ = tasks.sleep(forever)  // Returning would cancel the read, and lose its `ERR`.

@@ -6,17 +6,14 @@ import server/listener
 import server/rules
 import server/saved_state
 import ./archive { TopList, Traffic, database }
-import ./ranking { ListSize }
-import ./rounds { Outcome, Stopping, has_missed_a_question, is_missed }
+import ./day_news
+import ./exchange { Addressed, Reply }
+import ./plan { Plan }
+import ./ranking
+import ./rounds { Stopping, has_missed_a_question, is_missed }
 import ./site { Answer, Counts, Question, Site }
-import ./switchboard { Addressed, Reply, Switchboard }
-
-pub data Plan {
-  site_names: List<Text>,
-  size: ListSize,
-  call_window: Duration,    // For round 1, from the first call.
-  round_timeout: Duration,  // For each later round.
-}
+import ./summary
+import ./switchboard { Switchboard }
 
 pub fn serve(plan: Plan) {
   tasks.workers(
@@ -117,7 +114,7 @@ fn find_list(plan: Plan, day: Date) -> TopList {
     prove outcome.sites[at].is_silent
   }
 
-  summarize(plan.site_names, outcome, traffic)
+  summary.summarize(plan.site_names, outcome, traffic)
 }
 
 // Puts one round's questions to the sites by name, and adds what it cost to `traffic`.
@@ -133,7 +130,7 @@ fn relay(
   // Each site's question goes out under its name, and its answer is the reply with that name.
   claim if succeeds {
     last ask(day, addressed, _) returned replies
-      and is_addressed(addressed, plan.site_names, sites, questions)
+      and exchange.is_addressed(addressed, plan.site_names, sites, questions)
       and result.size == plan.site_names.size
       and every at, name in plan.site_names { identical(result[at], replies.get(name)?.answer) }
   }
@@ -143,7 +140,7 @@ fn relay(
   }
 
   timeout = if traffic.is_empty() { plan.call_window } else { plan.round_timeout }
-  addressed = address(plan.site_names, sites, questions)
+  addressed = exchange.address(plan.site_names, sites, questions)
   replies = ask(day, addressed, timeout)
   traffic.push(Traffic {
     sites_asked: addressed.size,
@@ -161,42 +158,6 @@ spec fn all_have_replied() -> Bool {
   }
 }
 
-spec fn is_for(item: Addressed, name: Str, site: Site, question: Question?) -> Bool {
-  item.name == name
-    and identical(item.site.value, site)
-    and identical(some(item.question), question)
-}
-
-// It has each site's question, and no others.
-spec fn is_addressed(
-  addressed: [Addressed],
-  names: [Text],
-  sites: [Site],
-  questions: [Question?],
-) -> Bool {
-  names.size <= min(sites.size, questions.size)
-    and every item in addressed {
-      any at in 0..names.size { is_for(item, names[at], sites[at], questions[at]) }
-    }
-    and every at in 0..names.size {
-      questions[at] is none
-        or addressed.any(item => is_for(item, names[at], sites[at], questions[at]))
-    }
-}
-
-pub fn address(names: [Text], sites: [Site], questions: [Question?]) -> List<Addressed> {
-  require names.size == sites.size == questions.size
-  claim is_addressed(result, names, sites, questions)
-
-  var addressed = List<Addressed>()
-  for at, name in names {
-    question = questions[at] else continue
-    addressed.push(Addressed { name, site: Frozen.of(sites[at]), question })
-  }
-
-  addressed
-}
-
 // Returns the replies that came in time, by site name.
 fn ask(day: Date, questions: [Addressed], timeout: Duration) -> Map<Text, Reply> {
   // The switchboard gets these very questions, for this day.
@@ -207,7 +168,7 @@ fn ask(day: Date, questions: [Addressed], timeout: Duration) -> Map<Text, Reply>
   claim before switchboard.Board.close_round(_, _, closed) { closed == day }
 
   shared_state.change(Switchboard, (board, tx) => board.open_round(edit tx, day, questions))
-  has_ended_early = switchboard.answers_for(day).wait_until(timeout, () => {
+  has_ended_early = day_news.for_run(day).wait_until(timeout, () => {
     database.state().is_final(day)
       or shared_state.read(Switchboard, board => board.is_answered(day))
   })
@@ -218,44 +179,4 @@ fn ask(day: Date, questions: [Addressed], timeout: Duration) -> Map<Text, Reply>
   // During a shutdown, a site's silence says nothing about that site.
   if not has_ended_early and (tasks.is_canceled() or listener.is_stopping()) { fail Stopping {} }
   shared_state.change(Switchboard, (board, tx) => board.close_round(edit tx, day))
-}
-
-pub fn summarize(names: [Text], outcome: Outcome, traffic: [Traffic]) -> TopList {
-  require names.size == outcome.sites.size
-  claim result.entries == outcome.entries
-  claim result.is_final() == not outcome.sites.any(site => site.is_silent)
-  claim every name: Text {
-    result.silent_sites.has(name)
-      == any at in 0..names.size { names[at] == name and outcome.sites[at].is_silent }
-  }
-
-  claim result.is_final() or every name in names { result.needs(name) }
-
-  // It's only marked as having every file if no site can have a count for another.
-  claim if result.has_every_file {
-    every file: Text {
-      result.entries.any(entry => entry.file == file)
-        or every site in outcome.sites { site.at_most(file) == 0 }
-    }
-  }
-
-  var silent_sites = List<Text>(), other_sites = List<Text>()
-  for at, site in outcome.sites {
-    if site.is_silent { silent_sites.push(names[at]) } else { other_sites.push(names[at]) }
-  }
-
-  TopList {
-    entries: outcome.entries,
-    silent_sites,
-    threshold: outcome.threshold,
-    rounds: traffic,
-    full_counts: outcome.sites.sum(site => site.files_held else 0),
-    other_sites: if silent_sites.is_empty() { [] } else { other_sites },
-    has_every_file: has_every_file(outcome),
-  }
-}
-
-fn has_every_file(outcome: Outcome) -> Bool {
-  listed = Set.of(outcome.entries.map(entry => copy entry.file))
-  outcome.sites.all(site => site.ceiling == 0 and site.counts.all((file, _) => listed.has(file)))
 }

@@ -4,10 +4,10 @@ import time { Date }
 import server/config
 import server/listener { Connection }
 import ./archive { database }
+import ./exchange { Reply }
 import ./protocol { AnswerLimits, Refusal, max_line_size }
 import ./seats { Seat }
 import ./site { Answer, Counts, Question, Site }
-import ./switchboard { Reply }
 
 // A shutdown doesn't end a connection's wait, so the wait looks for one this often.
 pub const shutdown_poll = 1s

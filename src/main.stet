@@ -12,7 +12,8 @@ import ./answers
 import ./archive { database }
 import ./catch_up { CatchUps }
 import ./catch_up_call
-import ./coordinator { Plan }
+import ./coordinator
+import ./plan { Plan }
 import ./protocol
 import ./ranking { ListSize }
 import ./reset_call

@@ -5,11 +5,11 @@ import cores
 import time { Date }
 import ./answers { SavedAnswers, Slot, Terms }
 import ./archive { TopList, Traffic }
-import ./coordinator
+import ./exchange { Addressed }
 import ./ranking
 import ./rounds { Stopping }
 import ./site { Answer, Counts, Question, Site }
-import ./switchboard { Addressed }
+import ./summary
 
 // The first round that lacks an answer. It has all of that round's questions, answered or not.
 pub data Unfinished { round: Int, questions: List<Addressed> }
@@ -37,7 +37,7 @@ pub fn find_list(answers: SavedAnswers, day: Date, terms: Terms) -> TopList {
     recall(answers, day, terms.site_names, sites, questions, edit traffic)
   })
 
-  coordinator.summarize(terms.site_names, outcome, traffic)
+  summary.summarize(terms.site_names, outcome, traffic)
 }
 
 // Returns the saved answers to the next round's questions, and adds what they cost to `traffic`.
@@ -67,7 +67,7 @@ fn recall(
   round = traffic.size + 1
   for at, site in names {
     if questions[at] is not none and not answers.has(Slot { day, round, site }) {
-      fail Unfinished { round, questions: coordinator.address(names, sites, questions) }
+      fail Unfinished { round, questions: exchange.address(names, sites, questions) }
     }
   }
 

@@ -1,7 +1,7 @@
 import sim
+import ./exchange { Addressed, Reply }
 import ./model
 import ./protocol
-import ./switchboard { Reply }
 
 const day = Date { year: 2027, month: 1, day: 6 }
 

@@ -1,8 +1,8 @@
 import sim
 import ./archive { TopList }
-import ./coordinator
 import ./model { draw_sites }
 import ./protocol
+import ./summary
 
 type Played { outcome: Outcome, questions: List<List<Question?>> }
 
@@ -58,7 +58,7 @@ test "a list knows whether it has every file, with or without the mark that olde
   simulate(() => {
     for _ in 0..20 {
       (full, size) = (draw_sites(), 1 + Sim.below(12))
-      list = coordinator.summarize(full.map(_ => "a site"), play_in_full(full, size).outcome, [])
+      list = summary.summarize(full.map(_ => "a site"), play_in_full(full, size).outcome, [])
       has_every_file = model.add_up(full, size + 1).size <= size
       expect list.is_whole() == has_every_file
 

@@ -4,7 +4,7 @@ import shared_state { SharedState, Table, Tx, Visitor }
 import tasks { Notify }
 import time { Date }
 import ./archive { database }
-import ./switchboard
+import ./day_news
 
 // What a call needs its seat for.
 pub type Purpose = open(day: Date) | closing
@@ -43,7 +43,7 @@ const closing_seat_lost = Notify.new()
 // An open call is already waiting on its day's news, so it learns of a lost seat there too.
 fn news_of_loss(site: Str, purpose: Purpose) -> Notify {
   match purpose {
-    :open(day) => switchboard.news_of(day)
+    :open(day) => day_news.for_calls(day)
     :closing => closing_seat_lost.derive_from_text(site)
   }
 }

@@ -1,6 +1,7 @@
 // A call by SITE. It starts or joins the day's run, and stays on the line until the day is final.
 import shared_state
 import server/listener { Connection }
+import ./day_news
 import ./interview {
   Call, check_answer, has_to_end, is_final, read_reply, send, send_question, shutdown_poll,
 }
@@ -60,7 +61,7 @@ fn wait_for_news(edit connection: Connection, call: Call, seat: Seat, endings_he
     if news_for(call, endings_heard) is some(news) { return news }
     if listener.is_draining() { fail Refusal.down }
     woken_by = connection.wait_for(
-      switchboard.news_of(call.day),
+      day_news.for_calls(call.day),
       shutdown_poll,
       () => news_for(call, endings_heard) is not none or has_to_end(call, seat),
     )
@@ -84,7 +85,7 @@ fn put_question(edit connection: Connection, call: Call, seat: Seat, request: Re
     seat,
     question_bytes,
     protocol.answer_limits(request.site, request.question),
-    switchboard.news_of(call.day),
+    day_news.for_calls(call.day),
     () => has_to_end(call, seat) or not is_awaited(call, request.ticket),
   )
   check_answer(call, request.site, request.question, reply.answer)

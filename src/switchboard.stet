@@ -4,23 +4,19 @@
 import shared_state { KeyQueue, Queue, SharedState, Table, Tx, Visitor }
 import tasks { Notify }
 import time { Date }
-import ./site { Answer, Question, Site }
+import ./day_news
+import ./exchange { Addressed, Reply }
+import ./site { Question, Site }
 
 // So that one site can't fill the memory by calling about many days.
 pub const max_runs_per_site = 4
 
 pub const run_queued = Notify.new()
-const news_for_sites = Notify.new()
-const round_answered = Notify.new()
-
-pub fn news_of(day: Date) -> Notify { news_for_sites.derive(day.day_number()) }
-pub fn answers_for(day: Date) -> Notify { round_answered.derive(day.day_number()) }
 
 // Each round of each run has its own ticket, so an answer can't be taken for a later question's.
 pub type Ticket = distinct Int
 
 pub data Request { ticket: Ticket, site: Frozen<Site>, question: Question }
-pub data Reply { answer: Frozen<Answer>, bytes: Int }
 
 // How a day's latest run ended. `number` counts that day's runs, from 1.
 pub data Ending { number: Int, is_published: Bool }
@@ -131,7 +127,7 @@ pub fn Board.deliver(
   edit run = @runs.at_to_edit(day)
   run.requests.remove(name)
   run.replies.put(name, reply)
-  if run.requests.is_empty() { tx.wake_all(answers_for(day)) }
+  if run.requests.is_empty() { tx.wake_all(day_news.for_run(day)) }
   true
 }
 
@@ -139,15 +135,13 @@ pub fn Board.deliver(
 
 pub fn Board.take_queued(edit self) -> Date? { @queued.pop_front() }
 
-pub data Addressed { name: Text, site: Frozen<Site>, question: Question }
-
 pub fn Board.open_round(edit self, edit tx: Tx, day: Date, questions: [Addressed]) {
   // Each site gets a question that was addressed to it, under a new ticket. No other site does.
   claim every name: Text {
     if questions.any(item => item.name == name) {
       @request(day, name) is some(request)
         and Int(request.ticket) > old @tickets_issued
-        and questions.any(item => item.name == name and item.became(request))
+        and questions.any(item => item.name == name and request.is_for(item))
     } else {
       @is_unchanged(old self, day, name)
     }
@@ -157,7 +151,7 @@ pub fn Board.open_round(edit self, edit tx: Tx, day: Date, questions: [Addressed
 
   @tickets_issued += 1
   @runs.at_to_edit(day).put_requests(Ticket(@tickets_issued), questions)
-  tx.wake_all(news_of(day))
+  tx.wake_all(day_news.for_calls(day))
 }
 
 fn Run.put_requests(edit self, ticket: Ticket, questions: [Addressed]) {
@@ -180,7 +174,7 @@ pub fn Board.close_round(edit self, edit tx: Tx, day: Date) -> Map<Text, Reply> 
   claim every name: Text { @reply(day, name) is none and @request(day, name) is none }
   claim @leaves_other_days(old self, day)
 
-  tx.wake_all(news_of(day))
+  tx.wake_all(day_news.for_calls(day))
   @runs.at_to_edit(day).take_replies()
 }
 
@@ -205,7 +199,7 @@ pub fn Board.end_run(edit self, edit tx: Tx, day: Date, is_published: Bool) {
   (starter, has_latecomer) = (@runs.at(day).starter, @runs.at(day).has_latecomer)
   @runs.remove(day)
   @endings.put(day, Ending { number: @runs_ended(day) + 1, is_published })
-  tx.wake_all(news_of(day))
+  tx.wake_all(day_news.for_calls(day))
   if is_published and has_latecomer { @start_run(edit tx, day, starter) }
 }
 
@@ -215,8 +209,8 @@ spec fn Board.request(self, day: Date, name: Str) -> Request? { @runs.get(day)?.
 
 spec fn Board.reply(self, day: Date, name: Str) -> Reply? { @runs.get(day)?.replies.get(name) }
 
-spec fn Addressed.became(self, request: Request) -> Bool {
-  identical(@site, request.site) and identical(@question, request.question)
+spec fn Request.is_for(self, item: Addressed) -> Bool {
+  identical(@site, item.site) and identical(@question, item.question)
 }
 
 spec fn Run.has_requests(self, earlier: Run, ticket: Ticket, questions: [Addressed]) -> Bool {
@@ -224,7 +218,7 @@ spec fn Run.has_requests(self, earlier: Run, ticket: Ticket, questions: [Address
     if questions.any(item => item.name == name) {
       @requests.get(name) is some(request)
         and request.ticket == ticket
-        and questions.any(item => item.name == name and item.became(request))
+        and questions.any(item => item.name == name and request.is_for(item))
     } else {
       identical(@requests.get(name), earlier.requests.get(name))
     }

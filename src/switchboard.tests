@@ -1,7 +1,9 @@
+import ./exchange { Addressed, Reply }
+
 const day = Date { year: 2027, month: 1, day: 6 }
 
 fn reply(bytes: Int) -> Reply {
-  Reply { answer: Frozen.of(Answer { files_held: 0, counts: Map() }), bytes }
+  Reply { answer: Frozen.of(site.Answer { files_held: 0, counts: Map() }), bytes }
 }
 
 fn questions_for_both() -> List<Addressed> {

@@ -10,8 +10,8 @@ import ./archive { database }
 import ./catch_up
 import ./catch_up_call
 import ./closing { close_after }
-import ./coordinator { Plan }
 import ./interview { Call }
+import ./plan { Plan }
 import ./protocol { Refusal, max_line_size }
 import ./ranking { ListSize }
 import ./reset_call
