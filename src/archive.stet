@@ -17,14 +17,15 @@ pub data TopList {
   rounds: List<Traffic>,
   full_counts: Int,              // How many counts the sites that answered would have sent in full.
   other_sites: List<Text> = [],  // Those that weren't silent. Only a provisional list needs them.
-  has_every_file: Bool = false,  // No file was left out for lack of room. See `is_whole`.
+  has_every_file: Bool = false,  // No file was left out for lack of room. Older lists lack this.
 }
 
 pub fn TopList.is_final(self) -> Bool { @silent_sites.is_empty() }
 
-// Whether it's known to have every file of its day. The figures tell of some lists that were saved
-// before `has_every_file` was.
-pub fn TopList.is_whole(self) -> Bool { @has_every_file or @full_counts == @entries.size }
+// The figures tell of some lists that were saved before `has_every_file` was.
+pub fn TopList.is_known_to_have_every_file(self) -> Bool {
+  @has_every_file or @full_counts == @entries.size
+}
 
 pub type Archive {
   lists: store.Table<Date, TopList> = store.Table(),

@@ -207,19 +207,20 @@ fn move_on(plan: Plan, day: Date) {
 fn try_to_move_on(plan: Plan, day: Date) -> Bool {
   // What's saved for the day is the list that was found for it.
   claim before Archive.publish(_, saved_day, published) {
-    saved_day == day
-      and any replay.find_list(_, asked, _) returned found { asked == day and found == published }
+    saved_day == day and any replay.play_saved_answers(_, asked, _) returned found {
+      asked == day and found == published
+    }
   }
 
   // The catch-up hasn't started again since that list's answers were read.
   claim before Archive.publish(archive, _, published) {
-    any replay.find_list(used, _, _) returned found {
+    any replay.play_saved_answers(used, _, _) returned found {
       found == published and used.attempt(day) == archive.answers.attempt(day)
     }
   }
 
   // That list counts every site that the day needs.
-  claim before replay.find_list(_, _, used) {
+  claim before replay.play_saved_answers(_, _, used) {
     any Archive.terms_for(_, asked, listed, size) returned needed {
       asked == day and listed == plan.site_names and size == plan.size and used == needed
     }
@@ -230,7 +231,7 @@ fn try_to_move_on(plan: Plan, day: Date) -> Bool {
   saved = database.state()
   attempt = saved.answers.attempt(day)
   terms = saved.terms_for(day, plan.site_names, plan.size)
-  list = replay.find_list(saved.answers, day, terms) catch e {
+  list = replay.play_saved_answers(saved.answers, day, terms) catch e {
     Unfinished(next) = e else return false
     open_round(attempt, next.round, next.questions)
     return true

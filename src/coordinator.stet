@@ -35,20 +35,20 @@ pub fn serve(plan: Plan) {
 fn try_to_publish(plan: Plan, day: Date) -> Bool {
   // What's saved for the day is the list that was found for it, and success means that it's saved.
   claim before archive.Archive.publish(_, saved_day, saved) {
-    saved_day == day and any find_list(_, asked) returned found { asked == day and found == saved }
+    saved_day == day and any run_rounds(_, asked) returned found { asked == day and found == saved }
   }
 
   claim if result { saved_state.Database.change returned _ }
 
   // The run asks every site that the day needs.
-  claim before find_list(used, _) {
+  claim before run_rounds(used, _) {
     any archive.Archive.sites_for(_, asked, listed) returned names {
       asked == day and listed == plan.site_names and used.site_names == names
     }
   }
 
   site_names = database.state().sites_for(day, plan.site_names)
-  list = find_list(Plan { ..plan, site_names }, day) catch Stopping(_) { return false }
+  list = run_rounds(Plan { ..plan, site_names }, day) catch Stopping(_) { return false }
   database.change(rules.no_caller(), (archive, _) => archive.publish(day, list)) catch e {
     Log.line("can't save the list for {day}: {e}")
     return false
@@ -58,7 +58,7 @@ fn try_to_publish(plan: Plan, day: Date) -> Bool {
   true
 }
 
-fn find_list(plan: Plan, day: Date) -> TopList {
+fn run_rounds(plan: Plan, day: Date) -> TopList {
   // A list is final only if every question that went to the switchboard had a reply from its site.
   claim if succeeds and result.is_final() { all_have_replied() }
 

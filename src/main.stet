@@ -49,7 +49,7 @@ claim never uses archive.Archive.publish except [
 
 claim never uses switchboard.Board.open_round except [coordinator.ask]
 claim never uses coordinator.ask except [coordinator.relay]
-claim never uses coordinator.relay except [coordinator.find_list]
+claim never uses coordinator.relay except [coordinator.run_rounds]
 
 // Nor does any add to a catch-up's answers, or drop them.
 claim never uses answers.SavedAnswers.add except [archive.Archive.accept]

@@ -14,7 +14,7 @@ import ./summary
 // The first round that lacks an answer. It has all of that round's questions, answered or not.
 pub data Unfinished { round: Int, questions: List<Addressed> }
 
-pub fn find_list(answers: SavedAnswers, day: Date, terms: Terms) -> TopList {
+pub fn play_saved_answers(answers: SavedAnswers, day: Date, terms: Terms) -> TopList {
   claim if succeeds { result.is_final() }
 
   // If the sites did as they were asked, it's the sum of their full counts.

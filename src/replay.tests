@@ -21,7 +21,7 @@ fn reply_to(item: Addressed, full: Counts) -> Reply {
 fn play(full: [Counts], terms: Terms) -> TopList {
   var answers = SavedAnswers.new(), asked = Map<Int, List<Text>>()
   loop {
-    return find_list(answers, day, terms) catch Unfinished(open) {
+    return play_saved_answers(answers, day, terms) catch Unfinished(open) {
       // A round's questions don't depend on which of them have been answered.
       texts: List<Text> = open.questions.map(item => "{item.name}: {text_of(item)}")
       expect asked.get_or_insert(open.round, texts) == texts

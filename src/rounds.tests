@@ -60,11 +60,11 @@ test "a list knows whether it has every file, with or without the mark that olde
       (full, size) = (draw_sites(), 1 + Sim.below(12))
       list = summary.summarize(full.map(_ => "a site"), play_in_full(full, size).outcome, [])
       has_every_file = model.add_up(full, size + 1).size <= size
-      expect list.is_whole() == has_every_file
+      expect list.is_known_to_have_every_file() == has_every_file
 
       older = TopList { ..list, has_every_file: false }
-      expect has_every_file or not older.is_whole()
-      if full.size == 1 { expect older.is_whole() == has_every_file }
+      expect has_every_file or not older.is_known_to_have_every_file()
+      if full.size == 1 { expect older.is_known_to_have_every_file() == has_every_file }
     }
   })
 }

@@ -7,7 +7,7 @@ import ./interview {
 }
 import ./protocol { Refusal }
 import ./seats { Seat }
-import ./switchboard { News, Request, Switchboard, Ticket }
+import ./switchboard { News, PostedQuestion, Switchboard, Ticket }
 
 // Returns the call's last words.
 pub fn serve(edit connection: Connection, call: Call) -> Text {
@@ -26,8 +26,8 @@ pub fn serve(edit connection: Connection, call: Call) -> Text {
   connection.idle_timeout = forever  // Each round has its own deadline.
   while wait_for_news(edit connection, call, seat, endings_heard) is some(news) {
     match news {
-      :asked(request) => put_question(edit connection, call, seat, request) catch Refusal(refusal) {
-        if not is_run_overtaken(call, request.ticket, endings_heard) { fail refusal }
+      :asked(posted) => put_question(edit connection, call, seat, posted) catch Refusal(refusal) {
+        if not is_run_overtaken(call, posted.ticket, endings_heard) { fail refusal }
       }
       :ended(ending) => {
         if not ending.is_published { fail Refusal.down }
@@ -69,29 +69,29 @@ fn wait_for_news(edit connection: Connection, call: Call, seat: Seat, endings_he
   }
 }
 
-fn put_question(edit connection: Connection, call: Call, seat: Seat, request: Request) {
+fn put_question(edit connection: Connection, call: Call, seat: Seat, posted: PostedQuestion) {
   // An answer only goes to the switchboard once it has passed the checks, and under the caller's
   // name and the ticket of the question that it was sent.
   claim before switchboard.Board.deliver(_, _, day, name, ticket, reply) {
     day == call.day
       and name == call.name
-      and ticket == request.ticket
-      and request.site.objection(request.question, reply.answer) is none
+      and ticket == posted.ticket
+      and posted.site.objection(posted.question, reply.answer) is none
   }
 
-  question_bytes = send_question(edit connection, seat, request.site, request.question)
+  question_bytes = send_question(edit connection, seat, posted.site, posted.question)
   reply = read_reply(
     edit connection,
     seat,
     question_bytes,
-    protocol.answer_limits(request.site, request.question),
+    protocol.answer_limits(posted.site, posted.question),
     day_news.for_calls(call.day),
-    () => has_to_end(call, seat) or not is_awaited(call, request.ticket),
+    () => has_to_end(call, seat) or not is_awaited(call, posted.ticket),
   )
-  check_answer(call, request.site, request.question, reply.answer)
+  check_answer(call, posted.site, posted.question, reply.answer)
   is_taken = shared_state.change(
     Switchboard,
-    (board, tx) => board.deliver(edit tx, call.day, call.name, request.ticket, reply),
+    (board, tx) => board.deliver(edit tx, call.day, call.name, posted.ticket, reply),
   )
   if not is_taken { fail Refusal.late }
 }

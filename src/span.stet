@@ -33,7 +33,7 @@ pub data SpanList {
 }
 
 // Returns none if none of the days has a list.
-pub fn find_list(archive: Archive, span: Span, size: ListSize) -> SpanList? {
+pub fn add_up_days(archive: Archive, span: Span, size: ListSize) -> SpanList? {
   spec dates = span.first.through(span.last)
   claim (result is none) == every day in dates { archive.list_for(day) is none }
 
@@ -69,7 +69,8 @@ pub fn find_list(archive: Archive, span: Span, size: ListSize) -> SpanList? {
   SpanList { is_final, pending_days, ranks }
 }
 
-// About what `find_list` takes: a copy of each list, and a few hundred bytes for each file's sums.
+// About what `add_up_days` takes: a copy of each list, and a few hundred bytes for each file's
+// sums.
 pub fn memory_needed(archive: Archive, span: Span) -> Int {
   span.days().sum(day => archive.measure(day, list => {
     list.entries.sum(entry => entry.file.size + 640)
@@ -144,7 +145,7 @@ fn is_exact(lists: [TopList], ranks: [Rank], size: ListSize) -> Bool {
 
 // Any file that the list left out is behind this entry.
 fn cutoff(list: TopList) -> read Entry? {
-  if list.is_whole() { none } else { list.entries.last() }
+  if list.is_known_to_have_every_file() { none } else { list.entries.last() }
 }
 
 // The highest count that the file can have on this day, if the list doesn't have it.

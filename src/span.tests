@@ -40,7 +40,7 @@ test "a span has the sums of its own days' lists, and names the days that aren't
       if is_inside { inside.push(counts_of(entries)) }
     }
 
-    found = find_list(archive, span_of(first, last), size)
+    found = add_up_days(archive, span_of(first, last), size)
     expect (found is none) == inside.is_empty()
     list = found else return
     expect list.ranks == ranks_of(model.add_up(inside, size))
@@ -57,7 +57,7 @@ test "every day of the longest span can have the highest total" {
     archive.publish(day_at(offset), list_of(entries))
   }
 
-  list = try find_list(archive, span_of(0, 365), 2)
+  list = try add_up_days(archive, span_of(0, 365), 2)
   expect list.ranks.map(rank => "{rank.total} {rank.file}")
     == ["1830000000000000000000 /b", "1829999999999999999634 /a"]
   expect list.is_final
@@ -70,16 +70,16 @@ data FullDay { totals: Counts, top: Size }
 
 fn FullDay.entries(self) -> List<Entry> { model.add_up([@totals], @top) }
 
-fn FullDay.is_whole(self) -> Bool { @totals.size <= @top }
+fn FullDay.has_every_file(self) -> Bool { @totals.size <= @top }
 
 fn list_for_all(days: [FullDay], size: ListSize) -> SpanList {
   var archive = Archive.new()
   for offset, day in days {
-    list = TopList { ..list_of(day.entries()), has_every_file: day.is_whole() }
+    list = TopList { ..list_of(day.entries()), has_every_file: day.has_every_file() }
     archive.publish(day_at(offset), list)
   }
 
-  find_list(archive, span_of(0, days.size - 1), size) else panic("no list")
+  add_up_days(archive, span_of(0, days.size - 1), size) else panic("no list")
 }
 
 fn top_two(totals: [(Text, site.Count)]) -> FullDay {
@@ -106,7 +106,7 @@ test "a tie with a file that was left out doesn't keep a span from being final" 
 fn with_most_for(file: Str, day: FullDay) -> Counts {
   entries = day.entries()
   listed = counts_of(entries)
-  if day.is_whole() or listed.has(file) { return listed }
+  if day.has_every_file() or listed.has(file) { return listed }
   for count in reverse 1..=entries[day.top - 1].count {
     var totals = copy listed
     totals[file] = count

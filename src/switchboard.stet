@@ -16,17 +16,17 @@ pub const run_queued = Notify.new()
 // Each round of each run has its own ticket, so an answer can't be taken for a later question's.
 pub type Ticket = distinct Int
 
-pub data Request { ticket: Ticket, site: Frozen<Site>, question: Question }
+pub data PostedQuestion { ticket: Ticket, site: Frozen<Site>, question: Question }
 
 // How a day's latest run ended. `number` counts that day's runs, from 1.
 pub data Ending { number: Int, is_published: Bool }
 
-pub type News = asked(Request) | ended(Ending)
+pub type News = asked(PostedQuestion) | ended(Ending)
 
 // One attempt at a day's three rounds. Its tables are by site name.
 type Run {
   starter: Text,
-  requests: Table<Text, Request> = Table(),
+  questions: Table<Text, PostedQuestion> = Table(),
   replies: Table<Text, Reply> = Table(),
   silent: KeyQueue<Text> = KeyQueue(),
   has_latecomer: Bool = false,  // A site has called since this run gave up on it.
@@ -47,7 +47,7 @@ pub type Board {
 pub shared port Switchboard = SharedState<Board>
 
 fn Run.visit_tables(edit self, edit visitor: Visitor) {
-  @requests.visit(edit visitor)
+  @questions.visit(edit visitor)
   @replies.visit(edit visitor)
   @silent.visit(edit visitor)
 }
@@ -92,11 +92,11 @@ fn Board.runs_ended(self, day: Date) -> Int { @endings.get(day)?.number else 0 }
 // `endings_heard` is how many of the day's runs the site knows to have ended.
 pub fn Board.news(self, day: Date, name: Str, endings_heard: Int) -> News? {
   if @endings.get(day) is some(ending) and ending.number > endings_heard { return :ended(ending) }
-  :asked(try (try @runs.get(day)).requests.get(name))
+  :asked(try (try @runs.get(day)).questions.get(name))
 }
 
 pub fn Board.awaits(self, day: Date, name: Str, ticket: Ticket) -> Bool {
-  @runs.get(day) is some(run) and run.requests.get(name)?.ticket == ticket
+  @runs.get(day) is some(run) and run.questions.get(name)?.ticket == ticket
 }
 
 // Returns false if the round is over, or the site has already answered on another connection.
@@ -109,9 +109,9 @@ pub fn Board.deliver(
   reply: Reply,
 ) -> Bool {
   // A reply is taken exactly when its question is open, and that closes the question.
-  claim result == ((old self).request(day, name) is some(request) and request.ticket == ticket)
+  claim result == ((old self).question(day, name) is some(posted) and posted.ticket == ticket)
   claim if result {
-    identical(@reply(day, name), some(reply)) and @request(day, name) is none
+    identical(@reply(day, name), some(reply)) and @question(day, name) is none
   } else {
     identical(self, old self)
   }
@@ -125,9 +125,9 @@ pub fn Board.deliver(
 
   if not @awaits(day, name, ticket) { return false }
   edit run = @runs.at_to_edit(day)
-  run.requests.remove(name)
+  run.questions.remove(name)
   run.replies.put(name, reply)
-  if run.requests.is_empty() { tx.wake_all(day_news.for_run(day)) }
+  if run.questions.is_empty() { tx.wake_all(day_news.for_run(day)) }
   true
 }
 
@@ -139,9 +139,9 @@ pub fn Board.open_round(edit self, edit tx: Tx, day: Date, questions: [Addressed
   // Each site gets a question that was addressed to it, under a new ticket. No other site does.
   claim every name: Text {
     if questions.any(item => item.name == name) {
-      @request(day, name) is some(request)
-        and Int(request.ticket) > old @tickets_issued
-        and questions.any(item => item.name == name and request.is_for(item))
+      @question(day, name) is some(posted)
+        and Int(posted.ticket) > old @tickets_issued
+        and questions.any(item => item.name == name and posted.is_for(item))
     } else {
       @is_unchanged(old self, day, name)
     }
@@ -150,28 +150,28 @@ pub fn Board.open_round(edit self, edit tx: Tx, day: Date, questions: [Addressed
   claim @leaves_other_days(old self, day)
 
   @tickets_issued += 1
-  @runs.at_to_edit(day).put_requests(Ticket(@tickets_issued), questions)
+  @runs.at_to_edit(day).post(Ticket(@tickets_issued), questions)
   tx.wake_all(day_news.for_calls(day))
 }
 
-fn Run.put_requests(edit self, ticket: Ticket, questions: [Addressed]) {
+fn Run.post(edit self, ticket: Ticket, questions: [Addressed]) {
   claim identical(@replies, old @replies)
-  claim @has_requests(old self, ticket, questions)
+  claim @has_posted(old self, ticket, questions)
 
   for at, item in questions {
-    invariant @has_requests(old self, ticket, questions[..at])
+    invariant @has_posted(old self, ticket, questions[..at])
 
-    @requests.put(item.name, Request { ticket, site: item.site, question: item.question })
+    @questions.put(item.name, PostedQuestion { ticket, site: item.site, question: item.question })
   }
 }
 
-pub fn Board.is_answered(self, day: Date) -> Bool { @runs.at(day).requests.is_empty() }
+pub fn Board.is_answered(self, day: Date) -> Bool { @runs.at(day).questions.is_empty() }
 
 // Withdraws the questions that are still open, and returns the replies by site name.
 pub fn Board.close_round(edit self, edit tx: Tx, day: Date) -> Map<Text, Reply> {
   // Each reply is handed over once, so no later round can count it again.
   claim every name: Text { identical(result.get(name), (old self).reply(day, name)) }
-  claim every name: Text { @reply(day, name) is none and @request(day, name) is none }
+  claim every name: Text { @reply(day, name) is none and @question(day, name) is none }
   claim @leaves_other_days(old self, day)
 
   tx.wake_all(day_news.for_calls(day))
@@ -180,12 +180,12 @@ pub fn Board.close_round(edit self, edit tx: Tx, day: Date) -> Map<Text, Reply> 
 
 fn Run.take_replies(edit self) -> Map<Text, Reply> {
   claim every name: Text { identical(result.get(name), (old @replies).get(name)) }
-  claim every name: Text { @replies.get(name) is none and @requests.get(name) is none }
+  claim every name: Text { @replies.get(name) is none and @questions.get(name) is none }
 
   var replies = Map<Text, Reply>()
   @replies.each((name, reply) => replies.put(name, reply))
-  for name in @requests.keys() { @silent.push_back(name) }
-  (@requests, @replies) = (Table(), Table())
+  for name in @questions.keys() { @silent.push_back(name) }
+  (@questions, @replies) = (Table(), Table())
   replies
 }
 
@@ -193,7 +193,7 @@ fn Run.take_replies(edit self) -> Map<Text, Reply> {
 // since the latecomer may have no room left under its own.
 pub fn Board.end_run(edit self, edit tx: Tx, day: Date, is_published: Bool) {
   // The next run starts from nothing.
-  claim every name: Text { @reply(day, name) is none and @request(day, name) is none }
+  claim every name: Text { @reply(day, name) is none and @question(day, name) is none }
   claim @leaves_other_days(old self, day)
 
   (starter, has_latecomer) = (@runs.at(day).starter, @runs.at(day).has_latecomer)
@@ -205,28 +205,30 @@ pub fn Board.end_run(edit self, edit tx: Tx, day: Date, is_published: Bool) {
 
 // ## The terms that the claims use
 
-spec fn Board.request(self, day: Date, name: Str) -> Request? { @runs.get(day)?.requests.get(name) }
+spec fn Board.question(self, day: Date, name: Str) -> PostedQuestion? {
+  @runs.get(day)?.questions.get(name)
+}
 
 spec fn Board.reply(self, day: Date, name: Str) -> Reply? { @runs.get(day)?.replies.get(name) }
 
-spec fn Request.is_for(self, item: Addressed) -> Bool {
+spec fn PostedQuestion.is_for(self, item: Addressed) -> Bool {
   identical(@site, item.site) and identical(@question, item.question)
 }
 
-spec fn Run.has_requests(self, earlier: Run, ticket: Ticket, questions: [Addressed]) -> Bool {
+spec fn Run.has_posted(self, earlier: Run, ticket: Ticket, questions: [Addressed]) -> Bool {
   every name: Text {
     if questions.any(item => item.name == name) {
-      @requests.get(name) is some(request)
-        and request.ticket == ticket
-        and questions.any(item => item.name == name and request.is_for(item))
+      @questions.get(name) is some(posted)
+        and posted.ticket == ticket
+        and questions.any(item => item.name == name and posted.is_for(item))
     } else {
-      identical(@requests.get(name), earlier.requests.get(name))
+      identical(@questions.get(name), earlier.questions.get(name))
     }
   }
 }
 
 spec fn Board.is_unchanged(self, earlier: Board, day: Date, name: Str) -> Bool {
-  identical(@request(day, name), earlier.request(day, name))
+  identical(@question(day, name), earlier.question(day, name))
     and identical(@reply(day, name), earlier.reply(day, name))
 }
 
@@ -240,11 +242,10 @@ spec fn Board.leaves_other_days(self, earlier: Board, day: Date) -> Bool {
 spec fn Board.revives_no_ticket(self, earlier: Board) -> Bool {
   @tickets_issued >= earlier.tickets_issued and every day: Date {
     every name: Text {
-      request = @request(day, name)
-      identical(request, earlier.request(day, name))
-        or request is none
-        or (request is some(fresh)
-          and earlier.tickets_issued < Int(fresh.ticket) <= @tickets_issued)
+      posted = @question(day, name)
+      identical(posted, earlier.question(day, name))
+        or posted is none
+        or (posted is some(fresh) and earlier.tickets_issued < Int(fresh.ticket) <= @tickets_issued)
     }
   }
 }

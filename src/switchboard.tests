@@ -15,9 +15,9 @@ fn questions_for_both() -> List<Addressed> {
 // Asks oslo and lima, and returns the round's ticket.
 fn ask_both(edit board: Board, edit tx: Tx) -> Ticket {
   board.open_round(edit tx, day, questions_for_both())
-  :asked(request) = (board.news(day, "oslo", board.runs_ended(day)) else panic("no news"))
+  :asked(posted) = (board.news(day, "oslo", board.runs_ended(day)) else panic("no news"))
     else panic("oslo wasn't asked")
-  request.ticket
+  posted.ticket
 }
 
 test "calls about one day share one run" {

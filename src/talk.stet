@@ -16,7 +16,7 @@ import ./protocol { Refusal, max_line_size }
 import ./ranking { ListSize }
 import ./reset_call
 import ./site_call
-import ./span { Span, find_list, memory_needed }
+import ./span { Span, add_up_days, memory_needed }
 import ./switchboard { Switchboard }
 
 pub const options: listener.Options = listener.Options {
@@ -147,7 +147,7 @@ fn look_up_span(span: Span, size: ListSize) -> Text {
   claim never uses Switchboard
 
   archive = database.state()
-  found = cores.compute(() => find_list(archive, span, size)) else fail Refusal.down
+  found = cores.compute(() => add_up_days(archive, span, size)) else fail Refusal.down
   protocol.format_span_list(span, found)
 }
 

@@ -8,10 +8,14 @@ spec fn total_in(totals: Totals, file: Str) -> Int { max(totals.get(file) else 0
 
 spec fn real_total(real: [Totals], file: Str) -> Int { real.sum(totals => total_in(totals, file)) }
 
-// It's the top list for these totals. A whole one would be the same if it had room for another
-// file.
+// It's the top list for these totals. One that has every file would be the same if it had room for
+// another.
 spec fn is_right(list: TopList, real: Totals) -> Bool {
-  is_top_list(list.entries, list.entries.size + Int(list.is_whole()), file => total_in(real, file))
+  is_top_list(
+    list.entries,
+    list.entries.size + Int(list.is_known_to_have_every_file()),
+    file => total_in(real, file),
+  )
 }
 
 spec fn all_are_right(lists: [TopList], real: [Totals]) -> Bool {
@@ -50,7 +54,7 @@ spec fn saved_total(archive: Archive, day: Date, file: Str) -> Int {
 // ## Bounds
 
 spec fn unlisted_at_most(list: TopList, file: Str) -> Int {
-  if list.is_whole() or list.entries.size == 0 { return 0 }
+  if list.is_known_to_have_every_file() or list.entries.size == 0 { return 0 }
   last = list.entries[list.entries.size - 1]
   if last.file < file { last.count } else { last.count - 1 }
 }
