@@ -7,7 +7,7 @@ import time { Date }
 import server/rules
 import server/saved_state
 import ./answers { Attempt, Slot }
-import ./archive { Archive, database }
+import ./archive { Archive, TopList, database }
 import ./day_news
 import ./exchange { Addressed, Reply }
 import ./plan { Plan }
@@ -28,25 +28,35 @@ pub data OpenQuestion { attempt: Attempt, slot: Slot, site: Frozen<Site>, questi
 // The questions are by site name, and include those that have been answered.
 data Round { number: Int, questions: Map<Text, Addressed> }
 
+// How far an attempt has got.
+type Stage =
+  | first_round  // Every site is asked for its leaders.
+  | later_round(Frozen<Round>)
+  | list_unsaved  // All three rounds are over, but their list couldn't be saved.
+
 data Retry { at: MonotonicTime, delay: Duration }
 
 // It's by attempt, so nothing here applies once the archive says that a day has started again.
 pub type Agenda {
-  rounds: Table<Attempt, Frozen<Round>> = Table(),  // One that isn't here is in round 1.
-  retries: Table<Attempt, Retry> = Table(),         // One that failed to move on asks nothing.
+  stages: Table<Attempt, Stage> = Table(),   // One that isn't here is in its first round.
+  retries: Table<Attempt, Retry> = Table(),  // One that failed to move on asks nothing.
 }
 
 pub shared port CatchUps = SharedState<Agenda>
 
 fn Agenda.visit_tables(edit self, edit visitor: Visitor) {
-  @rounds.visit(edit visitor)
+  @stages.visit(edit visitor)
   @retries.visit(edit visitor)
 }
 
 pub fn new() -> SharedState<Agenda> { shared_state.new(Agenda {}, Agenda.visit_tables) }
 
-fn later_round(attempt: Attempt) -> Frozen<Round>? {
-  shared_state.read(CatchUps, agenda => copy agenda.rounds.get(attempt))
+fn stage_of(attempt: Attempt) -> Stage {
+  shared_state.read(CatchUps, agenda => copy agenda.stages.get(attempt)) else :first_round
+}
+
+fn set_stage(attempt: Attempt, stage: Stage) {
+  shared_state.change(CatchUps, (agenda, _) => agenda.stages.put(attempt, stage))
 }
 
 fn retry_for(attempt: Attempt) -> Retry? {
@@ -59,7 +69,13 @@ pub fn latest_attempt(day: Date) -> Attempt { database.state().answers.attempt(d
 
 pub fn is_latest(attempt: Attempt) -> Bool { attempt == latest_attempt(attempt.day) }
 
-pub fn round_number(day: Date) -> Int { later_round(latest_attempt(day))?.number else 1 }
+pub fn round_number(day: Date) -> Int {
+  match stage_of(latest_attempt(day)) {
+    :first_round => 1
+    :later_round(round) => round.number
+    :list_unsaved => 3
+  }
+}
 
 // `name` has to be one of the sites that the day needs, as every site with a token is.
 pub fn open_question(archive: Archive, plan: Plan, day: Date, name: Str) -> OpenQuestion? {
@@ -70,15 +86,20 @@ pub fn open_question(archive: Archive, plan: Plan, day: Date, name: Str) -> Open
 
   attempt = archive.answers.attempt(day)
   if not archive.is_provisional(day) or retry_for(attempt) is not none { return none }
-  round = later_round(attempt)
-  slot = Slot { day, round: round?.number else 1, site: name }
-  if archive.answers.has(slot) { return none }
-  if round is some(later) {
-    item = try later.questions.get(name)
-    return OpenQuestion { attempt, slot, site: item.site, question: item.question }
+  match stage_of(attempt) {
+    :first_round => {
+      slot = Slot { day, round: 1, site: name }
+      if archive.answers.has(slot) { return none }
+      OpenQuestion { attempt, slot, site: Frozen.of(Site.new()), question: :leaders(plan.size) }
+    }
+    :later_round(round) => {
+      slot = Slot { day, round: round.number, site: name }
+      if archive.answers.has(slot) { return none }
+      item = try round.questions.get(name)
+      OpenQuestion { attempt, slot, site: item.site, question: item.question }
+    }
+    :list_unsaved => none
   }
-
-  OpenQuestion { attempt, slot, site: Frozen.of(Site.new()), question: :leaders(plan.size) }
 }
 
 // The days that have a question open for this site, oldest first.
@@ -137,8 +158,11 @@ pub fn is_moving_on(day: Date) -> Bool {
 fn is_round_over(day: Date) -> Bool {
   archive = database.state()
   terms = archive.answers.terms_of(day) else return false
-  asked = later_round(latest_attempt(day))?.questions.size else terms.site_names.size
-  archive.answers.count(day, round_number(day)) == asked
+  match stage_of(latest_attempt(day)) {
+    :first_round => archive.answers.count(day, 1) == terms.site_names.size
+    :later_round(round) => archive.answers.count(day, round.number) == round.questions.size
+    :list_unsaved => true
+  }
 }
 
 // ## Moving on
@@ -174,10 +198,10 @@ fn due_days() -> List<Date> {
 fn forget_past_attempts() {
   archive = database.state()
   shared_state.change(CatchUps, (agenda, _) => {
-    for attempt in agenda.rounds.keys() + agenda.retries.keys() {
+    for attempt in agenda.stages.keys() + agenda.retries.keys() {
       day = attempt.day
       if not archive.is_final(day) and archive.answers.attempt(day) == attempt { continue }
-      agenda.rounds.remove(attempt)
+      agenda.stages.remove(attempt)
       agenda.retries.remove(attempt)
     }
   })
@@ -185,7 +209,9 @@ fn forget_past_attempts() {
 
 fn move_on(plan: Plan, day: Date) {
   attempt = latest_attempt(day)
-  has_moved = tasks.isolated(() => try_to_move_on(plan, day)) catch stop {
+  has_moved = tasks.isolated(
+    () => try_to_drop_outdated(plan, day) and try_to_move_on(plan, day)
+  ) catch stop {
     Log.line("the catch-up for {day} was stopped: {stop}")
     false
   }
@@ -201,6 +227,21 @@ fn move_on(plan: Plan, day: Date) {
   // If the day is now final, that also ends its calls by SITE, and any run.
   day_news.for_calls(day).wake_all()
   day_news.for_run(day).wake_all()
+}
+
+// Returns false if the day still has answers that were given under other settings.
+fn try_to_drop_outdated(plan: Plan, day: Date) -> Bool {
+  if not is_outdated(plan, day) { return true }
+  database.change(rules.no_caller(), (archive, tx) => {
+    tx.allow_when_full()
+    archive.drop_outdated(day, plan.site_names, plan.size)
+  }) catch e {
+    Log.line("can't start the catch-up for {day} again: {e}")
+    return false
+  }
+
+  Log.line("the catch-up for {day} starts again, since --top or its sites have changed")
+  true
 }
 
 // Opens the next round that has any questions, or else publishes the final list.
@@ -226,17 +267,26 @@ fn try_to_move_on(plan: Plan, day: Date) -> Bool {
     }
   }
 
-  if is_outdated(plan, day) and not try_to_start_again(plan, day) { return false }
-
   saved = database.state()
   attempt = saved.answers.attempt(day)
   terms = saved.terms_for(day, plan.site_names, plan.size)
   list = replay.play_saved_answers(saved.answers, day, terms) catch e {
     Unfinished(next) = e else return false
-    open_round(attempt, next.round, next.questions)
+    open_round(attempt, next)
     return true
   }
 
+  try_to_publish(attempt, list)
+}
+
+fn open_round(attempt: Attempt, next: Unfinished) {
+  questions = Map.of(next.questions, item => (copy item.name, copy item))
+  set_stage(attempt, :later_round(Frozen.of(Round { number: next.round, questions })))
+}
+
+// Returns false if the save failed. If the day has started again, the list is just dropped.
+fn try_to_publish(attempt: Attempt, list: TopList) -> Bool {
+  day = attempt.day
   is_published = database.change(rules.no_caller(), (archive, tx) => {
     if archive.answers.attempt(day) != attempt { return false }
     tx.allow_when_full()  // Nothing else would free the room that the answers take.
@@ -244,29 +294,10 @@ fn try_to_move_on(plan: Plan, day: Date) -> Bool {
     true
   }) catch e {
     Log.line("can't save the list for {day}: {e}")
-    open_round(attempt, list.rounds.size, [])  // After a restart, it would seem to be in round 1.
+    set_stage(attempt, :list_unsaved)
     return false
   }
 
   if is_published { Log.line("the catch-up for {day} ended") }
   true
-}
-
-fn try_to_start_again(plan: Plan, day: Date) -> Bool {
-  database.change(rules.no_caller(), (archive, tx) => {
-    tx.allow_when_full()
-    archive.drop_outdated(day, plan.site_names, plan.size)
-  }) catch e {
-    Log.line("can't start the catch-up for {day} again: {e}")
-    return false
-  }
-
-  Log.line("the catch-up for {day} starts again, since --top or its sites have changed")
-  true
-}
-
-fn open_round(attempt: Attempt, number: Int, addressed: [Addressed]) {
-  questions = Map.of(addressed, item => (copy item.name, copy item))
-  round = Frozen.of(Round { number, questions })
-  shared_state.change(CatchUps, (agenda, _) => agenda.rounds.put(attempt, round))
 }

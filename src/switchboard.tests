@@ -1,9 +1,10 @@
 import ./exchange { Addressed, Reply }
+import ./site { Answer }
 
 const day = Date { year: 2027, month: 1, day: 6 }
 
 fn reply(bytes: Int) -> Reply {
-  Reply { answer: Frozen.of(site.Answer { files_held: 0, counts: Map() }), bytes }
+  Reply { answer: Frozen.of(Answer { files_held: 0, counts: Map() }), bytes }
 }
 
 fn questions_for_both() -> List<Addressed> {
