@@ -178,18 +178,24 @@ pub fn Archive.drop_outdated(edit self, day: Date, listed: [Text], size: ListSiz
   if @is_outdated(day, listed, size) { @answers.start_again(day) }
 }
 
-// Starts the day's catch-up again if it has an answer from this site, and returns whether it did.
-pub fn Archive.reset(edit self, day: Date, site: Str) -> Bool {
-  claim result == (old self).answers.has(Slot { day, round: 1, site })
-  claim if result {
+pub type ResetOutcome = started_again | nothing_to_take_back | already_final
+
+// Starts the day's catch-up again, if it has an answer from this site.
+pub fn Archive.reset(edit self, day: Date, site: Str) -> ResetOutcome {
+  claim (result is :started_again) == (old self).answers.has(Slot { day, round: 1, site })
+  claim if result is :started_again {
     @answers.has_started_again(old @answers, day)
   } else {
-    identical(self, old self)
+    identical(self, old self) and (result is :already_final) == @is_final(day)
   }
 
   claim identical(@lists, old @lists)
 
-  if not @answers.has_any_from(day, site) { return false }
-  @answers.start_again(day)
-  true
+  if @answers.has_any_from(day, site) {
+    @answers.start_again(day)
+    return :started_again
+  }
+
+  // A day's answers are dropped when it becomes final.
+  if @is_final(day) { :already_final } else { :nothing_to_take_back }
 }

@@ -7,7 +7,7 @@ import time { Date }
 import server/rules
 import server/saved_state
 import ./answers { Attempt, Slot }
-import ./archive { Archive, TopList, database }
+import ./archive { Archive, ResetOutcome, TopList, database }
 import ./day_news
 import ./exchange { Addressed, Reply }
 import ./plan { Plan }
@@ -130,23 +130,22 @@ pub fn save(plan: Plan, attempt: Attempt, slot: Slot, reply: Reply) -> Bool {
   is_accepted
 }
 
-// Starts the day's catch-up again, if it has an answer from this site. Returns false if the day is
-// final.
-pub fn save_reset(day: Date, name: Str) -> Bool {
+// Starts the day's catch-up again, if it has an answer from this site.
+pub fn save_reset(day: Date, name: Str) -> ResetOutcome {
   claim before Archive.reset(_, reset_day, site) { reset_day == day and site == name }
   claim if succeeds { saved_state.Database.change returned _ }
 
-  (has_started_again, is_final) = database.change(rules.no_caller(), (archive, tx) => {
+  outcome = database.change(rules.no_caller(), (archive, tx) => {
     tx.allow_when_full()
-    (archive.reset(day, name), archive.is_final(day))
+    archive.reset(day, name)
   })
 
-  if has_started_again {
+  if outcome is :started_again {
     Log.line("the catch-up for {day} starts again, since {name} has taken its answers back")
     day_news.for_calls(day).wake_all()
   }
 
-  not is_final
+  outcome
 }
 
 // The next round's questions, or the final list, are about to come. The day's calls are woken when

@@ -13,10 +13,13 @@ pub fn serve(call: Call) -> Text {
   if not database.state().has_list(call.day) { return protocol.format_none(call.day) }
   if is_final(call.day) { return protocol.format_final(call.day) }
 
-  is_provisional = catch_up.save_reset(call.day, call.name) catch e {
+  outcome = catch_up.save_reset(call.day, call.name) catch e {
     Log.line("can't save a reset from {call.name} for {call.day}: {e}")
     fail Refusal.down
   }
 
-  if is_provisional { protocol.format_reset(call.day) } else { protocol.format_final(call.day) }
+  match outcome {
+    :started_again | :nothing_to_take_back => protocol.format_reset(call.day)
+    :already_final => protocol.format_final(call.day)
+  }
 }
