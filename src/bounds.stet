@@ -1,6 +1,6 @@
 // Bounds on each file's total over all sites, and the two decisions that follow from them: the
 // threshold for round 2, and the shortlist for round 3.
-import ./ranking { Entry, ListSize, is_shut_out }
+import ./ranking { Entry, ListSize, beats, is_shut_out }
 import ./site { Site, Threshold }
 
 pub spec fn lower(sites: [Site], file: Str) -> Int { sites.sum(site => site.at_least(file)) }
@@ -11,10 +11,10 @@ pub spec fn upper(sites: [Site], file: Str) -> Int { sites.sum(site => site.at_m
 pub spec fn unseen_upper(sites: [Site]) -> Int { sites.sum(site => site.ceiling) }
 
 // Has each file that any site has sent.
-pub fn lower_bounds(sites: [Site]) -> Map<Text, Int> {
+pub fn lower_bounds(sites: [Site]) -> Map<Str, Int> {
   claim every file: Text { (result.get(file) else 0) == lower(sites, file) }
 
-  var bounds = Map<Text, Int>()
+  var bounds = Map<Str, Int>()
   for at, site in sites {
     invariant every name: Text { (bounds.get(name) else 0) == lower(sites[..at], name) }
 
@@ -94,7 +94,8 @@ pub fn shortlist(sites: [Site], leaders: [Entry], size: ListSize) -> Set<Text> {
 
   var files = Set<Text>()
   for file, bound in upper_bounds(sites) {
-    is_beaten = leaders.size == size and leaders[size - 1].beats(file, bound)
+    is_beaten =
+      leaders.size == size and beats(leaders[size - 1].file, leaders[size - 1].count, file, bound)
     if bound > 0 and not is_beaten { files.add(file) }
   }
 

@@ -7,7 +7,7 @@ import ./site { Counts }
 // Highest count first, and then by name.
 pub fn in_order(counts: Counts) -> List<Entry> {
   counts
-    .map((file, count) => Entry { file, count })
+    .map((file, count) => Entry<Int> { file, count })
     .sorted_by(entry => (-entry.count, entry.file[..]))
 }
 

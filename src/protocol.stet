@@ -158,7 +158,7 @@ pub fn format_span_list(span: Span, found: SpanList?) -> Text {
   list = found else return "NONE {days}\nEND\n"
   var text = if list.is_final { "FINAL {days}\n" } else { "PROVISIONAL {days}\n" }
   for day in list.pending_days { text.add("PENDING {day}\n") }
-  for at, rank in list.ranks { text.add(format_rank(at + 1, rank.total, rank.file)) }
+  for at, rank in list.ranks { text.add(format_rank(at + 1, rank.count, rank.file)) }
 
   text.add("END\n")
   text

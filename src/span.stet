@@ -4,7 +4,7 @@ part proofs/span
 
 import time { Date }
 import ./archive { Archive, TopList }
-import ./ranking { Entry, ListSize, is_ahead, is_top_list }
+import ./ranking { Entry, ListSize, is_shut_out, is_top_list, top_list }
 
 const max_days = 366
 
@@ -23,8 +23,7 @@ pub fn Span.of(first: Date, last: Date) -> Span? {
 
 pub fn Span.days(self) -> List<Date> { @first.through(@last) }
 
-// One day's total can take most of an Int.
-pub data Rank { file: Text, total: i128 }
+pub type Rank = Entry<i128>
 
 pub data SpanList {
   is_final: Bool,
@@ -39,7 +38,7 @@ pub fn add_up_days(archive: Archive, span: Span, size: ListSize) -> SpanList? {
 
   // Each day in the span is added once, and no other is.
   claim if result is some(list) {
-    are_top_ranks(list.ranks, size, file => dates.sum(day => saved_total(archive, day, file)))
+    is_top_list(list.ranks, size, file => dates.sum(day => saved_total(archive, day, file)))
   }
 
   claim if result is some(list) {
@@ -53,7 +52,7 @@ pub fn add_up_days(archive: Archive, span: Span, size: ListSize) -> SpanList? {
       if real.size == dates.size and every at, day in dates {
         archive.list_for(day) is some(saved) and is_right(saved, real[at])
       } {
-        are_top_ranks(list.ranks, size, file => real_total(real, file))
+        is_top_list(list.ranks, size, file => real_total(real, file))
       }
     }
   }
@@ -64,7 +63,7 @@ pub fn add_up_days(archive: Archive, span: Span, size: ListSize) -> SpanList? {
   proof lists_are_the_days(archive, days)
 
   pending_days = days.filter(day => not archive.is_final(day))
-  ranks = top_ranks(add_up(lists), size)
+  ranks = top_list(add_up(lists), size)
   is_final = pending_days.is_empty() and is_exact(lists, ranks, size)
   SpanList { is_final, pending_days, ranks }
 }
@@ -96,49 +95,20 @@ fn add_up(lists: [TopList]) -> Map<Str, i128> {
   totals
 }
 
-data Tally { file: Str, total: i128 }
-
-// It's the order of one day's list, for larger totals.
-fn beats(file: Str, total: i128, other_file: Str, other_total: i128) -> Bool {
-  total > other_total or (total == other_total and file < other_file)
-}
-
-fn top_ranks(totals: Map<Str, i128>, size: ListSize) -> List<Rank> {
-  claim are_top_ranks(result, size, file => totals.get(file) else 0)
-
-  var tallies = List<Tally>()
-  for file, total in totals {
-    invariant tallies.all_distinct(tally => tally.file)
-    invariant every tally in tallies {
-      tally.total > 0 and totals.get(tally.file) == tally.total and not _rest.has(tally.file)
-    }
-
-    invariant every name, sum in totals {
-      _rest.has(name) or sum <= 0 or tallies.any(tally => tally.file == name)
-    }
-
-    if total > 0 { tallies.push(Tally { file, total }) }
-  }
-
-  tallies.sort_with((a, b) => beats(a.file, a.total, b.file, b.total))
-  tallies.truncate(size)
-  tallies.map(tally => Rank { file: tally.file, total: tally.total })
-}
-
 // ## What the lists left out
 
 // Whether the ranks would be the same, whatever counts the lists left out.
 fn is_exact(lists: [TopList], ranks: [Rank], size: ListSize) -> Bool {
-  proved require are_top_ranks(ranks, size, file => lower(lists, file))
+  proved require is_top_list(ranks, size, file => lower(lists, file))
   claim every real: List<Totals> {
     if result and all_are_right(lists, real) {
-      are_top_ranks(ranks, size, file => real_total(real, file))
+      is_top_list(ranks, size, file => real_total(real, file))
     }
   }
 
   cutoffs = Cutoffs.new(lists)
   if not cutoffs.exclude_unlisted(ranks, size) { return false }
-  if top_ranks(upper_bounds(lists, cutoffs), size) != ranks { return false }
+  if top_list(upper_bounds(lists, cutoffs), size) != ranks { return false }
   proof equal_bounds_are_enough(lists, ranks, size)
   true
 }
@@ -185,13 +155,13 @@ fn Cutoffs.ceiling(self, file: Str) -> i128 {
 // would win a tie with the last rank, its ceiling is no higher than that rank's.
 fn Cutoffs.exclude_unlisted(self, ranks: [Rank], size: ListSize) -> Bool {
   claim if result {
-    every file: Text { is_left_out(ranks, size, file, @bound(file)) }
+    every file: Text { is_shut_out(ranks, size, file, @bound(file)) }
   }
 
   if @names.is_empty() { return true }
   if ranks.size != size { return false }
   last = ranks[size - 1]
-  @total <= last.total and @ceiling(last.file) < last.total
+  @total <= last.count and @ceiling(last.file) < last.count
 }
 
 // Has each file that's in any of the lists.

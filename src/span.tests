@@ -14,7 +14,7 @@ fn list_of(entries: [Entry], silent_sites: [Text] = []) -> TopList {
 }
 
 fn ranks_of(entries: [Entry]) -> List<Rank> {
-  entries.map(entry => Rank { file: entry.file, total: entry.count })
+  entries.map(entry => Rank { file: entry.file, count: entry.count })
 }
 
 fn counts_of(entries: [Entry]) -> Counts {
@@ -58,7 +58,7 @@ test "every day of the longest span can have the highest total" {
   }
 
   list = try add_up_days(archive, span_of(0, 365), 2)
-  expect list.ranks.map(rank => "{rank.total} {rank.file}")
+  expect list.ranks.map(rank => "{rank.count} {rank.file}")
     == ["1830000000000000000000 /b", "1829999999999999999634 /a"]
   expect list.is_final
 }

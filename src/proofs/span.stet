@@ -22,27 +22,6 @@ spec fn all_are_right(lists: [TopList], real: [Totals]) -> Bool {
   real.size == lists.size and every at in 0..lists.size { is_right(lists[at], real[at]) }
 }
 
-// These two are `is_shut_out` and `is_top_list`, for larger totals.
-spec fn is_left_out(ranks: [Rank], size: Int, file: Str, total: Int) -> Bool {
-  total <= 0
-    or (ranks.size == size
-      and size > 0
-      and is_ahead(ranks[size - 1].file, ranks[size - 1].total, file, total))
-}
-
-spec fn are_top_ranks(ranks: [Rank], size: Int, total: fn(Str) -> Int) -> Bool {
-  ranks.size <= size
-    and every rank in ranks { rank.total > 0 and rank.total == total(rank.file) }
-    and every i in 0..ranks.size {
-      every j in 0..i {
-        is_ahead(ranks[j].file, ranks[j].total, ranks[i].file, ranks[i].total)
-      }
-    }
-    and every file: Text {
-      ranks.any(rank => rank.file == file) or is_left_out(ranks, size, file, total(file))
-    }
-}
-
 spec fn listed(entries: [Entry], file: Str) -> Int {
   entries.sum(entry => if entry.file == file { entry.count } else { 0 })
 }
@@ -106,14 +85,14 @@ proof fn total_is_within_bounds(lists: [TopList], real: [Totals], file: Str) {
 
 // A file's real total is between its bounds, so if both give the same ranks, it does too.
 proof fn equal_bounds_are_enough(lists: [TopList], ranks: [Rank], size: Int) {
-  require are_top_ranks(ranks, size, file => lower(lists, file))
-  require every rank in ranks { rank.total == upper(lists, rank.file) }
+  require is_top_list(ranks, size, file => lower(lists, file))
+  require every rank in ranks { rank.count == upper(lists, rank.file) }
   require every file: Text {
-    ranks.any(rank => rank.file == file) or is_left_out(ranks, size, file, upper(lists, file))
+    ranks.any(rank => rank.file == file) or is_shut_out(ranks, size, file, upper(lists, file))
   }
 
   claim every real: List<Totals> {
-    if all_are_right(lists, real) { are_top_ranks(ranks, size, file => real_total(real, file)) }
+    if all_are_right(lists, real) { is_top_list(ranks, size, file => real_total(real, file)) }
   } by {
     prove every file: Text {
       lower(lists, file) <= real_total(real, file) <= upper(lists, file)
