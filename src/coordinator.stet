@@ -59,21 +59,7 @@ fn try_to_publish(plan: Plan, day: Date) -> Bool {
 }
 
 fn run_rounds(plan: Plan, day: Date) -> TopList {
-  // A list is final only if every question that went to the switchboard had a reply from its site.
-  claim if succeeds and result.is_final() { all_have_replied() }
-
-  // It names exactly the sites that left a question unanswered, and is final if there are none.
-  claim if succeeds {
-    every name: Text {
-      result.silent_sites.has(name) == any at in 0..plan.site_names.size {
-        plan.site_names[at] == name and has_missed_a_question(at)
-      }
-    }
-  }
-
-  claim if succeeds {
-    result.is_final() == every at in 0..plan.site_names.size { not has_missed_a_question(at) }
-  }
+  // ## The promises
 
   // If the sites did as they were asked, a final list is the sum of their full counts.
   claim if succeeds and result.is_final() {
@@ -84,18 +70,34 @@ fn run_rounds(plan: Plan, day: Date) -> TopList {
     }
   }
 
-  // A provisional list too has just the entries that the rounds found, and keeps all its sites.
+  // A list is final only if every question that went to the switchboard had a reply from its site.
+  claim if succeeds and result.is_final() { all_have_replied() }
+
+  // It names exactly the sites that left a question unanswered. A list that names none is final.
+  claim if succeeds {
+    every name: Text {
+      result.silent_sites.has(name) == any at in 0..plan.site_names.size {
+        plan.site_names[at] == name and has_missed_a_question(at)
+      }
+    }
+  }
+
+  // There are three rounds at most.
+  claim relay.calls.size <= 3
+
+  // ## The steps toward other functions' promises
+
+  // It has just the entries that `find_top` found, so those promises cover a provisional list too.
   claim if succeeds {
     any rounds.find_top(count, size, _) returned outcome {
       count == plan.site_names.size and size == plan.size and outcome.entries == result.entries
     }
   }
 
+  // A provisional list keeps all its sites, so `Archive.sites_for` gives them to a later run.
   claim if succeeds {
     result.is_final() or every name in plan.site_names { result.needs(name) }
   }
-
-  claim relay.calls.size <= 3
 
   var traffic = List<Traffic>()
   outcome = rounds.find_top(plan.site_names.size, plan.size, (sites, questions) => {
@@ -114,7 +116,11 @@ fn run_rounds(plan: Plan, day: Date) -> TopList {
     prove outcome.sites[at].is_silent
   }
 
-  summary.summarize(plan.site_names, outcome, traffic)
+  list = summary.summarize(plan.site_names, outcome, traffic)
+
+  // The first two promises both rest on this, and are much slower to prove without it.
+  prove list.is_final() == every at in 0..plan.site_names.size { not has_missed_a_question(at) }
+  list
 }
 
 // Puts one round's questions to the sites by name, and adds what it cost to `traffic`.

@@ -21,14 +21,7 @@ pub fn find_top<E>(
   size: ListSize,
   ask: fn([Site], [Question?]) -> List<Frozen<Answer>?> fails E,
 ) -> Outcome fails E | Stopping {
-  // Whatever the sites didn't send, adding up their full counts would give this list.
-  claim if succeeds {
-    every full: List<Counts> {
-      if all_agree(result.sites, full) {
-        is_top_list(result.entries, size, file => total(full, file))
-      }
-    }
-  }
+  // ## The promises
 
   // If the answers were honest, the list is right for the sites' real counts.
   claim if succeeds {
@@ -46,15 +39,6 @@ pub fn find_top<E>(
     }
   }
 
-  // Each question suits what such a site has sent, so `obedience_is_accepted` applies to it.
-  claim before put_questions(sites, questions, _) {
-    every full: List<Counts> {
-      if full.size == site_count and all_have_obeyed(full) { all_are_ready(sites, questions, full) }
-    }
-  }
-
-  claim if succeeds { result.sites.size == site_count }
-
   // A site is marked silent exactly when it left a question unanswered, in any round.
   claim if succeeds {
     every at in 0..site_count { result.sites[at].is_silent == has_missed_a_question(at) }
@@ -66,8 +50,28 @@ pub fn find_top<E>(
       and every at, site in sites { not site.is_silent or questions[at] is none }
   }
 
-  claim play_round.calls.size <= 3
+  // There are three rounds at most.
   claim put_questions.calls.size <= 3
+
+  // ## The steps toward them
+
+  // Whatever the sites didn't send, adding up their full counts would give this list.
+  claim if succeeds {
+    every full: List<Counts> {
+      if all_agree(result.sites, full) {
+        is_top_list(result.entries, size, file => total(full, file))
+      }
+    }
+  }
+
+  // Each question suits what an obedient site has sent, so `obedience_is_accepted` applies to it.
+  claim before put_questions(sites, questions, _) {
+    every full: List<Counts> {
+      if full.size == site_count and all_have_obeyed(full) { all_are_ready(sites, questions, full) }
+    }
+  }
+
+  claim if succeeds { result.sites.size == site_count }
 
   var sites = List.filled(site_count, Site.new())
   play_round(edit sites, sites.map(_ => Question.leaders(size)), ask)

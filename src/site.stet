@@ -37,7 +37,12 @@ pub type Site {
   // Nothing more is expected of a silent site.
   claim not @is_silent or @ceiling == 0
 
-pub fn Site.new() -> Site { Site {} }
+pub fn Site.new() -> Site {
+  // Nothing is assumed of a site before it answers, so the claims cover whatever counts it has.
+  claim every full: Counts { result.agrees_with(full) }
+
+  Site {}
+}
 
 pub spec fn count_in(counts: Counts, file: Str) -> Int { counts.get(file) else 0 }
 
@@ -88,8 +93,6 @@ pub spec fn Site.is_honest(self, full: Counts, question: Question, answer: Answe
       }
     }
 }
-
-pub proof fn a_new_site_agrees_with_anything(full: Counts) { claim Site.new().agrees_with(full) }
 
 // How many of these files the site hasn't sent a count for.
 pub fn Site.count_missing(self, files: Set<Text>) -> Int {
