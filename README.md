@@ -1,18 +1,22 @@
 # Exact Global Top List
 
-A TCP server that finds a day's most requested files across many edge sites, without collecting every site's full counts. It takes three rounds:
+This is a TCP server that finds a day's most requested files across many edge sites, without collecting every site's full counts. It's for a content delivery team whose sites each have far too many counts to send. In test/run.stet, it finds the top 100 files of 100 sites, each with 20,000 long-tailed counts, from under 1% of those counts.
 
-1. **Leaders.** Each site calls and sends its own top files. Their sums are lower bounds, and the last place among those sets a threshold: a file that's at or under it at every site can't qualify.
-2. **Above the threshold.** Each site sends its other files that are above it. Every candidate now has a lower and an upper bound, and those whose upper bound can't qualify are dismissed.
-3. **The rest.** Each site sends its missing counts for the files that are left.
+Once a day has ended, the sites call the server, and it takes them through a *run* of three rounds:
 
-The list is then saved and published, with how much data it took. Ties go to the name that's first in byte order. If a site stays silent, the list is provisional. The day then has a *catch-up*: the same rounds with no deadline, which the sites can answer one at a time.
+1. Each site sends its own top files. From their sums the server sets a threshold, so that a file that's at or under it at every site can't make the list.
+2. Each site sends its other files that are above the threshold. Every file now has a lower and an upper bound, and the server dismisses those whose upper bound can't make the list.
+3. Each site sends its missing counts for the files that are left.
 
-In test/run.stet, the top 100 of 100 sites with 20,000 long-tailed counts each takes under 1% of the counts. Counts that are nearly flat save little or nothing, but the list is still exact. If sites share few of their leaders, round 3 asks each about all the others', so its questions can be far larger than any answer. Those show in `BYTES`, and not in `NEEDED`.
+The server then saves the list, and readers can ask for it, or for the sums over a *span* of days. If every site answered, the list is *final*, and is just what adding up all their counts would give. Ties go to the name that's first in byte order.
 
-## Run it
+If a site stayed silent, the list is *provisional*, so its totals may be too low and a file may be missing. The day then has a *catch-up*, which is the same three rounds with no deadline, so that the sites can answer one at a time.
 
-Build it with `stet build`, and start it:
+Start with [Try it](#try-it) and [Set it up](#set-it-up). Then come [what's proved](#whats-proved), [what's only tested](#whats-only-tested) and the [known limits](#known-limits). The details are in [The protocol](#the-protocol) and [The code](#the-code).
+
+## Try it
+
+Build the server with `stet build`, and start it with two sites and one reader:
 
 ```bash
 export SITE_TOKENS=lima:token-of-site-lima,oslo:token-of-site-oslo
@@ -20,7 +24,7 @@ export READER_TOKENS=team:token-of-the-reader
 tmp/main --listen 127.0.0.1:7000 --top 2
 ```
 
-In another bash shell, play two sites that send all their answers in advance, and then a reader:
+In another bash shell, play the two sites, which here send all their answers in advance, and then the reader:
 
 ```bash
 call() { exec 3<>/dev/tcp/127.0.0.1/7000; printf '%s\n' "$@" >&3; cat <&3; }
@@ -36,7 +40,7 @@ wait
 call 'TOP token-of-the-reader 2025-01-06'
 ```
 
-That prints what lima is sent, and then the list:
+The first five lines that this prints are the questions that lima is asked, and the news that the day is final. The rest is the reader's list, which took 7 of the sites' 2,000 counts:
 
 ```text
 LEADERS 2
@@ -55,6 +59,12 @@ NEEDED 7 OF 2000
 END
 ```
 
+The list is saved in the folder data/, and a final list never changes. To play the example again, stop the server and remove that folder.
+
+## Set it up
+
+### The server
+
 | Setting | Default | Meaning |
 |-|-|-|
 | `SITE_TOKENS` | required | Every site that a final list needs, as `name:token,…`. Up to 5,000, but Linux limits a variable to 128 KiB, or about 3,000 sites with tokens in hex |
@@ -65,41 +75,17 @@ END
 | `--round-timeout` | 1m | How long a run's rounds 2 and 3 each stay open, and how long a site has to answer once it's sent a catch-up's question |
 | `--data` | data | The folder for published lists, and for the catch-ups' answers |
 
-Make each token from 16 random bytes, written without spaces. The server refuses to start if a token could never sign in, because it has a space or a control character, or is too long for a line. Two tokens with the same name are one site. There's no TLS, so use a private network or a tunnel. A site holds a connection for each day that isn't final, so allow at least three open files for each site, and a hundred more.
+Make each token from 16 random bytes, written without spaces. The server refuses to start if a token could never sign in, because it has a space or a control character, or is too long for a line. Two tokens with the same name are one site.
 
-## The protocol
+There's no TLS, so use a private network or a tunnel. A site holds a connection for each day that isn't final, so allow the server at least three open files for each site, and a hundred more.
 
-Lines are UTF-8, and end in LF or CR LF. Split them at nothing else, since a name may hold a Unicode line separator. A day is `YYYY-MM-DD`, in UTC.
+This release opens the data of earlier ones. Earlier releases, from before `RESET`, refuse this one's data, so keep a copy if you may have to go back.
 
-### Sites
+### The sites
 
-A site calls with `SITE token day`, once that day has ended, and keeps both directions of the connection open. That starts or joins a *run* of the three rounds. A site orders its files by count, highest first, and then by name in byte order. It's only asked a question if its answer could matter.
+Each site has two things to do. Once a day, it calls by `SITE` as in the example, and answers [the run's questions](#sites). Every few minutes, it runs the job below, which answers any catch-ups that are waiting for it. It has to keep a day's counts unchanged until that day is final, or else [send `RESET`](#starting-again).
 
-| The coordinator sends | The site |
-|-|-|
-| `LEADERS k` | sends its first k files, or all if it has fewer |
-| `ABOVE t SKIP n` | sends every file with a count over t, apart from its first n |
-| `FILES n`, then n names, one to a line | sends those of them that it has |
-| `FINAL day` | is done, and the connection closes |
-| `PROVISIONAL day` | should stay on the line. It gets `LEADERS` again if a silent site turns up, or `FINAL day` if the catch-up ends |
-
-Each answer is `COUNTS n OF total`, and then n lines of `count name` in any order. `total` is how many files the site has for that day. A count is from 1 to 10^15. A name is the rest of its line: up to 2,048 bytes, with no ASCII control characters. One answer may have 2,000,000 counts and 256 MiB. An answer to `FILES` may have more, if it takes that to give every count that was asked for.
-
-A site whose connection breaks just calls again, and gets the question that's still open.
-
-Each site has an equal share of the server's connections. If it makes one call too many, by `SITE` or `CATCHUP`, the one that matters least gets `ERR busy`, and that may be the new one. A day with no list yet matters most, then a later day, and then a later call. A call that has ended counts too until its connection closes, but matters least. If a call loses its place while the site is still to read a long question, or is still sending, its connection may just be reset.
-
-### Catching up
-
-A provisional day's catch-up starts from nothing, and asks every site that a later run would. Its questions, answers, checks and limits are a run's, but a round only ends when every site that it asks has answered. The first run or catch-up to reach a final list settles the day, and every site that's on the line gets `FINAL day`.
-
-- `OWED token` gets `DAY day` for each day that has a question open for the site, oldest first, and then `END`.
-- `CATCHUP token day` gets the site's open question, and after each answer its next, if it has one. It ends with `WAIT day`, `FINAL day`, or `NONE day` if the day has no list, and the connection closes.
-- `RESET token day` takes the site's answers back. See [Starting again](#starting-again).
-
-An answer is saved before the site hears any more, and outlasts a crash. After an error or a broken connection, the site's next call gets whatever is still open. A restart that changes `--top`, or the sites that the day needs, starts the catch-up again.
-
-So besides calling by `SITE` once a day, each site should run a job like this every few minutes. It has to keep a day's counts unchanged until that day is final, or else send `RESET`.
+Run the job with `bash`, in the folder that holds counts/, with the site's token in `TOKEN` and your server's address in `connect`. It needs the commands `awk`, `cat`, `cut`, `head`, `iconv`, `mktemp`, `rm`, `sed`, `sort`, `uniq` and `wc`.
 
 ```bash
 # counts/DAY has the site's "count name" lines for that day, highest count first.
@@ -148,7 +134,104 @@ for day in $(sed -n 's/^DAY //p' <&3); do catch_up "$day" || echo "going on with
 
 A count file's lines may end in LF or CR LF, or the last in neither, and equal counts may be in any order. If a day's file is missing, has a line that an answer couldn't have, repeats a name or has its counts out of order, the job sends no answer for that day, says why, and goes on to the next. For a day with no requests, give it an empty file. It can't tell that a file is half written, so put each in place by renaming it.
 
-A site with such a job needn't stay on the line after `PROVISIONAL day`. If those calls fill its share, a `CATCHUP` for an older day gets `ERR busy` until one of them ends.
+## What's proved
+
+`stet prove --thorough` checks these for every input. They say that a list is right if there is one, and not that a day becomes final. They cover an answer once it has arrived in time, within the size limits and with memory to hold it. So even a true answer can be refused, and its site counted as silent. NOTES.md has the cases. Whatever is said of saved data assumes that Stet's store works as documented.
+
+**The rounds** are proved from the answers that they're given to the list that's saved.
+
+- **A final list is exact.** If each site answers as the protocol says, the list has the files, totals and order that adding up their full counts gives, ties included.
+- **A provisional list is exact for what was heard:** the full counts of the sites that answered, and what the silent ones had sent. If their answers followed the protocol, no total is too high.
+- **`SKIP n` leaves out just what the site has already sent,** if it follows the protocol. Its answers then never contradict what's known of it.
+- **A file is dismissed exactly when its upper bound can't qualify.** That includes files that no site has mentioned.
+- **There are at most three rounds.** The last asks a site about the files that weren't dismissed, or for all its unsent counts if those are sure to fit in one answer.
+- **Round 3's limits have room for any answer that could be true,** with the longest names and counts, written without leading zeros. Applying those limits as an answer is read is only tested.
+- **A list is final exactly when every question was answered.** Otherwise it names exactly the sites that left one unanswered, in any round. Such a site is asked nothing more in that run.
+- **Each question is addressed to its site by name,** and only the reply under that name is taken as its answer.
+
+**Calls and saved lists** are proved one step at a time.
+
+- **Only a site itself can report its counts.** An answer is passed on, saved or taken back only under the name whose token the caller gave. Only a reader's token gets a list, or a catch-up's progress.
+- **A run takes each answer once.** It takes one exactly when its question is open, and for no other site or day. A question that's been answered or withdrawn never reopens, calling again changes no question or answer, and no answer carries over to a later round.
+- **A later run asks every site of the day's provisional list,** even if the settings have changed. A list from the earliest releases only records its silent sites, so only those are sure to be asked.
+- **No code can change or remove a final list.** Publishing replaces a provisional list exactly when the new one has fewer silent sites.
+
+**A catch-up** is proved one step at a time too.
+
+- **Its list is final and exact,** if each saved answer is what the protocol calls for. It comes from at most three rounds over every site that the day needs, and each answer is the one saved for that site, round and day.
+- **A question takes one answer.** One is accepted exactly when the day is provisional, the question has none yet and it's from the catch-up's latest start, and for no other site, round or day. A question that has a saved answer is never open.
+- **An accepted answer reads back with the same counts.** It's only dropped when its day becomes final, or its catch-up starts again. That a restart only does so after a change of `--top` or the sites is just tested.
+- **`RESET` starts a catch-up again exactly when it has that site's answer to round 1.** That drops all of the day's answers, and changes no list and no other day's answers. A list that was worked out before then is never published. That the questions in memory start again too is only tested.
+- **A `CATCHUP` or `RESET` call never starts or joins a run.**
+
+**A span's sums** are proved, but passing them the request's days and n, and writing the reply, are only tested.
+
+- **Each of its days is added once, and no other day is.** The ranks are the first n of those sums, in order. The pending days are exactly those that aren't final, and the span is `NONE` exactly when no day has a list.
+- **A final span is exact.** None of its days is pending. If each day's list is right, the span has the files, totals and order that adding up the days' full totals gives. That relies on knowing which lists have every file, with none cut off by `--top`.
+- **A final list is only marked as having every file** if the sites' answers show that they have no other file. A list from an earlier release has no mark, and is judged by its figures on data, which is only tested.
+- **Looking one up saves nothing and starts no run.**
+
+Two rules are checked on every call: an answer is learned from only if it passes the checks behind `ERR untrue`, and the store refuses any change to a final list.
+
+## What's only tested
+
+`stet test --thorough --scripts` runs the tests. The *scenes* in src/scenes/ run the whole server on a simulated network, disk and clock, and the scripts in test/ run the built server.
+
+- **The text of the protocol means what the proofs take it to,** which src/obedience.stet sets out. Random sites that see only the text are compared with that, and with plain sums.
+- **The proved steps fit together** across tasks and connections, with deadlines, and when the rounds are run again. Random sites go silent, break their connections, answer twice and call late. Each list, its `SILENT` lines and its figures on data have to match what they saw and sent.
+- **A run ends,** and in time. The proofs are about the runs that do.
+- **A catch-up ends** if the sites keep calling, within the limits below and in NOTES.md. A restart leads to the same questions, and `OWED` and `PROGRESS` match them. The scenes have power failures, deadlines, full disks, changes of settings and races with a run.
+- **Nothing from before a `RESET` counts,** even when it races with answers, saves and crashes.
+- **A list or a catch-up's answer survives a crash,** and is saved before any site hears of it.
+- **A span is final whenever its lists allow.** A reader who asks while one of its days becomes final gets either the old sums or the new ones.
+- **Open calls leave room** for readers and new days. That includes calls that never read their question, or keep sending after they've ended.
+- **Tokens are checked,** the server starts only if every token can sign in, and a site can't start runs for more than four days at once.
+- **The example and the job above work as they're printed.** The job is run with overlapping copies, odd names and line ends, bad files and a full disk.
+- **The largest sizes work.** The scripts play 5,000 sites, an answer of exactly 256 MiB and one that's a byte over, larger answers in round 3, a year of the longest lists, and a total over 2^63.
+
+No test covers running short of memory, or the `ERR busy` that's sent by a full listener or after many wrong tokens.
+
+## Known limits
+
+- Sites are trusted. One that hides a file or invents a count, without contradicting itself, makes the list wrong.
+- Counts that are nearly flat save little or nothing, though the list is still exact. If sites share few of their leaders, round 3's questions can be far larger than any answer. Those show in `BYTES`, and not in `NEEDED`.
+- If a site is silent for long, the others' answers to the catch-ups can fill the memory, and the site then gets `ERR busy` when it returns. So does a span that can never fit in memory.
+- After a restart, `PROGRESS` says `OPEN 1` for a catch-up whose sums don't fit in memory, though its answers are still saved.
+- A restart during a day's first run leaves no list and no catch-up, so the sites have to retry their `SITE` calls.
+- A site that's added after a day's provisional list, and then removed, can be left out of the final one.
+- A provisional list replaces one that has more silent sites, even if it's a worse list because it lacks a larger site.
+- Four runs for old days keep a site from starting one for a new day. A slow site that keeps calling late can set off run after run.
+- Readers have no share of the connections, so calls that they leave unread can keep sites out.
+
+## The protocol
+
+Lines are UTF-8, and end in LF or CR LF. Split them at nothing else, since a name may hold a Unicode line separator. A day is `YYYY-MM-DD`, in UTC.
+
+### Sites
+
+A site calls with `SITE token day`, once that day has ended, and keeps both directions of the connection open. That starts or joins a *run* of the three rounds. A site orders its files by count, highest first, and then by name in byte order. It's only asked a question if its answer could matter.
+
+| The coordinator sends | The site |
+|-|-|
+| `LEADERS k` | sends its first k files, or all if it has fewer |
+| `ABOVE t SKIP n` | sends every file with a count over t, apart from its first n |
+| `FILES n`, then n names, one to a line | sends those of them that it has |
+| `FINAL day` | is done, and the connection closes |
+| `PROVISIONAL day` | should stay on the line. It gets `LEADERS` again if a silent site turns up, or `FINAL day` if the catch-up ends |
+
+Each answer is `COUNTS n OF total`, and then n lines of `count name` in any order. `total` is how many files the site has for that day. A count is from 1 to 10^15. A name is the rest of its line: up to 2,048 bytes, with no ASCII control characters. One answer may have 2,000,000 counts and 256 MiB. An answer to `FILES` may have more, if it takes that to give every count that was asked for.
+
+A site whose connection breaks just calls again, and gets the question that's still open. One that misses a deadline is asked nothing more in that run. A site can have started runs for at most four days at once.
+
+### Catching up
+
+Every provisional day has a catch-up. It starts from nothing, and asks every site that a later run would. Its questions, answers, checks and limits are a run's, but a round only ends when every site that it asks has answered. The first run or catch-up to reach a final list settles the day, and every site that's on the line gets `FINAL day`.
+
+- `OWED token` gets `DAY day` for each day that has a question open for the site, oldest first, and then `END`.
+- `CATCHUP token day` gets the site's open question, and after each answer its next, if it has one. It ends with `WAIT day`, `FINAL day`, or `NONE day` if the day has no list, and the connection closes.
+- `RESET token day` takes the site's answers back. See [Starting again](#starting-again).
+
+An answer is saved before the site hears any more, and outlasts a crash. After an error or a broken connection, the site's next call gets whatever is still open. A restart that changes `--top`, or the sites that the day needs, starts the catch-up again. A better provisional list doesn't.
 
 ### Starting again
 
@@ -160,6 +243,12 @@ The server refuses an answer that contradicts the site's earlier ones, since it 
 If the day's catch-up has accepted an answer from that site, it starts again from nothing, for every site. Otherwise nothing changes. Either way the reply is `RESET day`, once any change is saved, and the connection closes. A final day gets `FINAL day`, and a day with no list gets `NONE day`.
 
 An answer to a question from before then gets `ERR late`. Saved lists, runs and other days are untouched. Every site has to answer again, so the job never sends `RESET`.
+
+### A site's share of the connections
+
+Each site has an equal share of the server's connections. If it makes one call too many, by `SITE` or `CATCHUP`, the one that matters least gets `ERR busy`, and that may be the new one. A day with no list yet matters most, then a later day, and then a later call. A call that has ended counts too until its connection closes, but matters least. If a call loses its place while the site is still to read a long question, or is still sending, its connection may just be reset.
+
+A site that runs the job needn't stay on the line after `PROVISIONAL day`. If those calls fill its share, a `CATCHUP` for an older day gets `ERR busy` until one of them ends.
 
 ### Readers
 
@@ -208,63 +297,6 @@ The connection closes after an error, and a refused answer adds nothing.
 | `untrue repeated`, `untrue unasked`, `untrue too_high` | A file was sent twice, wasn't asked for, or belonged in an earlier answer |
 | `busy`, `down` | Call again later |
 
-## What's proved
-
-The proofs say that a list is right if there is one, and not that a day becomes final. They cover an answer once it has arrived in time, within the size limits and with memory to hold it. So even a true answer can be refused, and its site counted as silent. NOTES.md has the cases.
-
-**The rounds,** from the answers that they're given to the list that's saved:
-
-- **A final list is exact.** If each site answers as the protocol says, the list has the files, totals and order that adding up their full counts gives, ties included.
-- **A provisional list is exact for what was heard:** the full counts of the sites that answered, and what the silent ones had sent. If their answers followed the protocol, no total is too high.
-- **`SKIP n` leaves out just what the site has already sent,** if it follows the protocol. Its answers then never contradict what's known of it.
-- **A file is dismissed exactly when its upper bound can't qualify.** That includes files that no site has mentioned.
-- **There are at most three rounds.** The last asks a site about the files that weren't dismissed, or for all its unsent counts if those are sure to fit in one answer.
-- **Round 3's limits have room for any answer that could be true,** with the longest names and counts, written without leading zeros. Applying those limits as an answer is read is only tested.
-- **A list is final exactly when every question was answered.** Otherwise it names exactly the sites that left one unanswered, in any round. Such a site is asked nothing more in that run.
-- **Each question is addressed to its site by name,** and only the reply under that name is taken as its answer.
-
-**Calls and saved lists,** for each step taken alone:
-
-- **Only a site itself can report its counts.** An answer is passed on, saved or taken back only under the name whose token the caller gave. Only a reader's token gets a list, or a catch-up's progress.
-- **A run takes each answer once.** It takes one exactly when its question is open, and for no other site or day. A question that's been answered or withdrawn never reopens, calling again changes no question or answer, and no answer carries over to a later round.
-- **A later run asks every site of the day's provisional list,** even if the settings have changed. A list from the earliest releases only records its silent sites, so only those are sure to be asked.
-- **No code can change or remove a final list.** Publishing replaces a provisional list exactly when the new one has fewer silent sites. This assumes that Stet's store works as documented.
-
-**A catch-up,** for each step taken alone, if Stet's store works as documented:
-
-- **Its list is final and exact,** if each saved answer is what the protocol calls for. It comes from at most three rounds over every site that the day needs, and each answer is the one saved for that site, round and day.
-- **A question takes one answer.** One is accepted exactly when the day is provisional, the question has none yet and it's from the catch-up's latest start, and for no other site, round or day. A question that has a saved answer is never open.
-- **An accepted answer reads back with the same counts.** It's only dropped when its day becomes final, or its catch-up starts again. That a restart only does so after a change of `--top` or the sites is just tested.
-- **`RESET` starts a catch-up again exactly when it has that site's answer to round 1.** That drops all of the day's answers, and changes no list and no other day's answers. A list that was worked out before then is never published. That the questions in memory start again too is only tested.
-- **A `CATCHUP` or `RESET` call never starts or joins a run.**
-
-**A span's sums.** Passing them the request's days and n, and writing the reply, are only tested.
-
-- **Each of its days is added once, and no other day is.** The ranks are the first n of those sums, in order. The pending days are exactly those that aren't final, and the span is `NONE` exactly when no day has a list.
-- **A final span is exact.** None of its days is pending. If each day's list is right, the span has the files, totals and order that adding up the days' full totals gives. That relies on knowing which lists are complete, with no file cut off by `--top`.
-- **A final list is only marked complete** if the sites' answers show that they have no other file. A list from an earlier release has no mark, and is judged by its figures on data, which is only tested.
-- **Looking one up saves nothing and starts no run.**
-
-Two rules are checked on every call: an answer is learned from only if it passes the checks behind `ERR untrue`, and the store refuses any change to a final list.
-
-## What's only tested
-
-- **The text of the protocol.** The proofs take a question to mean what src/obedience.stet says. Random sites that see only the text are compared with that, and with plain sums.
-- **How the steps above fit together** across tasks and connections, with deadlines, and with running the rounds again. src/scenes/drawn_sites.tests plays random sites against the whole server. They go silent, break their connections, answer twice and call late, and each list, its `SILENT` lines and its figures on data have to match what they saw and sent.
-- **That a catch-up ends** if the sites keep calling (REVIEWS.md has exceptions), and that a restart leads to the same questions, since only the answers are saved. src/scenes/drawn_sites.tests plays random sites one at a time, with power failures between their calls, and compares `OWED` and `PROGRESS` with what they're asked. src/scenes/catch_ups.tests has the deadlines, full disks, changes of settings and races with a run.
-- **That nothing from before a `RESET` counts,** across tasks and connections. In src/scenes/drawn_sites.tests, random sites change their counts and take their answers back. src/scenes/catch_ups.tests races a reset with answers, saves and crashes.
-- **The job above,** as it's printed here. test/job.stet runs it with overlapping copies, odd names and line ends, bad files and a full disk.
-- **That a span is final whenever its lists allow.** src/span.tests tries the highest counts that random lists could have left out. src/scenes/spans.tests has the replies' text, and readers who ask while a day becomes final.
-- **That a run ends,** and in time. The proofs are about the runs that do.
-- **The figures on data,** the limit of four days at once, the checking of a token itself, and that the server starts only if every token can sign in.
-- **That open calls leave room** for readers and new days, through the built server in test/crowd.stet. That includes calls that never read their question, or keep sending after they've ended.
-- **That a list or a catch-up's answer survives a crash,** and is saved before any site hears of it.
-- **The largest sizes,** through the built server in test/run.stet. That includes an answer of exactly 256 MiB, and one that's a byte over. test/last_round.stet has larger ones in round 3. test/spans.stet has a year of the longest lists, and a total over 2^63.
-
-No test covers running short of memory, or the `ERR busy` that's sent by a full listener or after many wrong tokens.
-
-Sites are trusted. One that hides a file or invents a count, without contradicting itself, makes the list wrong.
-
 ## The code
 
 | In src/ | Job |
@@ -272,6 +304,10 @@ Sites are trusted. One that hides a file or invents a count, without contradicti
 | ranking, site, bounds, rounds | The order of a list, what's known of one site, the bounds over all sites, and the three rounds |
 | span | Adding up several days' lists, and telling whether the result is exact |
 | obedience, proofs/ | Only for proofs: what it means for a site to do as it's asked and for a span to be right, and the lemmas |
-| coordinator, switchboard, archive | Running a day's rounds against the clock, carrying questions and answers, and the saved lists |
-| catch_up, replay, answers | Each catch-up's open questions and next step, playing the rounds with its answers, and saving those |
-| main, talk, seats, interview, closing, protocol | Settings, sign-in, each site's share of the connections, a site's call, its end, and the text of each message |
+| coordinator, switchboard | Runs: playing a day's rounds against the clock, and carrying their questions and answers |
+| catch_up, replay, answers | Catch-ups: their open questions and next step, playing the rounds with their answers, and saving those |
+| plan, exchange, day_news, summary, archive | What runs and catch-ups share: the settings, questions and replies, waking a day's tasks, making a list, and saving it |
+| main, talk, protocol | Starting the server, signing a caller in and serving readers, and the text of each message |
+| site_call, catch_up_call, reset_call | A site's calls by `SITE`, `CATCHUP` and `RESET` |
+| interview, seats, closing | What those calls share: one question and its answer, each site's share of the connections, and the end of a call |
+| scenes/, model.tests | Only for tests: the scenes, and a plain model of an honest site and of the full sums |

@@ -6,8 +6,7 @@ import tasks
 import ./helpers/built_server { reader_token, server_port, start_server, stop_server, token_of }
 import ./helpers/calls { ask, day_of, make_provisional, read_list }
 import ./helpers/logs { Entry, Log, expected_ranks, in_order, plain_text }
-
-const readme: Str = embed "../README.md"
+import ./helpers/readme
 
 // The server knows each site by its number.
 const lima = 0
@@ -30,15 +29,10 @@ fn Trial.write_counts(self, site: Int, day: Str, contents: [u8]) {
   io.save("trials/{@name}/{site}/counts/{day}", contents, durable: false)
 }
 
-fn job_text() -> Text {
-  job = readme.split_text("```").first_where(block => block.contains("connect OWED"))
-    else panic("README.md has no job")
-  job.trim_prefix("bash").replace("/7000", "/{server_port()}")
-}
-
 // Returns what the job said. `setup` is a command to run before it.
 fn Trial.run_job(self, site: Int, setup: Str = "") -> Text {
-  script = "cd trials/{@name}/{site} || exit\nTOKEN={token_of(site)}\n{setup}\n{job_text()}"
+  job = readme.block_with("connect OWED")
+  script = "cd trials/{@name}/{site} || exit\nTOKEN={token_of(site)}\n{setup}\n{job}"
   exec.run(exec.any_program("bash", ["-c", script]), timeout: 5m).error.utf8_lossy()
 }
 
