@@ -4,11 +4,19 @@
 pub trait Total { widened(self) -> i128 }
 
 Int is Total {
-  fn widened(self) -> i128 { self }
+  fn widened(self) -> i128 {
+    claim result == self
+
+    self
+  }
 }
 
 i128 is Total {
-  fn widened(self) -> i128 { self }
+  fn widened(self) -> i128 {
+    claim result == self
+
+    self
+  }
 }
 
 pub data Entry<N = Int> { file: Text, count: N }

@@ -3,7 +3,7 @@ import exec
 import io
 import random
 import tasks
-import ./helpers/built_server { reader_token, server_port, start_server, stop_server, token_of }
+import ./helpers/built_server { reader_token, start_server, stop_server, token_of }
 import ./helpers/calls { ask, day_of, make_provisional, read_list }
 import ./helpers/logs { Entry, Log, expected_ranks, in_order, plain_text }
 import ./helpers/readme
